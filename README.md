@@ -1,0 +1,3 @@
+# escalate
+
+Stops an overdue command through a ladder of signals. SPEC.md describes it.
