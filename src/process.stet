@@ -1,0 +1,15 @@
+// What can be known about a process from outside it.
+
+// Process 1 is left out, since it can't be a command's descendant.
+pub type Pid = Int where it > 1
+
+// The kernel reuses a pid, so only the two together name a process.
+pub data Id { pid: Pid, start_time: Int }
+
+pub type Status = exited(code: u8) | killed(signal_number: SignalNumber)
+pub type SignalNumber = Int where 1 <= it <= 64
+
+// Only a process's parent learns its status.
+pub type State = running | stopped | ended(Status?)
+
+pub data Sighting { id: Id, name: Text, parent: Int, group: Int, state: State }

@@ -1,0 +1,73 @@
+// Reads the process table from /proc.
+import io
+import ./process { Id, Pid, Sighting, State }
+
+// The fields of /proc/PID/stat that matter here. proc(5) lists them all.
+data Stat { name: Text, state: u8, parent: Int, group: Int, threads: Int, start_time: Int }
+
+fn parse_stat(line: [u8]) -> Stat? {
+  // A process chooses its own name, which can have any bytes, so it ends at the last parenthesis.
+  (_, some(from_name)) = line.cut('(') else return none
+  (name, some(rest)) = from_name.cut_last(')') else return none
+  fields = rest.words().list()
+  if fields.size < 20 { return none }
+  Stat {
+    name: name.utf8_lossy(),
+    state: try fields[0].first(),
+    parent: try fields[1].to_int(),
+    group: try fields[2].to_int(),
+    threads: try fields[17].to_int(),
+    start_time: try fields[19].to_int(),
+  }
+}
+
+// Returns none if the file can't be read, which doesn't prove that the process has ended.
+fn read_stat(path: Path) -> Stat? {
+  line = io.read(path) catch _ { return none }
+  parse_stat(line)
+}
+
+fn has_stopped_thread(pid: Pid) -> Bool {
+  threads = io.list_names("/proc/{pid}/task") catch _ { return false }
+  threads.any(thread => read_stat("/proc/{pid}/task/{thread}/stat")?.state == 'T')
+}
+
+fn state_of(pid: Pid, stat: Stat) -> State {
+  match stat.state {
+    'T' => :stopped
+    // A process shows as a zombie once its main thread has exited, even while other threads run.
+    'Z' if stat.threads > 1 => if has_stopped_thread(pid) { :stopped } else { :running }
+    'Z' | 'X' => :ended(none)
+    else => :running
+  }
+}
+
+pub fn sight(pid: Pid) -> Sighting? {
+  stat = try read_stat("/proc/{pid}/stat")
+  Sighting {
+    id: Id { pid, start_time: stat.start_time },
+    name: stat.name,
+    parent: stat.parent,
+    group: stat.group,
+    state: state_of(pid, stat),
+  }
+}
+
+fn list_pids() -> List<Pid> {
+  io.list_names("/proc").filter_map(name => Pid.of(try name.parse_digits(10)))
+}
+
+// Returns every process that can be read, by pid.
+pub fn scan() -> Map<Int, Sighting> {
+  var sightings = Map<Int, Sighting>()
+
+  // On a busy machine the first pass is slow. The second is quick, and finds what was born
+  // meanwhile, which would otherwise miss a signal that's sent right after this scan.
+  for _ in 0..2 {
+    for pid in list_pids() {
+      if not sightings.has(pid) and sight(pid) is some(sighting) { sightings[pid] = sighting }
+    }
+  }
+
+  sightings
+}

@@ -1,0 +1,56 @@
+import system { FakeDisk }
+
+with Fs, Disk, FileInfo, FileControl = FakeDisk.new()
+
+fn stat_line(name: [u8], state: Str, threads: Int = 1) -> List<u8> {
+  concat([
+    "70 (",
+    name,
+    ") {state} 60 50 40 0 -1 4194304 83 0 0 0 0 0 0 0 20 0 {threads} 0 999 1\n",
+  ])
+}
+
+test "a name can't disguise the fields after it" (name: List<u8>) {
+  for disguise in [name, concat([name, ") Z 1 1 (\n"])] {
+    expect parse_stat(stat_line(disguise, "S")) == Stat {
+      name: disguise.utf8_lossy(),
+      state: 'S',
+      parent: 60,
+      group: 50,
+      threads: 1,
+      start_time: 999,
+    }
+  }
+}
+
+test "a line that's cut short is refused" {
+  expect parse_stat(each("", "70 (sh", "70 (sh) S 60 50")) is none
+}
+
+test "a scan finds the processes, and passes over everything else" {
+  Fs.files["/proc/70/stat"] = stat_line("sh", "T")
+  Fs.files["/proc/71/status"] = []
+  Fs.files["/proc/1/stat"] = stat_line("init", "S")
+  Fs.files["/proc/uptime"] = []
+  expect scan().values() == [
+    Sighting {
+      id: Id { pid: 70, start_time: 999 },
+      name: "sh",
+      parent: 60,
+      group: 50,
+      state: :stopped,
+    },
+  ]
+}
+
+test "a zombie has ended only if its other threads have" {
+  Fs.files["/proc/70/stat"] = stat_line("java", "Z")
+  expect sight(70)?.state == :ended(none)
+
+  Fs.files["/proc/70/stat"] = stat_line("java", "Z", threads: 2)
+  Fs.files["/proc/70/task/71/stat"] = stat_line("java", "S", threads: 2)
+  expect sight(70)?.state == :running
+
+  Fs.files["/proc/70/task/71/stat"] = stat_line("java", "T", threads: 2)
+  expect sight(70)?.state == :stopped
+}
