@@ -13,3 +13,14 @@ pub type SignalNumber = Int where 1 <= it <= 64
 pub type State = running | stopped | ended(Status?)
 
 pub data Sighting { id: Id, name: Text, parent: Int, group: Int, state: State }
+
+// One look at the machine's processes.
+pub data Look {
+  at: Duration,                   // Like every time in a run, it counts from the command's start.
+  sightings: Map<Int, Sighting>,  // These are by pid.
+  hidden: Set<Int> = Set(),       // These tracked pids are in use, but couldn't be read.
+  command_status: Status? = none,
+  // Whether the kernel says that the wrapper has any child. As the wrapper adopts every orphan, no
+  // descendant is left without one, however quickly they come and go.
+  has_children: Bool,
+}

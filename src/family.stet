@@ -1,0 +1,84 @@
+// The family is the command, its descendants and the rest of its process group. This module follows
+// it from one look at the process table to the next.
+import ./member { Member }
+import ./process { Id, Look, Sighting }
+
+pub type Family {
+  wrapper: Int,
+  // The command comes first, and a parent before its children. Signals go out in this order, so
+  // that a shell is signaled before it can see its child die and start the next one.
+  pub members: List<Member>,
+  // How many descendants came and went during the command's normal work.
+  pub readonly finished_early: Int = 0,
+  has_children: Bool = true,
+}
+
+pub fn Family.new(wrapper: Int, command: Id, name: Str) -> Family {
+  Family { wrapper, members: [Member.new(command, name)] }
+}
+
+pub fn Family.command(self) -> read Member { @members[0] }
+
+pub fn Family.remaining_pids(self) -> List<Int> {
+  @members.filter_map(member => if member.remains() { member.id.pid } else { none })
+}
+
+pub fn Family.is_gone(self) -> Bool {
+  not @has_children and not @members.any(member => member.remains())
+}
+
+// Returns the processes in this look that belong to the family, with parents first.
+fn Family.find_relatives(self, look: Look) -> List<Id> {
+  var children = Map<Int, List<Id>>(), group = List<Id>()
+  own_group = @command().id.pid
+  for _, sighting in look.sightings {
+    children.get_or_insert(sighting.parent, []).push(sighting.id)
+    if sighting.group == own_group { group.push(sighting.id) }
+  }
+
+  var found = Set<Id>()
+  for member in @members {
+    if member.find_in(look) is not none { found.add(member.id) }
+  }
+
+  if children.get(@wrapper) is some(adopted) { found.extend(adopted) }
+
+  var relatives = found.keys(), next = 0
+  while relatives.get(next) is some(relative) {
+    next += 1
+
+    // A look isn't instant, so a parent's pid may have been reused during it. The new owner is
+    // younger than the old one's children.
+    var linked =
+      children.get(relative.pid)?.filter(id => id.start_time >= relative.start_time) else []
+
+    // The group's number can be reused too, so it only counts while a relative is in it.
+    if look.sightings[relative.pid].group == own_group { linked.append(replace(edit group, [])) }
+    for id in linked {
+      if found.add(id) { relatives.push(id) }
+    }
+  }
+
+  relatives
+}
+
+pub fn Family.observe(edit self, look: Look) {
+  known = Set.of(@members.map(member => member.id))
+  for id in @find_relatives(look) {
+    if not known.has(id) { @members.push(Member.new(id, look.sightings[id.pid].name)) }
+  }
+
+  home_group = @command().id.pid
+  for edit member in @members { member.observe(look, home_group) }
+  if look.command_status is some(status) { @members[0].note_end(look.at, status) }
+  @has_children = look.has_children
+}
+
+// Keeps only a count of the descendants that ended while the command ran, since a long build has
+// millions. A zombie stays until it's reaped, or the next look would take it for a newcomer.
+pub fn Family.forget_finished(edit self, look: Look) {
+  if not @command().remains() { return }
+  count = @members.size
+  @members.retain(member => member.remains() or member.find_in(look)?.state == :ended(none))
+  @finished_early += count - @members.size
+}

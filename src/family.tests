@@ -1,0 +1,99 @@
+import ./process { Pid, State }
+
+const wrapper = 10
+const command = 20
+
+fn seen(
+  pid: Pid,
+  parent: Int,
+  group: Int = command,
+  start_time: Int = 100,
+  state: State = :running,
+) -> Sighting {
+  Sighting { id: Id { pid, start_time }, name: "p{pid}", parent, group, state }
+}
+
+fn look_at(at: Duration, sightings: [Sighting]) -> Look {
+  Look {
+    at,
+    sightings: Map.of(sightings, sighting => (Int(sighting.id.pid), sighting)),
+    has_children: sightings.any(sighting => sighting.parent == wrapper),
+  }
+}
+
+fn family_of(sightings: [Sighting]) -> Family {
+  var family = Family.new(wrapper, Id { pid: command, start_time: 100 }, "make")
+  family.observe(look_at(1s, sightings))
+  family
+}
+
+test "descendants are found at any depth, with parents first, and strangers aren't" {
+  family = family_of([
+    seen(5, parent: 30),
+    seen(wrapper, parent: 2, group: 2),
+    seen(11, parent: 2, group: 2),
+    seen(command, parent: wrapper),
+    seen(30, parent: command),
+  ])
+  expect family.remaining_pids() == [command, 30, 5]
+}
+
+test "an orphan in a session of its own is found, though it was never seen with its parent" {
+  family = family_of([seen(command, parent: wrapper), seen(40, parent: wrapper, group: 40)])
+  expect family.members.map(member => member.left_group_at) == [none, some(1s)]
+}
+
+test "a process that joins the group is in the family" {
+  family = family_of([seen(command, parent: wrapper), seen(40, parent: 2), seen(41, 40, group: 41)])
+  expect family.remaining_pids() == [command, 40, 41]
+}
+
+test "a stranger that reuses a pid isn't a member, and nor are its children or its group" {
+  var family = family_of([seen(command, parent: wrapper)])
+  family.observe(look_at(2s, [
+    seen(command, parent: 2, start_time: 200),
+    seen(30, parent: command, start_time: 201),
+  ]))
+  expect family.is_gone() and family.members.size == 1
+}
+
+test "a descendant that reuses a pid is a new member" {
+  var family = family_of([seen(command, parent: wrapper), seen(30, parent: command)])
+  family.observe(look_at(2s, [seen(command, parent: wrapper), seen(30, command, start_time: 200)]))
+  expect family.members.map(member => member.remains()) == [true, false, true]
+}
+
+test "a process that's older than its supposed parent isn't its child" {
+  family = family_of([seen(command, parent: wrapper), seen(30, command, group: 3, start_time: 99)])
+  expect family.remaining_pids() == [command]
+}
+
+test "a member that can't be read hasn't ended" {
+  var family = family_of([seen(command, parent: wrapper)])
+  family.observe(Look { ..look_at(2s, []), hidden: Set.of([command]) })
+  expect family.remaining_pids() == [command]
+}
+
+test "the family isn't gone while the kernel knows of a child that the look missed" {
+  var family = family_of([seen(command, parent: wrapper)])
+  family.observe(Look { ..look_at(2s, []), command_status: :exited(0), has_children: true })
+  expect family.remaining_pids() == [] and not family.is_gone()
+}
+
+test "a zombie has ended when it's first seen, and gets its status when it's reaped" {
+  var family = family_of([seen(command, parent: wrapper), seen(30, command, state: :ended(none))])
+  family.observe(look_at(2s, [seen(30, parent: wrapper, state: :ended(:exited(3)))]))
+  family.observe(look_at(3s, []))
+  expect family.members[1].end == member.End { at: 1s, status: :exited(3) }
+}
+
+test "descendants that finish during the command's work are counted once, and forgotten" {
+  var family = family_of([seen(command, parent: wrapper), seen(30, command), seen(31, command)])
+  with_zombie = look_at(2s, [seen(command, wrapper), seen(31, command, state: :ended(none))])
+  for look in [with_zombie, with_zombie, look_at(3s, [seen(command, wrapper)])] {
+    family.observe(look)
+    family.forget_finished(look)
+  }
+
+  expect family.finished_early == 2 and family.members.size == 1
+}
