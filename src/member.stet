@@ -1,7 +1,17 @@
 // The history of one process that belongs to the command.
+import unix { SignalKind }
 import ./process { Id, Look, Sighting, Status }
 
 pub data End { at: Duration, status: Status? }
+
+// A step's signal, as it went to one process. Steps are numbered from 1.
+pub data Signal { step: Int, kind: SignalKind, at: Duration }
+
+pub type Fate =
+  | natural                 // It ended, and no signal from the ladder had a part in that.
+  | killed_by(step: Int)    // Its status shows that it died of this step's signal.
+  | ended_after(step: Int)  // It got this step's signal, and exited or left no status to go by.
+  | survived
 
 pub type Member {
   pub readonly id: Id,
@@ -9,6 +19,8 @@ pub type Member {
   pub readonly is_stopped: Bool = false,
   pub readonly left_group_at: Duration? = none,
   pub readonly end: End? = none,
+  pub received: List<Signal> = [],
+  pub refused: List<Signal> = [],  // The kernel wouldn't deliver these, as to a process under sudo.
 }
 
 pub fn Member.new(id: Id, name: Str) -> Member { Member { id, name } }
@@ -39,4 +51,50 @@ pub fn Member.observe(edit self, look: Look, home_group: Int) {
   @name = sighting.name
   @is_stopped = sighting.state is :stopped
   if sighting.group != home_group and @left_group_at is none { @left_group_at = look.at }
+}
+
+pub fn Member.fate(self) -> Fate {
+  claim (result is :survived) == (@end is none)
+  claim if @end is not none and @received.is_empty() { result is :natural }
+
+  // A step is only blamed if its signal reached the process.
+  claim if result is :ended_after(step) {
+    any signal in @received { signal.step == step }
+  }
+
+  claim if result is :killed_by(step) {
+    any signal in @received {
+      signal.step == step and @end?.status == :killed(signal.kind.number)
+    }
+  }
+
+  // A process that could act on a signal from the ladder never counts as a natural exit.
+  claim if result is :natural {
+    every signal in @received { signal.kind is :kill and @end?.status != :killed(9) }
+  }
+
+  end = @end else return :survived
+
+  // A process may block a signal or clean up slowly, and die of it after later steps have come.
+  if end.status is some(:killed(number))
+      and @received.last_where(signal => signal.kind.number == number) is some(fatal) {
+    return :killed_by(fatal.step)
+  }
+
+  // Any other status shows that the process was already exiting when KILL arrived.
+  latest = @received.last_where(signal => signal.kind is not :kill or end.status is none)
+    else return :natural
+  :ended_after(latest.step)
+}
+
+// Returns the status that it came to by itself, or none if the ladder had to deal with it.
+pub fn Member.own_status(self) -> Status? {
+  claim if @received.is_empty() and @refused.is_empty() { result == @end?.status }
+  claim if result is some(status) {
+    @end?.status == status
+      and @refused.is_empty()
+      and every signal in @received { signal.kind is :kill and status != :killed(9) }
+  }
+
+  if @fate() is :natural and @refused.is_empty() { @end?.status } else { none }
 }
