@@ -27,6 +27,10 @@ pub fn Member.new(id: Id, name: Str) -> Member { Member { id, name } }
 
 pub fn Member.remains(self) -> Bool { @end is none }
 
+pub fn Member.has_had(self, step: Int) -> Bool {
+  @received.last()?.step == step or @refused.last()?.step == step
+}
+
 // A status can come later than the end, when a zombie is orphaned and the wrapper reaps it.
 pub fn Member.note_end(edit self, at: Duration, status: Status?) {
   @is_stopped = false

@@ -1,0 +1,17 @@
+// All that supervising a command needs from the operating system.
+import unix { SignalKind }
+import ./process { Id, Look }
+
+pub port Host {
+  // The time since the command started, on a clock that never goes backward.
+  now() -> Duration
+
+  // Reads the process table, and reaps the wrapper's children that have ended.
+  look(tracked_pids: [Int]) -> Look
+
+  // Returns :gone, and sends nothing, unless a live process has both this pid and this start time.
+  signal(target: Id, kind: SignalKind) -> delivered | gone | refused
+
+  // It may return early, as it does when the command ends.
+  pause(longest: Duration)
+}

@@ -1,0 +1,87 @@
+// Watches a command until its deadline, and then climbs the ladder while any of its family remains.
+import ./family { Family }
+import ./host { Host }
+import ./ladder { Ladder, Step }
+import ./member { Member, Signal }
+
+const interval_before_deadline = 100ms
+const interval_during_grace = 10ms
+
+// A large process takes a while to die, and shouldn't be reported as having survived KILL.
+const least_wait_after_kill = 5s
+
+pub data TakenStep { number: Int, step: Step, at: Duration }
+pub data Outcome { family: Family, steps: List<TakenStep>, ended_at: Duration }
+
+// Pauses until the next look is due. A slow look lengthens the interval, so that watching takes
+// at most a tenth of a core on a machine with many processes.
+fn pause(look_began: Duration, interval: Duration, until: Duration) {
+  now = Host.now()
+  if now < until {
+    Host.pause(min(max(interval, (now - look_began) * 9), until - now))
+  }
+}
+
+// Returns false if the family was gone in time.
+fn wait_for_deadline(edit family: Family, deadline: Duration) -> Bool {
+  loop {
+    now = Host.now()
+    look = Host.look(family.remaining_pids())
+    family.observe(look)
+    family.forget_finished(look)
+    if family.is_gone() { return false }
+    if now >= deadline { return true }
+    pause(now, interval_before_deadline, deadline)
+  }
+}
+
+// Gives the signal to a member that remains, unless it has had this step already.
+fn send(edit member: Member, signal: Signal) {
+  if not member.remains() or member.has_had(signal.step) { return }
+  match Host.signal(member.id, signal.kind) {
+    :delivered => member.received.push(signal)
+    :refused => member.refused.push(signal)
+    :gone => {}  // It ended since the last look, so this signal had no part in that.
+  }
+}
+
+// Returns the time at which the step's grace period begins, which is after its last signal.
+fn send_step(edit family: Family, number: Int, step: Step) -> Duration {
+  signal = Signal { step: number, kind: step.signal, at: Host.now() }
+  for edit member in family.members { send(edit member, signal) }
+  Host.now()
+}
+
+// Returns false if the family was gone before the grace period ran out.
+fn wait_out_grace(edit family: Family, number: Int, step: Step, began: Duration) -> Bool {
+  is_kill = step.signal is :kill
+  until = began + if is_kill { max(step.grace, least_wait_after_kill) } else { step.grace }
+  loop {
+    now = Host.now()
+    family.observe(Host.look(family.remaining_pids()))
+    if family.is_gone() { return false }
+
+    // A newcomer may be doing the cleanup, so only KILL is passed on to it.
+    if is_kill {
+      signal = Signal { step: number, kind: :kill, at: Host.now() }
+      for edit member in family.members { send(edit member, signal) }
+    }
+
+    if now >= until { return true }
+    pause(now, interval_during_grace, until)
+  }
+}
+
+pub fn run(take family: Family, deadline: Duration, ladder: Ladder) -> Outcome {
+  var steps = List<TakenStep>()
+  if wait_for_deadline(edit family, deadline) {
+    for index, step in ladder {
+      number = index + 1
+      steps.push(TakenStep { number, step, at: Host.now() })
+      began = send_step(edit family, number, step)
+      if not wait_out_grace(edit family, number, step, began) { break }
+    }
+  }
+
+  Outcome { family, steps, ended_at: Host.now() }
+}
