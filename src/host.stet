@@ -7,11 +7,11 @@ pub port Host {
   now() -> Duration
 
   // Reads the process table, and reaps the wrapper's children that have ended.
-  look(tracked_pids: [Int]) -> Look
+  look(tracked_pids: [Int]) within forever -> Look
 
   // Returns :gone, and sends nothing, unless a live process has both this pid and this start time.
   signal(target: Id, kind: SignalKind) -> delivered | gone | refused
 
   // It may return early, as it does when the command ends.
-  pause(longest: Duration)
+  pause(longest: Duration) within forever -> woke
 }

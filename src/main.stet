@@ -1,20 +1,66 @@
 import cli
+import exec
 import io
+import sockets { SignalQueue }
 import system
-import ./ladder
+import ./host { Host }
+import ./ladder { Ladder }
+import ./linux { StartError }
+import ./supervise
 
-// Checks a ladder of signals.
+// These are the codes of timeout(1) and the shell.
+const wrapper_failed: u8 = 125
+const not_runnable: u8 = 126
+const not_found: u8 = 127
+
+type Deadline = Duration where it > 0s, "has to be more than zero"
+
+// Runs a command. If it or any of its descendants is still there at the deadline, such as 90s or
+// 10m, stops them through a ladder of signals.
 data Options {
   ladder: Text = "TERM:10s,KILL",  // the signals to send, each with its grace period
+  deadline: Deadline,
+  command: cli.Rest,
 }
 
-Options is cli.Cli { ladder as "-l --ladder STEPS" }
+Options is cli.Cli {
+  ladder as "-l --ladder STEPS"
+  deadline as "DEADLINE"
+  command as "COMMAND"
+}
+
+fn complain(exit_code: u8, message: Str) -> u8 {
+  io.report(exit_code, "escalate: {system.unquoted_line(message)}")
+}
+
+fn explain(error: StartError, program: Str) -> u8 {
+  match error {
+    :not_found => complain(not_found, "{program}: command not found")
+    :not_runnable => complain(not_runnable, "{program}: can't be run")
+    :cannot_start(cause) => complain(wrapper_failed, "{program}: couldn't start: {cause}")
+    :cannot_watch => complain(wrapper_failed, "{program}: can't be watched through /proc")
+  }
+}
+
+fn run(options: Options, steps: Ladder, signals: SignalQueue) -> u8 {
+  words = options.command.texts()
+  program_at = if words.first() == "--" { 1 } else { 0 }
+  program = words.get(program_at) else return complain(wrapper_failed, "a command is needed")
+  command = exec.any_program(program, words[program_at + 1..])
+  (kernel, family) = linux.start(command, signals) catch e { return explain(e, program) }
+
+  outcome = with Host = kernel { supervise.run(family, options.deadline, steps) }
+  outcome.exit_code()
+}
 
 fn main() -> u8 {
-  options = cli.read<Options>("escalate") catch e { return cli.report(e) }
-  _ = ladder.parse(options.ladder) catch e {
-    return io.report(125, "escalate: --ladder: {system.unquoted_line(e.message())}")
+  options = cli.read<Options>("escalate") catch e {
+    return if cli.report(e) == 0 { 0 } else { wrapper_failed }
   }
 
-  0
+  steps = ladder.parse(options.ladder) catch e {
+    return complain(wrapper_failed, "--ladder: {e.message()}")
+  }
+
+  sockets.receive_signals([:chld], signals => run(options, steps, signals))
 }

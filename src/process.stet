@@ -9,6 +9,14 @@ pub data Id { pid: Pid, start_time: Int }
 pub type Status = exited(code: u8) | killed(signal_number: SignalNumber)
 pub type SignalNumber = Int where 1 <= it <= 64
 
+// Returns the status as a shell shows it.
+pub fn Status.exit_code(self) -> u8 {
+  match self {
+    :exited(code) => code
+    :killed(number) => u8(128 + number)
+  }
+}
+
 // Only a process's parent learns its status.
 pub type State = running | stopped | ended(Status?)
 

@@ -1,5 +1,6 @@
 // Reads the process table from /proc.
 import io
+import unix { Process }
 import ./process { Id, Pid, Sighting, State }
 
 // The fields of /proc/PID/stat that matter here. proc(5) lists them all.
@@ -51,6 +52,12 @@ pub fn sight(pid: Pid) -> Sighting? {
     group: stat.group,
     state: state_of(pid, stat),
   }
+}
+
+// Returns false if /proc is missing, or is that of another pid namespace.
+pub fn shows_this_process() -> Bool {
+  line = io.read("/proc/self/stat") catch _ { return false }
+  line.starts_with("{Process.pid()} (")
 }
 
 fn list_pids() -> List<Pid> {

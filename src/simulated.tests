@@ -80,7 +80,7 @@ pub Kernel is Host {
     @clock
   }
 
-  fn look(edit self, _tracked_pids: [Int]) -> Look {
+  fn look(edit self, _tracked_pids: [Int]) -> Host.look {
     var look = Look { at: @clock, sightings: Map(), has_children: false }
     for index in 0..@actors.size {
       if @actors[index].plan.born_at > @clock { continue }
@@ -97,7 +97,7 @@ pub Kernel is Host {
 
     if @actors[0].is_reaped { look.command_status = @actors[0].status }
     @clock += 1ms  // So a look is out of date by the time that it's used.
-    look
+    :ok(look)
   }
 
   fn signal(edit self, target: Id, kind: SignalKind) -> Host.signal {
@@ -111,7 +111,10 @@ pub Kernel is Host {
     :delivered
   }
 
-  fn pause(edit self, longest: Duration) { @clock += longest }
+  fn pause(edit self, longest: Duration) -> Host.pause {
+    @clock += longest
+    :woke
+  }
 }
 
 pub fn Kernel.supervise(edit self, deadline: Duration, steps: Str) -> Outcome {

@@ -3,6 +3,9 @@ import ./family { Family }
 import ./host { Host }
 import ./ladder { Ladder, Step }
 import ./member { Member, Signal }
+import ./process { Look }
+
+const timed_out_code: u8 = 124  // This is what timeout(1) uses.
 
 const interval_before_deadline = 100ms
 const interval_during_grace = 10ms
@@ -13,12 +16,21 @@ const least_wait_after_kill = 5s
 pub data TakenStep { number: Int, step: Step, at: Duration }
 pub data Outcome { family: Family, steps: List<TakenStep>, ended_at: Duration }
 
+pub fn Outcome.exit_code(self) -> u8 {
+  @family.command().own_status()?.exit_code() else timed_out_code
+}
+
+fn take_look(family: Family) -> Look {
+  :ok(look) = Host.look(family.remaining_pids()) else panic("nothing cancels a run")
+  look
+}
+
 // Pauses until the next look is due. A slow look lengthens the interval, so that watching takes
 // at most a tenth of a core on a machine with many processes.
 fn pause(look_began: Duration, interval: Duration, until: Duration) {
   now = Host.now()
   if now < until {
-    Host.pause(min(max(interval, (now - look_began) * 9), until - now))
+    _ = Host.pause(min(max(interval, (now - look_began) * 9), until - now))
   }
 }
 
@@ -26,7 +38,7 @@ fn pause(look_began: Duration, interval: Duration, until: Duration) {
 fn wait_for_deadline(edit family: Family, deadline: Duration) -> Bool {
   loop {
     now = Host.now()
-    look = Host.look(family.remaining_pids())
+    look = take_look(family)
     family.observe(look)
     family.forget_finished(look)
     if family.is_gone() { return false }
@@ -58,7 +70,7 @@ fn wait_out_grace(edit family: Family, number: Int, step: Step, began: Duration)
   until = began + if is_kill { max(step.grace, least_wait_after_kill) } else { step.grace }
   loop {
     now = Host.now()
-    family.observe(Host.look(family.remaining_pids()))
+    family.observe(take_look(family))
     if family.is_gone() { return false }
 
     // A newcomer may be doing the cleanup, so only KILL is passed on to it.

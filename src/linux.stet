@@ -1,0 +1,114 @@
+// Starts the command, and provides Host from the real kernel.
+import exec { ChildId, Exec }
+import sockets { SignalQueue }
+import system { FsError }
+import unix { Process, ProcessControl, SignalKind }
+import ./family { Family }
+import ./host { Host }
+import ./process { Id, Look, Pid, Status }
+import ./procfs
+
+pub type StartError = not_found | not_runnable | cannot_start(FsError) | cannot_watch
+
+// Orphans may end as fast as they're reaped, and that mustn't hold up the ladder.
+const most_reaped_unseen = 1000
+
+pub type Linux { child: ChildId, signals: read SignalQueue, started: MonotonicTime }
+
+// Starts the command in a process group of its own, with the wrapper's streams and variables.
+pub fn start(command: Command, signals: SignalQueue) -> (Linux, Family) {
+  if not procfs.shows_this_process() or Exec.adopt_orphans() is not :done {
+    fail StartError.cannot_watch
+  }
+
+  options = exec.Start {
+    input: :inherit,
+    output: :inherit,
+    error: :inherit,
+    passes_inherited_fds: true,
+    group: :new_group,
+  }
+
+  // A child that isn't detached is killed when the wrapper ends, even if the ladder has no KILL.
+  child = match exec.start_detached(command, options) {
+    :started(started) => started
+    :failed(:missing) => fail StartError.not_found
+    :not_runnable | :failed(:denied | :is_folder) => fail StartError.not_runnable
+    :failed(cause) => fail StartError.cannot_start(cause)
+  }
+
+  started = Clock.monotonic()
+
+  // The child hasn't been reaped, so its pid can't have been reused.
+  first = procfs.sight(Pid(Exec.pid(child))) else {
+    _ = Exec.signal(child, :kill, group: true)
+    fail StartError.cannot_watch
+  }
+
+  (Linux { child, signals, started }, Family.new(Process.pid(), first.id, first.name))
+}
+
+// Reaps the orphans that have ended, and puts their statuses in the look.
+fn reap_orphans(edit look: Look) {
+  for _ in 0..look.sightings.size + most_reaped_unseen {
+    (pid, status) = match Exec.reap() {
+      :exited(pid, code) => (pid, Status.exited(u8(code)))
+      :killed(pid, number) => (pid, Status.killed(number))
+      :none_exited | :busy | :failed(_) => return  // The next look tries again.
+    }
+
+    if edit look.sightings.get(pid) is some(sighting) { sighting.state = :ended(status) }
+  }
+}
+
+// An error counts as a yes, so that a run never ends on a guess.
+fn has_orphans() -> Bool {
+  Exec.adopted() is not :ok([]) or Exec.unreaped() is not :ok([])
+}
+
+// Returns the command's status just once, after it has ended.
+fn Linux.reap_command(self) -> Status? {
+  if not Exec.has_ended(@child) { return none }
+  match exec.wait_for_end(@child) {
+    :exited(code) => :exited(u8(code))
+    :killed(number) => :killed(number)
+    :gone => none
+    :timed_out => panic("the wait for a child that has ended is instant")
+  }
+}
+
+pub Linux is Host {
+  fn now(self) -> Duration { Clock.monotonic() - @started }
+
+  fn look(self, tracked_pids: [Int]) -> Host.look {
+    // If /proc can't be listed, as when memory is short, the tracked processes count as hidden.
+    // They can still be signaled.
+    sightings = procfs.scan() catch _ { Map() }
+    hidden = tracked_pids.filter(pid => not sightings.has(pid) and Process.is_alive(pid))
+    var look = Look { at: 0s, sightings, hidden: Set.of(hidden), has_children: true }
+    reap_orphans(edit look)
+    look.has_children = not Exec.has_ended(@child) or has_orphans()
+    look.command_status = @reap_command()
+    look.at = Clock.monotonic() - @started
+    :ok(look)
+  }
+
+  fn signal(self, target: Id, kind: SignalKind) -> Host.signal {
+    match ProcessControl.signal_exact(target.pid, target.start_time, kind) {
+      :done => :delivered
+      :failed(:missing) => :gone
+      :failed(_) => :refused
+    }
+  }
+
+  fn pause(self, longest: Duration) -> Host.pause {
+    until = Clock.monotonic() + longest
+
+    // While the command runs, its orphans can wait for the next regular look.
+    while @signals.next(wait: until - Clock.monotonic()) is not none {
+      if Exec.has_ended(@child) or Clock.monotonic() >= until { break }
+    }
+
+    :woke
+  }
+}
