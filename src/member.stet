@@ -21,6 +21,7 @@ pub type Member {
   pub readonly end: End? = none,
   pub received: List<Signal> = [],
   pub refused: List<Signal> = [],  // The kernel wouldn't deliver these, as to a process under sudo.
+  pub wakes: List<Signal> = [],
 }
 
 pub fn Member.new(id: Id, name: Str) -> Member { Member { id, name } }

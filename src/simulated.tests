@@ -18,13 +18,22 @@ pub data Plan {
   name: Text = "sh",
   born_at: Duration = 0s,
   exits_at: Duration = forever,
+  stops_at: Duration = forever,
   code: u8 = 0,
   reaction: Reaction = :dies,
   leaves_group: Bool = false,
 }
 
 pub data Call { at: Duration, pid: Int, kind: SignalKind }
-pub data Actor { plan: Plan, ends_at: Duration, status: Status, is_reaped: Bool = false }
+
+pub data Actor {
+  plan: Plan,
+  ends_at: Duration,
+  status: Status,
+  pending: SignalKind? = none,
+  is_woken: Bool = false,
+  is_reaped: Bool = false,
+}
 
 pub data Kernel {
   actors: List<Actor>,
@@ -47,7 +56,22 @@ fn Actor.end(edit self, at: Duration, status: Status) {
   }
 }
 
+pub fn Actor.is_stopped(self, at: Duration) -> Bool {
+  @is_alive(at) and at >= @plan.stops_at and not @is_woken
+}
+
 fn Actor.receive(edit self, kind: SignalKind, at: Duration) {
+  if kind is :cont {
+    @is_woken = true
+    if @pending.take() is some(pending) { @receive(pending, at) }
+    return
+  }
+
+  if kind is not :kill and @is_stopped(at) {
+    @pending = kind
+    return
+  }
+
   if kind is :kill or @plan.reaction is :dies { return @end(at, :killed(kind.number)) }
   if @plan.reaction is :cleans_up(time) { @end(at + time, :exited(@plan.code)) }
 }
@@ -64,7 +88,8 @@ fn Kernel.sight(self, index: Int) -> Sighting {
     return Sighting { id, name: "stranger", parent: 1, group: pid, state: :running }
   }
 
-  state: State = if actor.is_alive(@clock) { :running } else { :ended(actor.status) }
+  var state: State = if actor.is_alive(@clock) { :running } else { :ended(actor.status) }
+  if actor.is_stopped(@clock) { state = :stopped }
   Sighting {
     id: Id { pid, start_time: 1 },
     name: actor.plan.name,

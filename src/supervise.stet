@@ -57,10 +57,24 @@ fn send(edit member: Member, signal: Signal) {
   }
 }
 
+// A stopped process can't act on any signal but KILL. One that keeps stopping, as it does if it
+// reads the terminal from the background, is woken each time, but that's noted once for each step.
+fn wake_stopped(edit family: Family, number: Int) {
+  wake = Signal { step: number, kind: :cont, at: Host.now() }
+  for edit member in family.members {
+    if member.is_stopped and Host.signal(member.id, :cont) is :delivered {
+      if member.wakes.last()?.step != number { member.wakes.push(wake) }
+    }
+  }
+}
+
 // Returns the time at which the step's grace period begins, which is after its last signal.
 fn send_step(edit family: Family, number: Int, step: Step) -> Duration {
   signal = Signal { step: number, kind: step.signal, at: Host.now() }
   for edit member in family.members { send(edit member, signal) }
+
+  // The signal goes first, so that a woken process finds it before it does any more work.
+  if step.signal is not :kill { wake_stopped(edit family, number) }
   Host.now()
 }
 
@@ -77,6 +91,8 @@ fn wait_out_grace(edit family: Family, number: Int, step: Step, began: Duration)
     if is_kill {
       signal = Signal { step: number, kind: :kill, at: Host.now() }
       for edit member in family.members { send(edit member, signal) }
+    } else {
+      wake_stopped(edit family, number)
     }
 
     if now >= until { return true }

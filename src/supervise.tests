@@ -54,3 +54,21 @@ test "KILL goes to newcomers, and a process that can't be signaled survives" {
   expect fates(outcome) == [:survived, :killed_by(1)]
   expect outcome.family.command().refused.size == 1 and outcome.ended_at >= 6s
 }
+
+test "a stopped process is woken after its signal, and not before the deadline" {
+  var kernel = Kernel.new([Plan { stops_at: 0s, reaction: :cleans_up(500ms) }])
+  expect fates(kernel.supervise(1s, "TERM:1s,KILL")) == [:ended_after(1)]
+  expect kernel.signals() == [(20, :term), (20, :cont)]
+}
+
+test "a process that stops during its grace period is woken too" {
+  var kernel = Kernel.new([Plan { stops_at: 1.5s, reaction: :ignores }])
+  _ = kernel.supervise(1s, "TERM:1s,KILL")
+  expect kernel.signals() == [(20, :term), (20, :cont), (20, :kill)]
+}
+
+test "KILL wakes nobody" {
+  var kernel = Kernel.new([Plan { stops_at: 0s }])
+  expect fates(kernel.supervise(1s, "KILL")) == [:killed_by(1)]
+  expect kernel.signals() == [(20, :kill)]
+}

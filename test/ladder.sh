@@ -29,3 +29,10 @@ expect_exit 124 "$PROGRAM" --ladder TERM:100ms 1s sh -c 'trap "" TERM; echo $$ >
 sleep 0.2
 grep -q '^State:.S' "/proc/$(cat left)/status" || fail "it was killed, though the ladder has no KILL"
 kill -KILL "$(cat left)"
+
+# A stopped command is woken so that it can clean up, even if it stops again.
+expect_exit 124 "$PROGRAM" --ladder TERM:20s,KILL 1s sh -c '
+  trap "kill -STOP $$; echo cleaned; exit" TERM
+  kill -STOP $$
+  sleep 60'
+expect_match out cleaned
