@@ -1,6 +1,6 @@
 import unix { SignalKind }
 import ./member { Fate }
-import ./simulated { Kernel, Plan }
+import ./simulated { Kernel, Plan, Reaction }
 
 fn fates(outcome: Outcome) -> List<Fate> { outcome.family.members.map(member => member.fate()) }
 
@@ -71,4 +71,101 @@ test "KILL wakes nobody" {
   var kernel = Kernel.new([Plan { stops_at: 0s }])
   expect fates(kernel.supervise(1s, "KILL")) == [:killed_by(1)]
   expect kernel.signals() == [(20, :kill)]
+}
+
+// Generated times lie on a coarse grid, or just off it, so that events often race with a step.
+data Time { quarters: Quarters, is_just_after: Bool }
+type Quarters = Int where 0 <= it <= 12
+
+fn Time.duration(self) -> Duration {
+  250ms * @quarters + if @is_just_after { 600us } else { 0s }
+}
+
+type Temper = dies | ignores | cleans_up(Time) | is_protected
+data Life { born: Time?, exits: Time?, stops: Time?, temper: Temper, code: u8, leaves_group: Bool }
+type Lives = List<Life> where 1 <= it.size <= 5
+
+// Each step has a signal of its own, so that the kernel's record shows which step sent it.
+const polite_signals: [SignalKind; 3] = [:int, :hup, :term]
+type Graces = List<Time> where 1 <= it.size <= 3
+
+fn Life.plan(self, is_command: Bool) -> Plan {
+  born_at = if is_command { 0s } else { @born?.duration() else 0s }
+  reaction: Reaction = match @temper {
+    :dies => :dies
+    :ignores => :ignores
+    :cleans_up(time) => :cleans_up(time.duration())
+    :is_protected => :is_protected
+  }
+
+  Plan {
+    born_at,
+    exits_at: born_at + (@exits?.duration() else forever),
+    stops_at: @stops?.duration() else forever,
+    code: @code,
+    reaction,
+    leaves_group: @leaves_group,
+  }
+}
+
+test "every rule holds, by the kernel's own record" (lives: Lives, graces: Graces, kills: Bool) {
+  var steps = List<Step>(), plans = List<Plan>()
+  for index, grace in graces {
+    steps.push(Step { signal: polite_signals[index], grace: grace.duration() })
+  }
+
+  if kills { steps.push(Step { signal: :kill, grace: 0s }) }
+  for index, life in lives { plans.push(life.plan(index == 0)) }
+  var kernel = Kernel.new(plans)
+  written = steps.map(step => "{step.signal.name}:{step.grace.micros()}us").join(",")
+  outcome = kernel.supervise(1s, written)
+
+  expect not kernel.has_hit_stranger
+  expect kernel.delivered.all(call => call.at >= 1s)
+
+  // Each signal comes at least the grace periods between them after any of an earlier step.
+  sent = kernel.delivered.filter_map(call => {
+    (try steps.find_where(step => step.signal == call.kind), call.at)
+  })
+
+  for (earlier, earlier_at) in sent {
+    for (later, later_at) in sent {
+      if earlier < later {
+        expect (later_at - earlier_at).micros()
+          >= steps[earlier..later].sum(step => step.grace.micros())
+      }
+    }
+  }
+
+  for index, actor in kernel.actors {
+    pid = simulated.command + index
+    got = kernel.delivered.filter(call => call.pid == pid and call.kind != :cont)
+    is_protected = actor.plan.reaction is :is_protected
+
+    // One that was there from the start gets each step once, in order, for as long as it lives.
+    if actor.plan.born_at == 0s and not is_protected {
+      expect got.map(call => call.kind) == steps.first_items(got.size).map(step => step.signal)
+      if actor.is_alive(outcome.ended_at) {
+        expect got.size == steps.size and not kills
+        expect outcome.ended_at - got[got.size - 1].at >= steps[steps.size - 1].grace
+      }
+
+      if actor.plan.stops_at < 1s and got.size > 0 { expect actor.is_woken }
+    }
+
+    if outcome.family.members.first_where(member => member.id.pid == pid) is some(member) {
+      match member.fate() {
+        :natural => expect got.is_empty() and not actor.is_alive(outcome.ended_at)
+        :killed_by(step) => expect actor.status == :killed(steps[step - 1].signal.number)
+        :ended_after(step) => expect got.last()?.kind == steps[step - 1].signal
+        :survived => expect outcome.steps.size == steps.size
+      }
+    } else {
+      expect got.is_empty()
+    }
+  }
+
+  first = kernel.actors[0]
+  if first.plan.exits_at <= 1s { expect outcome.exit_code() == first.plan.code }
+  if first.plan.exits_at > 1.01s { expect outcome.exit_code() == 124 }
 }
