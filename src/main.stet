@@ -6,6 +6,8 @@ import system
 import ./host { Host }
 import ./ladder { Ladder }
 import ./linux { StartError }
+import ./report { Report }
+import ./report_text
 import ./supervise
 
 // These are the codes of timeout(1) and the shell.
@@ -19,12 +21,14 @@ type Deadline = Duration where it > 0s, "has to be more than zero"
 // 10m, stops them through a ladder of signals.
 data Options {
   ladder: Text = "TERM:10s,KILL",  // the signals to send, each with its grace period
+  quiet: Bool,                     // print no report if nothing had to be signaled
   deadline: Deadline,
   command: cli.Rest,
 }
 
 Options is cli.Cli {
   ladder as "-l --ladder STEPS"
+  quiet as "-q --quiet"
   deadline as "DEADLINE"
   command as "COMMAND"
 }
@@ -50,7 +54,12 @@ fn run(options: Options, steps: Ladder, signals: SignalQueue) -> u8 {
   (kernel, family) = linux.start(command, signals) catch e { return explain(e, program) }
 
   outcome = with Host = kernel { supervise.run(family, options.deadline, steps) }
-  outcome.exit_code()
+  report = Report.of(outcome, options.deadline)
+  if not (options.quiet and report.steps.is_empty()) {
+    io.print_error(report_text.render(report).trim_end())
+  }
+
+  report.exit_code
 }
 
 fn main() -> u8 {

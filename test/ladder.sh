@@ -22,6 +22,9 @@ expect_exit 124 "$PROGRAM" --ladder TERM:1s,KILL 1s sh -c '
   (trap "" TERM; setsid sleep 60 & echo $! > daemon)
   sleep 60'
 expect_gone daemon
+expect_match err '^escalate: forced: the command was killed by step 1 \(TERM\)$'
+expect_match err "sleep\[$(cat daemon)\] left the process group"
+expect_match err "$(cat daemon) +sleep +forced +was killed by step 2 \(KILL\)"
 [ "$took_ms" -ge 2000 ] || fail "the daemon's grace period was cut short: $took_ms ms"
 
 # A ladder with no KILL leaves a stubborn command running.
@@ -29,6 +32,7 @@ expect_exit 124 "$PROGRAM" --ladder TERM:100ms 1s sh -c 'trap "" TERM; echo $$ >
 sleep 0.2
 grep -q '^State:.S' "/proc/$(cat left)/status" || fail "it was killed, though the ladder has no KILL"
 kill -KILL "$(cat left)"
+expect_match err '1 process outlasted the ladder'
 
 # A stopped command is woken so that it can clean up, even if it stops again.
 expect_exit 124 "$PROGRAM" --ladder TERM:20s,KILL 1s sh -c '

@@ -4,6 +4,9 @@ set -eu
 . "$(dirname "$0")/helpers.sh"
 
 expect_exit 0 "$PROGRAM" 1m true
+expect_match err '^escalate: natural: the command exited with 0$'
+expect_exit 0 "$PROGRAM" --quiet 1m true
+[ ! -s err ] || fail "--quiet printed: $(cat err)"
 expect_exit 3 "$PROGRAM" 1m -- sh -c 'exit 3'
 expect_exit 137 "$PROGRAM" 1m sh -c 'kill -KILL $$'
 [ "$took_ms" -lt 30000 ] || fail "it waited for the deadline"
@@ -16,8 +19,9 @@ expect_exit 0 "$PROGRAM" 1m printf '[%s]' --ladder '' 'a b' "$(printf '\377')" -
 printf '[--ladder][][a b][\377][--][--help]' | cmp - out
 
 # It keeps its status when what it left behind has to be stopped.
-expect_exit 3 "$PROGRAM" 2s sh -c 'sleep 60 & echo $! > leftover; exit 3'
+expect_exit 3 "$PROGRAM" --quiet 2s sh -c 'sleep 60 & echo $! > leftover; exit 3'
 expect_gone leftover
+expect_match err "$(cat leftover) +sleep +forced"
 
 expect_exit 127 "$PROGRAM" 1m no-such-command
 expect_match err 'no-such-command: command not found'

@@ -1,0 +1,128 @@
+// Turns a finished run into what its report says: a timeline, and how each process ended.
+import time { Seconds }
+import unix { SignalKind }
+import ./ladder { signal_name }
+import ./member { Member }
+import ./process { Status }
+import ./supervise { Outcome }
+
+pub type Ending = natural | forced | survived
+
+// `status` is none unless the wrapper was the process's parent when it ended.
+pub data Entry {
+  pid: Int,
+  name: Text,
+  ending: Ending,
+  step: Int?,
+  was_killed_by_step: Bool,
+  status: Status?,
+  left_group: Bool,
+  refused_signal: Bool,
+}
+
+pub data Rung { step: Int, signal: Text, grace: Seconds }
+pub data Subject { pid: Int, name: Text }
+pub data Sent { pid: Int, name: Text, step: Int, signal: Text }
+pub data Ended { pid: Int, name: Text, status: Status? }
+
+pub type Happening =
+  | started(Subject)
+  | left_group(Subject)
+  | deadline
+  | step(Rung)
+  | signaled(Sent)
+  | refused(Sent)
+  | woken(Subject)
+  | ended(Ended)
+  | finished
+
+pub data Event { at: Seconds, what: Happening }
+
+pub data Report {
+  exit_code: u8,
+  steps: List<Rung>,       // These are the steps that were taken.
+  processes: List<Entry>,  // The command comes first.
+  finished_early: Int,
+  has_unseen_survivors: Bool,
+  timeline: List<Event>,
+}
+
+pub fn signal_name_of(number: Int) -> Text {
+  if SignalKind.of_number(number) is some(kind) { signal_name(kind) } else { "signal {number}" }
+}
+
+fn entry_of(member: Member) -> Entry {
+  fate = member.fate()
+  Entry {
+    pid: member.id.pid,
+    name: member.name,
+    ending: match fate {
+      :natural => :natural
+      :killed_by(_) | :ended_after(_) => :forced
+      :survived => :survived
+    },
+    step: if fate is :killed_by(step) | :ended_after(step) { step } else { none },
+    was_killed_by_step: fate is :killed_by(_),
+    status: member.end?.status,
+    left_group: member.left_group_at is not none,
+    refused_signal: not member.refused.is_empty(),
+  }
+}
+
+fn events_of(member: Member) -> List<Event> {
+  var events = List<Event>()
+  pid = Int(member.id.pid)
+  name = member.name
+  if member.left_group_at is some(at) {
+    events.push(Event { at, what: :left_group(Subject { pid, name }) })
+  }
+
+  for signal in member.received {
+    sent = Sent { pid, name, step: signal.step, signal: signal_name(signal.kind) }
+    events.push(Event { at: signal.at, what: :signaled(sent) })
+  }
+
+  for signal in member.refused {
+    sent = Sent { pid, name, step: signal.step, signal: signal_name(signal.kind) }
+    events.push(Event { at: signal.at, what: :refused(sent) })
+  }
+
+  for wake in member.wakes {
+    events.push(Event { at: wake.at, what: :woken(Subject { pid, name }) })
+  }
+
+  if member.end is some(end) {
+    events.push(Event { at: end.at, what: :ended(Ended { pid, name, status: end.status }) })
+  }
+
+  events
+}
+
+pub fn Report.of(outcome: Outcome, deadline: Duration) -> Report {
+  family = outcome.family
+  command = Subject { pid: family.command().id.pid, name: family.command().name }
+  var timeline: List<Event> = [Event { at: 0s, what: :started(command) }], steps = List<Rung>()
+  if not outcome.steps.is_empty() { timeline.push(Event { at: deadline, what: :deadline }) }
+  for taken in outcome.steps {
+    rung = Rung {
+      step: taken.number,
+      signal: signal_name(taken.step.signal),
+      grace: taken.step.grace,
+    }
+
+    steps.push(rung)
+    timeline.push(Event { at: taken.at, what: :step(rung) })
+  }
+
+  for member in family.members { timeline.append(events_of(member)) }
+  timeline.push(Event { at: outcome.ended_at, what: :finished })
+  timeline.sort_by_int(event => event.at.micros())
+  Report {
+    exit_code: outcome.exit_code(),
+    steps,
+    processes: family.members.map(entry_of),
+    finished_early: family.finished_early,
+    has_unseen_survivors: not family.is_gone() and family.remaining_pids().is_empty(),
+    timeline,
+  }
+}
