@@ -3,6 +3,7 @@ import exec
 import io
 import sockets { SignalQueue }
 import system
+import unix { Stderr }
 import ./host { Host }
 import ./ladder { Ladder }
 import ./linux { StartError }
@@ -21,13 +22,16 @@ type Deadline = Duration where it > 0s, "has to be more than zero"
 // 10m, stops them through a ladder of signals.
 data Options {
   ladder: Text = "TERM:10s,KILL",  // the signals to send, each with its grace period
-  quiet: Bool,                     // print no report if nothing had to be signaled
+  report: cli.File?,  // write the report here, and not to standard error
+  json: Bool,  // write the report as JSON
+  quiet: Bool,  // print no report to standard error if nothing had to be signaled
   deadline: Deadline,
   command: cli.Rest,
 }
 
 Options is cli.Cli {
   ladder as "-l --ladder STEPS"
+  report as "-r --report FILE"
   quiet as "-q --quiet"
   deadline as "DEADLINE"
   command as "COMMAND"
@@ -46,6 +50,25 @@ fn explain(error: StartError, program: Str) -> u8 {
   }
 }
 
+// Writes the report, and returns the wrapper's exit code.
+fn deliver(report: Report, options: Options) -> u8 {
+  text = if options.json { report.json() } else { report_text.render(report) }
+  file = options.report else {
+    if not (options.quiet and report.steps.is_empty()) { _ = Stderr.write(text) }
+    return report.exit_code
+  }
+
+  io.save_or_print(file.path(), add => add(text)) catch e {
+    _ = Stderr.write(text)
+
+    // A lost report mustn't pass for a success, or hide the command's own failure.
+    exit_code = if report.exit_code == 0 { wrapper_failed } else { report.exit_code }
+    return complain(exit_code, "couldn't write the report: {e.unquoted()}")
+  }
+
+  report.exit_code
+}
+
 fn run(options: Options, steps: Ladder, signals: SignalQueue) -> u8 {
   words = options.command.texts()
   program_at = if words.first() == "--" { 1 } else { 0 }
@@ -54,12 +77,7 @@ fn run(options: Options, steps: Ladder, signals: SignalQueue) -> u8 {
   (kernel, family) = linux.start(command, signals) catch e { return explain(e, program) }
 
   outcome = with Host = kernel { supervise.run(family, options.deadline, steps) }
-  report = Report.of(outcome, options.deadline)
-  if not (options.quiet and report.steps.is_empty()) {
-    io.print_error(report_text.render(report).trim_end())
-  }
-
-  report.exit_code
+  deliver(Report.of(outcome, options.deadline), options)
 }
 
 fn main() -> u8 {

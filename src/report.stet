@@ -1,4 +1,6 @@
 // Turns a finished run into what its report says: a timeline, and how each process ended.
+import format { Flat }
+import json { Json }
 import time { Seconds }
 import unix { SignalKind }
 import ./ladder { signal_name }
@@ -36,7 +38,11 @@ pub type Happening =
   | ended(Ended)
   | finished
 
-pub data Event { at: Seconds, what: Happening }
+pub Happening is Json { tag = :member("event") }
+
+pub data Event { at: Seconds, what: Flat<Happening> }
+
+fn Event.new(at: Duration, what: Happening) -> Event { Event { at, what: Flat(what) } }
 
 pub data Report {
   exit_code: u8,
@@ -46,6 +52,10 @@ pub data Report {
   has_unseen_survivors: Bool,
   timeline: List<Event>,
 }
+
+pub Report is Json
+
+pub fn Report.json(self) -> Text { json.pretty(json.encode(self)) + "\n" }
 
 pub fn signal_name_of(number: Int) -> Text {
   if SignalKind.of_number(number) is some(kind) { signal_name(kind) } else { "signal {number}" }
@@ -73,26 +83,22 @@ fn events_of(member: Member) -> List<Event> {
   var events = List<Event>()
   pid = Int(member.id.pid)
   name = member.name
-  if member.left_group_at is some(at) {
-    events.push(Event { at, what: :left_group(Subject { pid, name }) })
-  }
+  if member.left_group_at is some(at) { events.push(Event(at, :left_group(Subject { pid, name }))) }
 
   for signal in member.received {
     sent = Sent { pid, name, step: signal.step, signal: signal_name(signal.kind) }
-    events.push(Event { at: signal.at, what: :signaled(sent) })
+    events.push(Event(signal.at, :signaled(sent)))
   }
 
   for signal in member.refused {
     sent = Sent { pid, name, step: signal.step, signal: signal_name(signal.kind) }
-    events.push(Event { at: signal.at, what: :refused(sent) })
+    events.push(Event(signal.at, :refused(sent)))
   }
 
-  for wake in member.wakes {
-    events.push(Event { at: wake.at, what: :woken(Subject { pid, name }) })
-  }
+  for wake in member.wakes { events.push(Event(wake.at, :woken(Subject { pid, name }))) }
 
   if member.end is some(end) {
-    events.push(Event { at: end.at, what: :ended(Ended { pid, name, status: end.status }) })
+    events.push(Event(end.at, :ended(Ended { pid, name, status: end.status })))
   }
 
   events
@@ -101,8 +107,8 @@ fn events_of(member: Member) -> List<Event> {
 pub fn Report.of(outcome: Outcome, deadline: Duration) -> Report {
   family = outcome.family
   command = Subject { pid: family.command().id.pid, name: family.command().name }
-  var timeline: List<Event> = [Event { at: 0s, what: :started(command) }], steps = List<Rung>()
-  if not outcome.steps.is_empty() { timeline.push(Event { at: deadline, what: :deadline }) }
+  var timeline: List<Event> = [Event(0s, :started(command))], steps = List<Rung>()
+  if not outcome.steps.is_empty() { timeline.push(Event(deadline, :deadline)) }
   for taken in outcome.steps {
     rung = Rung {
       step: taken.number,
@@ -111,11 +117,11 @@ pub fn Report.of(outcome: Outcome, deadline: Duration) -> Report {
     }
 
     steps.push(rung)
-    timeline.push(Event { at: taken.at, what: :step(rung) })
+    timeline.push(Event(taken.at, :step(rung)))
   }
 
   for member in family.members { timeline.append(events_of(member)) }
-  timeline.push(Event { at: outcome.ended_at, what: :finished })
+  timeline.push(Event(outcome.ended_at, :finished))
   timeline.sort_by_int(event => event.at.micros())
   Report {
     exit_code: outcome.exit_code(),

@@ -48,7 +48,7 @@ pub fn render(report: Report) -> Text {
   text.add("timeline:\n")
   text.add(indented_table(report.timeline.map(event => [
     "{event.at.float_seconds().to_fixed(3)}s",
-    describe_event(event.what),
+    describe_event(event.what.value),
   ])))
 
   text.add("processes:\n")

@@ -1,0 +1,19 @@
+#!/bin/sh
+# The report can go to a file, as text or JSON.
+set -eu
+. "$(dirname "$0")/helpers.sh"
+
+expect_exit 124 "$PROGRAM" --json --report report.json 200ms sleep 60
+[ ! -s err ] || fail "it printed: $(cat err)"
+expect_match report.json '"ending": "forced"'
+
+# The command's own options aren't the wrapper's.
+expect_exit 0 "$PROGRAM" --quiet --report report.txt 1m echo --report other
+expect_match report.txt '^escalate: natural'
+[ ! -e other ] || fail "it took the command's option for its own"
+
+# A report that can't be saved is printed, and the run isn't a success.
+expect_exit 125 "$PROGRAM" --report missing/report 1m true
+expect_match err '^escalate: natural'
+expect_match err "couldn't write the report"
+expect_exit 3 "$PROGRAM" --report missing/report 1m sh -c 'exit 3'
