@@ -12,6 +12,6 @@ pub port Host {
   // Returns :gone, and sends nothing, unless a live process has both this pid and this start time.
   signal(target: Id, kind: SignalKind) -> delivered | gone | refused
 
-  // It may return early, as it does when the command ends.
-  pause(longest: Duration) within forever -> woke
+  // It may return early, as it does when the command ends or the wrapper is told to stop.
+  pause(longest: Duration) within forever -> woke | interrupted(SignalKind)
 }

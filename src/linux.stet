@@ -10,6 +10,10 @@ import ./procfs
 
 pub type StartError = not_found | not_runnable | cannot_start(FsError) | cannot_watch
 
+// The queue that's passed to `start` has to catch these. Each but the first would otherwise end the
+// wrapper, and leave the command with no limit.
+pub const caught_signals: List<SignalKind> = [:chld, :term, :int, :hup, :quit, :usr1, :usr2, :alrm]
+
 // Orphans may end as fast as they're reaped, and that mustn't hold up the ladder.
 const most_reaped_unseen = 1000
 
@@ -105,7 +109,8 @@ pub Linux is Host {
     until = Clock.monotonic() + longest
 
     // While the command runs, its orphans can wait for the next regular look.
-    while @signals.next(wait: until - Clock.monotonic()) is not none {
+    while @signals.next(wait: until - Clock.monotonic()) is some(kind) {
+      if kind is not :chld { return :interrupted(kind) }
       if Exec.has_ended(@child) or Clock.monotonic() >= until { break }
     }
 

@@ -1,7 +1,7 @@
 import cli
 import exec
 import io
-import sockets { SignalQueue }
+import sockets { SignalQueue, Signals }
 import system
 import unix { Stderr }
 import ./host { Host }
@@ -77,7 +77,14 @@ fn run(options: Options, steps: Ladder, signals: SignalQueue) -> u8 {
   (kernel, family) = linux.start(command, signals) catch e { return explain(e, program) }
 
   outcome = with Host = kernel { supervise.run(family, options.deadline, steps) }
-  deliver(Report.of(outcome, options.deadline), options)
+  exit_code = deliver(Report.of(outcome), options)
+
+  // A shell only stops its script at Ctrl-C if the program dies of that signal.
+  if outcome.trigger?.interrupt is some(kind) and exit_code == kind.exit_code() {
+    Signals.exit_with_signal(kind)
+  }
+
+  exit_code
 }
 
 fn main() -> u8 {
@@ -89,5 +96,5 @@ fn main() -> u8 {
     return complain(wrapper_failed, "--ladder: {e.message()}")
   }
 
-  sockets.receive_signals([:chld], signals => run(options, steps, signals))
+  sockets.receive_signals(linux.caught_signals, signals => run(options, steps, signals))
 }

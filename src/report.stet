@@ -23,6 +23,7 @@ pub data Entry {
 }
 
 pub data Rung { step: Int, signal: Text, grace: Seconds }
+pub data Interrupt { signal: Text }
 pub data Subject { pid: Int, name: Text }
 pub data Sent { pid: Int, name: Text, step: Int, signal: Text }
 pub data Ended { pid: Int, name: Text, status: Status? }
@@ -31,6 +32,7 @@ pub type Happening =
   | started(Subject)
   | left_group(Subject)
   | deadline
+  | interrupted(Interrupt)
   | step(Rung)
   | signaled(Sent)
   | refused(Sent)
@@ -104,11 +106,17 @@ fn events_of(member: Member) -> List<Event> {
   events
 }
 
-pub fn Report.of(outcome: Outcome, deadline: Duration) -> Report {
+pub fn Report.of(outcome: Outcome) -> Report {
   family = outcome.family
   command = Subject { pid: family.command().id.pid, name: family.command().name }
   var timeline: List<Event> = [Event(0s, :started(command))], steps = List<Rung>()
-  if not outcome.steps.is_empty() { timeline.push(Event(deadline, :deadline)) }
+  if outcome.trigger is some(trigger) {
+    timeline.push(Event(trigger.at, match trigger.interrupt {
+      some(kind) => :interrupted(Interrupt { signal: signal_name(kind) })
+      none => :deadline
+    }))
+  }
+
   for taken in outcome.steps {
     rung = Rung {
       step: taken.number,

@@ -2,7 +2,7 @@ import ./simulated { Kernel, Plan }
 
 test "the report as JSON" {
   var kernel = Kernel.new([Plan {}])
-  expect json.encode(Report.of(kernel.supervise(1s, "TERM:1.5s,KILL"), 1s))
+  expect json.encode(Report.of(kernel.supervise(1s, "TERM:1.5s,KILL")))
     == [
       `{"exit_code":124,"steps":[{"step":1,"signal":"TERM","grace":1.5}],`,
       `"processes":[{"pid":20,"name":"sh","ending":"forced","step":1,"was_killed_by_step":true,`,

@@ -2,7 +2,7 @@ import ./simulated { Kernel, Plan }
 
 fn report_on(plans: [Plan], steps: Str) -> Text {
   var kernel = Kernel.new(plans)
-  render(Report.of(kernel.supervise(1s, steps), 1s))
+  render(Report.of(kernel.supervise(1s, steps)))
 }
 
 test "a natural exit" {

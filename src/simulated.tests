@@ -38,6 +38,7 @@ pub data Actor {
 pub data Kernel {
   actors: List<Actor>,
   clock: Duration = 0s,
+  interrupts_at: List<Duration> = [],  // These are the times, in order, when the wrapper gets INT.
   delivered: List<Call> = [],
   has_hit_stranger: Bool = false,
 }
@@ -137,6 +138,11 @@ pub Kernel is Host {
   }
 
   fn pause(edit self, longest: Duration) -> Host.pause {
+    if @interrupts_at.first() is some(at) and at < @clock + longest {
+      @clock = max(@clock, @interrupts_at.remove(0))
+      return :interrupted(:int)
+    }
+
     @clock += longest
     :woke
   }

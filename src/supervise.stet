@@ -1,4 +1,5 @@
 // Watches a command until its deadline, and then climbs the ladder while any of its family remains.
+import unix { SignalKind }
 import ./family { Family }
 import ./host { Host }
 import ./ladder { Ladder, Step }
@@ -14,10 +15,15 @@ const interval_during_grace = 10ms
 const least_wait_after_kill = 5s
 
 pub data TakenStep { number: Int, step: Step, at: Duration }
-pub data Outcome { family: Family, steps: List<TakenStep>, ended_at: Duration }
+
+// The ladder starts at the deadline, or sooner if a signal tells the wrapper itself to stop.
+pub data Trigger { at: Duration, interrupt: SignalKind? }
+
+pub data Outcome { family: Family, trigger: Trigger?, steps: List<TakenStep>, ended_at: Duration }
 
 pub fn Outcome.exit_code(self) -> u8 {
-  @family.command().own_status()?.exit_code() else timed_out_code
+  if @family.command().own_status() is some(status) { return status.exit_code() }
+  if @trigger?.interrupt is some(kind) { kind.exit_code() } else { timed_out_code }
 }
 
 fn take_look(family: Family) -> Look {
@@ -27,23 +33,26 @@ fn take_look(family: Family) -> Look {
 
 // Pauses until the next look is due. A slow look lengthens the interval, so that watching takes
 // at most a tenth of a core on a machine with many processes.
-fn pause(look_began: Duration, interval: Duration, until: Duration) {
+// Returns the signal that told the wrapper to stop, if one came.
+fn pause(look_began: Duration, interval: Duration, until: Duration) -> SignalKind? {
   now = Host.now()
-  if now < until {
-    _ = Host.pause(min(max(interval, (now - look_began) * 9), until - now))
-  }
+  if now >= until { return none }
+  length = min(max(interval, (now - look_began) * 9), until - now)
+  if Host.pause(length) is :interrupted(kind) { kind } else { none }
 }
 
-// Returns false if the family was gone in time.
-fn wait_for_deadline(edit family: Family, deadline: Duration) -> Bool {
+// Returns the reason to start the ladder, or none if the family was gone in time.
+fn wait_for_trigger(edit family: Family, deadline: Duration) -> Trigger? {
+  var interrupt: SignalKind? = none
   loop {
     now = Host.now()
     look = take_look(family)
     family.observe(look)
     family.forget_finished(look)
-    if family.is_gone() { return false }
-    if now >= deadline { return true }
-    pause(now, interval_before_deadline, deadline)
+    if family.is_gone() { return none }
+    if interrupt is some(kind) { return Trigger { at: now, interrupt: kind } }
+    if now >= deadline { return Trigger { at: deadline, interrupt: none } }
+    interrupt = pause(now, interval_before_deadline, deadline)
   }
 }
 
@@ -96,13 +105,16 @@ fn wait_out_grace(edit family: Family, number: Int, step: Step, began: Duration)
     }
 
     if now >= until { return true }
-    pause(now, interval_during_grace, until)
+
+    // Telling the wrapper to stop changes nothing now, and mustn't shorten the grace period.
+    _ = pause(now, interval_during_grace, until)
   }
 }
 
 pub fn run(take family: Family, deadline: Duration, ladder: Ladder) -> Outcome {
   var steps = List<TakenStep>()
-  if wait_for_deadline(edit family, deadline) {
+  trigger = wait_for_trigger(edit family, deadline)
+  if trigger is not none {
     for index, step in ladder {
       number = index + 1
       steps.push(TakenStep { number, step, at: Host.now() })
@@ -111,5 +123,5 @@ pub fn run(take family: Family, deadline: Duration, ladder: Ladder) -> Outcome {
     }
   }
 
-  Outcome { family, steps, ended_at: Host.now() }
+  Outcome { family, trigger, steps, ended_at: Host.now() }
 }

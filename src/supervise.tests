@@ -73,6 +73,14 @@ test "KILL wakes nobody" {
   expect kernel.signals() == [(20, :kill)]
 }
 
+test "an interrupt starts the ladder early, and more of them don't hurry it" {
+  var kernel = Kernel.new([Plan { reaction: :ignores }])
+  kernel.interrupts_at = [1s, 1.5s, 2s]
+  expect kernel.supervise(1h, "TERM:3s,KILL").exit_code() == 130
+  expect kernel.signals() == [(20, :term), (20, :kill)]
+  expect kernel.delivered[0].at < 1.1s and kernel.delivered[1].at - kernel.delivered[0].at >= 3s
+}
+
 // Generated times lie on a coarse grid, or just off it, so that events often race with a step.
 data Time { quarters: Quarters, is_just_after: Bool }
 type Quarters = Int where 0 <= it <= 12

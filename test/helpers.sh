@@ -23,6 +23,15 @@ expect_match() {
   grep -qE -- "$2" "$1" || fail "expected '$2' in $1, but got: $(cat "$1")"
 }
 
+# Waits up to 20 s for something to be written to this file.
+wait_for_file() {
+  for _ in $(seq 400); do
+    if [ -s "$1" ]; then return; fi
+    sleep 0.05
+  done
+  fail "nothing was written to $1"
+}
+
 # Checks that the process whose pid is in this file no longer exists.
 expect_gone() {
   [ -s "$1" ] || fail "no pid was written to $1"
