@@ -74,6 +74,14 @@ pub fn Family.observe(edit self, look: Look) {
   @has_children = look.has_children
 }
 
+pub fn Family.add_orphans(edit self, orphans: [Sighting]) {
+  for orphan in orphans {
+    if not @members.any(member => member.id == orphan.id) {
+      @members.push(Member.new(orphan.id, orphan.name))
+    }
+  }
+}
+
 // Keeps only a count of the descendants that ended while the command ran, since a long build has
 // millions. A zombie stays until it's reaped, or the next look would take it for a newcomer.
 pub fn Family.forget_finished(edit self, look: Look) {

@@ -1,6 +1,6 @@
 // All that supervising a command needs from the operating system.
 import unix { SignalKind }
-import ./process { Id, Look }
+import ./process { Id, Look, Sighting }
 
 pub port Host {
   // The time since the command started, on a clock that never goes backward.
@@ -8,6 +8,10 @@ pub port Host {
 
   // Reads the process table, and reaps the wrapper's children that have ended.
   look(tracked_pids: [Int]) within forever -> Look
+
+  // Returns the live orphans that the wrapper has adopted and doesn't track yet. It's far quicker
+  // than a look.
+  new_orphans(tracked_pids: [Int]) within forever -> List<Sighting>
 
   // Returns :gone, and sends nothing, unless a live process has both this pid and this start time.
   signal(target: Id, kind: SignalKind) -> delivered | gone | refused

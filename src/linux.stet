@@ -97,6 +97,12 @@ pub Linux is Host {
     :ok(look)
   }
 
+  fn new_orphans(self, tracked_pids: [Int]) -> Host.new_orphans {
+    :ok(pids) = Exec.adopted() else return :ok([])  // The next look finds what this can't.
+    tracked = Set.of(tracked_pids)
+    :ok(pids.filter(pid => not tracked.has(pid)).filter_map(pid => procfs.sight(Pid(pid))))
+  }
+
   fn signal(self, target: Id, kind: SignalKind) -> Host.signal {
     match ProcessControl.signal_exact(target.pid, target.start_time, kind) {
       :done => :delivered

@@ -126,6 +126,8 @@ pub Kernel is Host {
     :ok(look)
   }
 
+  fn new_orphans(self, _tracked_pids: [Int]) -> Host.new_orphans { :ok([]) }
+
   fn signal(edit self, target: Id, kind: SignalKind) -> Host.signal {
     @clock += 100us
     if target.start_time != 1 { @has_hit_stranger = true }

@@ -87,6 +87,15 @@ fn send_step(edit family: Family, number: Int, step: Step) -> Duration {
   Host.now()
 }
 
+// A process that keeps forking and exiting has a new pid before any look is over. So this also asks
+// for the latest orphans, and signals them at once.
+fn kill_newcomers(edit family: Family, number: Int) {
+  signal = Signal { step: number, kind: :kill, at: Host.now() }
+  :ok(orphans) = Host.new_orphans(family.remaining_pids()) else panic("nothing cancels a run")
+  family.add_orphans(orphans)
+  for edit member in family.members { send(edit member, signal) }
+}
+
 // Returns false if the family was gone before the grace period ran out.
 fn wait_out_grace(edit family: Family, number: Int, step: Step, began: Duration) -> Bool {
   is_kill = step.signal is :kill
@@ -97,12 +106,7 @@ fn wait_out_grace(edit family: Family, number: Int, step: Step, began: Duration)
     if family.is_gone() { return false }
 
     // A newcomer may be doing the cleanup, so only KILL is passed on to it.
-    if is_kill {
-      signal = Signal { step: number, kind: :kill, at: Host.now() }
-      for edit member in family.members { send(edit member, signal) }
-    } else {
-      wake_stopped(edit family, number)
-    }
+    if is_kill { kill_newcomers(edit family, number) } else { wake_stopped(edit family, number) }
 
     if now >= until { return true }
 
