@@ -8,13 +8,13 @@ pub type Family {
   // The command comes first, and a parent before its children. Signals go out in this order, so
   // that a shell is signaled before it can see its child die and start the next one.
   pub members: List<Member>,
-  // How many descendants came and went during the command's normal work.
-  pub readonly finished_early: Int = 0,
+  // How many descendants ended naturally, and have been forgotten.
+  pub readonly unlisted: Int = 0,
   has_children: Bool = true,
 }
 
-pub fn Family.new(wrapper: Int, command: Id, name: Str) -> Family {
-  Family { wrapper, members: [Member.new(command, name)] }
+pub fn Family.new(wrapper: Int, command: Sighting) -> Family {
+  Family { wrapper, members: [Member.new(command)] }
 }
 
 pub fn Family.command(self) -> read Member { @members[0] }
@@ -65,7 +65,7 @@ fn Family.find_relatives(self, look: Look) -> List<Id> {
 pub fn Family.observe(edit self, look: Look) {
   known = Set.of(@members.map(member => member.id))
   for id in @find_relatives(look) {
-    if not known.has(id) { @members.push(Member.new(id, look.sightings[id.pid].name)) }
+    if not known.has(id) { @members.push(Member.new(look.sightings[id.pid])) }
   }
 
   home_group = @command().id.pid
@@ -76,17 +76,21 @@ pub fn Family.observe(edit self, look: Look) {
 
 pub fn Family.add_orphans(edit self, orphans: [Sighting]) {
   for orphan in orphans {
-    if not @members.any(member => member.id == orphan.id) {
-      @members.push(Member.new(orphan.id, orphan.name))
-    }
+    if not @members.any(member => member.id == orphan.id) { @members.push(Member.new(orphan)) }
   }
 }
 
-// Keeps only a count of the descendants that ended while the command ran, since a long build has
-// millions. A zombie stays until it's reaped, or the next look would take it for a newcomer.
-pub fn Family.forget_finished(edit self, look: Look) {
-  if not @command().remains() { return }
+// Keeps only a count of the descendants that ended by themselves while the command ran, or that
+// were over before they were first seen, since a long build has millions. A zombie stays until it's
+// reaped, or the next look would take it for a newcomer.
+pub fn Family.forget_finished(edit self, look: Look, is_before_ladder: Bool) {
+  command = @command().id
+  is_at_work = is_before_ladder and @command().remains()
   count = @members.size
-  @members.retain(member => member.remains() or member.find_in(look)?.state == :ended(none))
-  @finished_early += count - @members.size
+  @members.retain(member => {
+    is_in_table = member.remains() or member.find_in(look)?.state == :ended(none)
+    member.id == command or is_in_table or (member.was_seen_alive and not is_at_work)
+  })
+
+  @unlisted += count - @members.size
 }

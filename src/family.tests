@@ -22,7 +22,7 @@ fn look_at(at: Duration, sightings: [Sighting]) -> Look {
 }
 
 fn family_of(sightings: [Sighting]) -> Family {
-  var family = Family.new(wrapper, Id { pid: command, start_time: 100 }, "make")
+  var family = Family.new(wrapper, seen(command, parent: wrapper))
   family.observe(look_at(1s, sightings))
   family
 }
@@ -92,8 +92,16 @@ test "descendants that finish during the command's work are counted once, and fo
   with_zombie = look_at(2s, [seen(command, wrapper), seen(31, command, state: :ended(none))])
   for look in [with_zombie, with_zombie, look_at(3s, [seen(command, wrapper)])] {
     family.observe(look)
-    family.forget_finished(look)
+    family.forget_finished(look, is_before_ladder: true)
   }
 
-  expect family.finished_early == 2 and family.members.size == 1
+  expect family.unlisted == 2 and family.members.size == 1
+}
+
+test "later on, a descendant is forgotten only if it was never seen alive" {
+  var family = family_of([seen(command, parent: wrapper), seen(30, command)])
+  look = look_at(2s, [seen(command, wrapper), seen(31, wrapper, state: :ended(:exited(0)))])
+  family.observe(look)
+  family.forget_finished(look, is_before_ladder: false)
+  expect family.unlisted == 1 and family.members.map(member => member.id.pid) == [command, 30]
 }

@@ -49,7 +49,7 @@ pub fn start(command: Command, signals: SignalQueue) -> (Linux, Family) {
     fail StartError.cannot_watch
   }
 
-  (Linux { child, signals, started }, Family.new(Process.pid(), first.id, first.name))
+  (Linux { child, signals, started }, Family.new(Process.pid(), first))
 }
 
 // Reaps the orphans that have ended, and puts their statuses in the look.

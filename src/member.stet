@@ -16,6 +16,7 @@ pub type Fate =
 pub type Member {
   pub readonly id: Id,
   pub readonly name: Text,
+  pub readonly was_seen_alive: Bool,
   pub readonly is_stopped: Bool = false,
   pub readonly left_group_at: Duration? = none,
   pub readonly end: End? = none,
@@ -24,7 +25,9 @@ pub type Member {
   pub wakes: List<Signal> = [],
 }
 
-pub fn Member.new(id: Id, name: Str) -> Member { Member { id, name } }
+pub fn Member.new(first: Sighting) -> Member {
+  Member { id: first.id, name: first.name, was_seen_alive: first.state is not :ended(_) }
+}
 
 pub fn Member.remains(self) -> Bool { @end is none }
 

@@ -50,7 +50,7 @@ pub data Report {
   exit_code: u8,
   steps: List<Rung>,       // These are the steps that were taken.
   processes: List<Entry>,  // The command comes first.
-  finished_early: Int,
+  unlisted: Int,           // This many more ended naturally.
   has_unseen_survivors: Bool,
   timeline: List<Event>,
 }
@@ -135,7 +135,7 @@ pub fn Report.of(outcome: Outcome) -> Report {
     exit_code: outcome.exit_code(),
     steps,
     processes: family.members.map(entry_of),
-    finished_early: family.finished_early,
+    unlisted: family.unlisted,
     has_unseen_survivors: not family.is_gone() and family.remaining_pids().is_empty(),
     timeline,
   }

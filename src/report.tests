@@ -7,7 +7,7 @@ test "the report as JSON" {
       `{"exit_code":124,"steps":[{"step":1,"signal":"TERM","grace":1.5}],`,
       `"processes":[{"pid":20,"name":"sh","ending":"forced","step":1,"was_killed_by_step":true,`,
       `"status":{"killed":15},"left_group":false,"refused_signal":false}],`,
-      `"finished_early":0,"has_unseen_survivors":false,"timeline":[`,
+      `"unlisted":0,"has_unseen_survivors":false,"timeline":[`,
       `{"event":"started","at":0,"pid":20,"name":"sh"},`,
       `{"event":"deadline","at":1},`,
       `{"event":"step","at":1.001002,"step":1,"signal":"TERM","grace":1.5},`,

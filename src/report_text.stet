@@ -60,8 +60,8 @@ pub fn render(report: Report) -> Text {
     describe_ending(entry, report),
   ])))
 
-  if report.finished_early > 0 {
-    text.add("  and {report.finished_early} more that ended naturally while the command ran\n")
+  if report.unlisted > 0 {
+    text.add("  and {report.unlisted} more that ended naturally\n")
   }
 
   survivors = report.processes.count(entry => entry.ending is :survived)

@@ -14,7 +14,7 @@ test "a natural exit" {
       0.506s  finished
     processes:
       20  sh  natural  exited with 3
-      and 1 more that ended naturally while the command ran
+      and 1 more that ended naturally
 
     """
 }

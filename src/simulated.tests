@@ -151,6 +151,6 @@ pub Kernel is Host {
 }
 
 pub fn Kernel.supervise(edit self, deadline: Duration, steps: Str) -> Outcome {
-  family = Family.new(wrapper, Id { pid: command, start_time: 1 }, @actors[0].plan.name)
+  family = Family.new(wrapper, @sight(0))
   with Host = edit self { supervise.run(family, deadline, ladder.parse(steps)) }
 }

@@ -4,7 +4,6 @@ import ./family { Family }
 import ./host { Host }
 import ./ladder { Ladder, Step }
 import ./member { Member, Signal }
-import ./process { Look }
 
 const timed_out_code: u8 = 124  // This is what timeout(1) uses.
 
@@ -26,9 +25,10 @@ pub fn Outcome.exit_code(self) -> u8 {
   if @trigger?.interrupt is some(kind) { kind.exit_code() } else { timed_out_code }
 }
 
-fn take_look(family: Family) -> Look {
+fn refresh(edit family: Family, is_before_ladder: Bool) {
   :ok(look) = Host.look(family.remaining_pids()) else panic("nothing cancels a run")
-  look
+  family.observe(look)
+  family.forget_finished(look, is_before_ladder)
 }
 
 // Pauses until the next look is due. A slow look lengthens the interval, so that watching takes
@@ -46,9 +46,7 @@ fn wait_for_trigger(edit family: Family, deadline: Duration) -> Trigger? {
   var interrupt: SignalKind? = none
   loop {
     now = Host.now()
-    look = take_look(family)
-    family.observe(look)
-    family.forget_finished(look)
+    refresh(edit family, is_before_ladder: true)
     if family.is_gone() { return none }
     if interrupt is some(kind) { return Trigger { at: now, interrupt: kind } }
     if now >= deadline { return Trigger { at: deadline, interrupt: none } }
@@ -102,7 +100,7 @@ fn wait_out_grace(edit family: Family, number: Int, step: Step, began: Duration)
   until = began + if is_kill { max(step.grace, least_wait_after_kill) } else { step.grace }
   loop {
     now = Host.now()
-    family.observe(take_look(family))
+    refresh(edit family, is_before_ladder: false)
     if family.is_gone() { return false }
 
     // A newcomer may be doing the cleanup, so only KILL is passed on to it.
