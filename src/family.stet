@@ -5,6 +5,7 @@ import ./process { Id, Look, Sighting }
 
 pub type Family {
   wrapper: Int,
+  home_group: Int,  // The command started in this process group.
   // The command comes first, and a parent before its children. Signals go out in this order, so
   // that a shell is signaled before it can see its child die and start the next one.
   pub members: List<Member>,
@@ -13,8 +14,8 @@ pub type Family {
   has_children: Bool = true,
 }
 
-pub fn Family.new(wrapper: Int, command: Sighting) -> Family {
-  Family { wrapper, members: [Member.new(command)] }
+pub fn Family.new(wrapper: Int, home_group: Int, command: Sighting) -> Family {
+  Family { wrapper, home_group, members: [Member.new(command)] }
 }
 
 pub fn Family.command(self) -> read Member { @members[0] }
@@ -30,6 +31,8 @@ pub fn Family.is_gone(self) -> Bool {
 // Returns the processes in this look that belong to the family, with parents first.
 fn Family.find_relatives(self, look: Look) -> List<Id> {
   var children = Map<Int, List<Id>>(), group = List<Id>()
+
+  // This isn't the home group if that's the wrapper's, which strangers may share.
   own_group = @command().id.pid
   for _, sighting in look.sightings {
     children.get_or_insert(sighting.parent, []).push(sighting.id)
@@ -68,8 +71,7 @@ pub fn Family.observe(edit self, look: Look) {
     if not known.has(id) { @members.push(Member.new(look.sightings[id.pid])) }
   }
 
-  home_group = @command().id.pid
-  for edit member in @members { member.observe(look, home_group) }
+  for edit member in @members { member.observe(look, @home_group) }
   if look.command_status is some(status) { @members[0].note_end(look.at, status) }
   @has_children = look.has_children
 }

@@ -22,7 +22,7 @@ fn look_at(at: Duration, sightings: [Sighting]) -> Look {
 }
 
 fn family_of(sightings: [Sighting]) -> Family {
-  var family = Family.new(wrapper, seen(command, parent: wrapper))
+  var family = Family.new(wrapper, home_group: command, command: seen(command, parent: wrapper))
   family.observe(look_at(1s, sightings))
   family
 }
@@ -46,6 +46,13 @@ test "an orphan in a session of its own is found, though it was never seen with 
 test "a process that joins the group is in the family" {
   family = family_of([seen(command, parent: wrapper), seen(40, parent: 2), seen(41, 40, group: 41)])
   expect family.remaining_pids() == [command, 40, 41]
+}
+
+test "a command in the wrapper's group doesn't bring the rest of that group with it" {
+  first = seen(command, parent: wrapper, group: 2)
+  var family = Family.new(wrapper, home_group: 2, command: first)
+  family.observe(look_at(1s, [first, seen(wrapper, 2, group: 2), seen(11, 2, group: 2)]))
+  expect family.remaining_pids() == [command] and family.command().left_group_at is none
 }
 
 test "a stranger that reuses a pid isn't a member, and nor are its children or its group" {

@@ -19,8 +19,9 @@ const most_reaped_unseen = 1000
 
 pub type Linux { child: ChildId, signals: read SignalQueue, started: MonotonicTime }
 
-// Starts the command in a process group of its own, with the wrapper's streams and variables.
-pub fn start(command: Command, signals: SignalQueue) -> (Linux, Family) {
+// Starts the command with the wrapper's streams and variables. It gets a process group of its own,
+// unless it needs the wrapper's to use the terminal.
+pub fn start(command: Command, is_foreground: Bool, signals: SignalQueue) -> (Linux, Family) {
   if not procfs.shows_this_process() or Exec.adopt_orphans() is not :done {
     fail StartError.cannot_watch
   }
@@ -30,7 +31,7 @@ pub fn start(command: Command, signals: SignalQueue) -> (Linux, Family) {
     output: :inherit,
     error: :inherit,
     passes_inherited_fds: true,
-    group: :new_group,
+    group: if is_foreground { :inherit } else { :new_group },
   }
 
   // A child that isn't detached is killed when the wrapper ends, even if the ladder has no KILL.
@@ -45,11 +46,12 @@ pub fn start(command: Command, signals: SignalQueue) -> (Linux, Family) {
 
   // The child hasn't been reaped, so its pid can't have been reused.
   first = procfs.sight(Pid(Exec.pid(child))) else {
-    _ = Exec.signal(child, :kill, group: true)
+    _ = Exec.signal(child, :kill, group: not is_foreground)
     fail StartError.cannot_watch
   }
 
-  (Linux { child, signals, started }, Family.new(Process.pid(), first))
+  home_group = if is_foreground { Process.identity().process_group } else { first.id.pid }
+  (Linux { child, signals, started }, Family.new(Process.pid(), home_group, first))
 }
 
 // Reaps the orphans that have ended, and puts their statuses in the look.

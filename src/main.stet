@@ -22,6 +22,7 @@ type Deadline = Duration where it > 0s, "has to be more than zero"
 // 10m, stops them through a ladder of signals.
 data Options {
   ladder: Text = "TERM:10s,KILL",  // the signals to send, each with its grace period
+  foreground: Bool,  // keep the command in this process group, so that it can read the terminal
   report: cli.File?,  // write the report here, and not to standard error
   json: Bool,  // write the report as JSON
   quiet: Bool,  // print no report to standard error if nothing had to be signaled
@@ -31,6 +32,7 @@ data Options {
 
 Options is cli.Cli {
   ladder as "-l --ladder STEPS"
+  foreground as "-f --foreground"
   report as "-r --report FILE"
   quiet as "-q --quiet"
   deadline as "DEADLINE"
@@ -74,7 +76,9 @@ fn run(options: Options, steps: Ladder, signals: SignalQueue) -> u8 {
   program_at = if words.first() == "--" { 1 } else { 0 }
   program = words.get(program_at) else return complain(wrapper_failed, "a command is needed")
   command = exec.any_program(program, words[program_at + 1..])
-  (kernel, family) = linux.start(command, signals) catch e { return explain(e, program) }
+  (kernel, family) = linux.start(command, options.foreground, signals) catch e {
+    return explain(e, program)
+  }
 
   outcome = with Host = kernel { supervise.run(family, options.deadline, steps) }
   exit_code = deliver(Report.of(outcome), options)

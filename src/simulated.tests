@@ -151,6 +151,6 @@ pub Kernel is Host {
 }
 
 pub fn Kernel.supervise(edit self, deadline: Duration, steps: Str) -> Outcome {
-  family = Family.new(wrapper, @sight(0))
+  family = Family.new(wrapper, home_group: command, command: @sight(0))
   with Host = edit self { supervise.run(family, deadline, ladder.parse(steps)) }
 }

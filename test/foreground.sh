@@ -1,0 +1,21 @@
+#!/bin/sh
+# With --foreground the command can read the terminal, and its descendants are still found.
+set -eu
+. "$(dirname "$0")/helpers.sh"
+
+# This shell and its sleep share the command's group, and are left alone.
+sleep 30 &
+neighbor=$!
+expect_exit 124 "$PROGRAM" --foreground 1s sh -c 'sleep 60 & echo $! > descendant; wait'
+expect_gone descendant
+if grep -q "\[$neighbor\]" err; then fail "it signaled its neighbor: $(cat err)"; fi
+kill "$neighbor"
+
+if ! command -v script > /dev/null; then
+  echo "it needs script(1) for a terminal" > "$SKIP_FILE"
+  exit 0
+fi
+
+echo 'read -r word; echo "got $word"' > ask.sh
+echo hello | expect_exit 0 script -qec '"$PROGRAM" --foreground 20s sh ask.sh' /dev/null
+expect_match out 'got hello'
