@@ -19,18 +19,30 @@ const most_reaped_unseen = 1000
 
 pub type Linux { child: ChildId, signals: read SignalQueue, started: MonotonicTime }
 
-// Starts the command with the wrapper's streams and variables. It gets a process group of its own,
-// unless it needs the wrapper's to use the terminal.
+// Returns options that give a child all of the wrapper's streams, descriptors and variables.
+pub fn passing_everything() -> exec.Start {
+  // The runtime leaves these out unless they're named, and the command may be a Stet build.
+  variables = Env.names().filter(name => name.starts_with("STET_")).filter_map(name => {
+    exec.EnvVar { name: system.any_setting(name), value: try Env.get_any(name) }
+  })
+
+  exec.Start {
+    input: :inherit,
+    output: :inherit,
+    error: :inherit,
+    passes_inherited_fds: true,
+    settings: variables,
+  }
+}
+
+// Starts the command in a process group of its own, unless it needs the wrapper's for the terminal.
 pub fn start(command: Command, is_foreground: Bool, signals: SignalQueue) -> (Linux, Family) {
   if not procfs.shows_this_process() or Exec.adopt_orphans() is not :done {
     fail StartError.cannot_watch
   }
 
   options = exec.Start {
-    input: :inherit,
-    output: :inherit,
-    error: :inherit,
-    passes_inherited_fds: true,
+    ..passing_everything(),
     group: if is_foreground { :inherit } else { :new_group },
   }
 

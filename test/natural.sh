@@ -15,6 +15,8 @@ expect_exit 137 "$PROGRAM" 1m sh -c 'kill -KILL $$'
 echo input | WORD=variable "$PROGRAM" 1m sh -c 'cat; echo "$WORD" >&3' > out 3> extra
 expect_match out '^input$'
 expect_match extra '^variable$'
+expect_exit 0 env STET_WORD=kept "$PROGRAM" 1m env
+expect_match out '^STET_WORD=kept$'
 expect_exit 0 "$PROGRAM" 1m printf '[%s]' --ladder '' 'a b' "$(printf '\377')" -- --help
 printf '[--ladder][][a b][\377][--][--help]' | cmp - out
 
