@@ -84,10 +84,10 @@ fn has_orphans() -> Bool {
   Exec.adopted() is not :ok([]) or Exec.unreaped() is not :ok([])
 }
 
-// Returns the command's status just once, after it has ended.
-fn Linux.reap_command(self) -> Status? {
-  if not Exec.has_ended(@child) { return none }
-  match exec.wait_for_end(@child) {
+// Returns a child's status just once, after it has ended.
+pub fn reap(child: ChildId) -> Status? {
+  if not Exec.has_ended(child) { return none }
+  match exec.wait_for_end(child) {
     :exited(code) => :exited(u8(code))
     :killed(number) => :killed(number)
     :gone => none
@@ -106,7 +106,7 @@ pub Linux is Host {
     var look = Look { at: 0s, sightings, hidden: Set.of(hidden), has_children: true }
     reap_orphans(edit look)
     look.has_children = not Exec.has_ended(@child) or has_orphans()
-    look.command_status = @reap_command()
+    look.command_status = reap(@child)
     look.at = Clock.monotonic() - @started
     :ok(look)
   }

@@ -7,6 +7,7 @@ import unix { Stderr }
 import ./host { Host }
 import ./ladder { Ladder }
 import ./linux { StartError }
+import ./relay
 import ./report { Report }
 import ./report_text
 import ./supervise
@@ -71,15 +72,9 @@ fn deliver(report: Report, options: Options) -> u8 {
   report.exit_code
 }
 
-fn run(options: Options, steps: Ladder, signals: SignalQueue) -> u8 {
-  words = options.command.texts()
-  program_at = if words.first() == "--" { 1 } else { 0 }
-  program = words.get(program_at) else return complain(wrapper_failed, "a command is needed")
-  command = exec.any_program(program, words[program_at + 1..])
-  (kernel, family) = linux.start(command, options.foreground, signals) catch e {
-    return explain(e, program)
-  }
-
+fn run(options: Options, command: Command, steps: Ladder, signals: SignalQueue) -> u8 {
+  if relay.is_needed() { return relay.run(signals) }
+  (kernel, family) = linux.start(command, options.foreground, signals)
   outcome = with Host = kernel { supervise.run(family, options.deadline, steps) }
   exit_code = deliver(Report.of(outcome), options)
 
@@ -100,5 +95,11 @@ fn main() -> u8 {
     return complain(wrapper_failed, "--ladder: {e.message()}")
   }
 
-  sockets.receive_signals(linux.caught_signals, signals => run(options, steps, signals))
+  words = options.command.texts()
+  program_at = if words.first() == "--" { 1 } else { 0 }
+  program = words.get(program_at) else return complain(wrapper_failed, "a command is needed")
+  command = exec.any_program(program, words[program_at + 1..])
+  sockets.receive_signals(linux.caught_signals, signals => {
+    run(options, command, steps, signals) catch e { explain(e, program) }
+  })
 }
