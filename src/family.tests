@@ -81,6 +81,12 @@ test "a member that can't be read hasn't ended" {
   expect family.remaining_pids() == [command]
 }
 
+test "a member that only looked dead is followed again" {
+  var family = family_of([seen(command, parent: wrapper, state: :ended(none))])
+  family.observe(look_at(2s, [seen(command, parent: wrapper)]))
+  expect family.remaining_pids() == [command]
+}
+
 test "the family isn't gone while the kernel knows of a child that the look missed" {
   var family = family_of([seen(command, parent: wrapper)])
   family.observe(Look { ..look_at(2s, []), command_status: :exited(0), has_children: true })

@@ -56,6 +56,9 @@ pub fn Member.observe(edit self, look: Look, home_group: Int) {
   }
 
   if sighting.state is :ended(status) { return @note_end(look.at, status) }
+
+  // A process can look dead for an instant, while one of its other threads calls exec.
+  @end = none
   @name = sighting.name
   @is_stopped = sighting.state is :stopped
   if sighting.group != home_group and @left_group_at is none { @left_group_at = look.at }

@@ -34,6 +34,10 @@ fn has_stopped_thread(pid: Pid) -> Bool {
 }
 
 fn state_of(pid: Pid, stat: Stat) -> State {
+  // One that's being reaped as it's read has no threads, and its other fields may be stale or
+  // blank.
+  if stat.threads == 0 { return :ended(none) }
+
   match stat.state {
     'T' => :stopped
     // A process shows as a zombie once its main thread has exited, even while other threads run.

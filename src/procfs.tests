@@ -54,3 +54,8 @@ test "a zombie has ended only if its other threads have" {
   Fs.files["/proc/70/task/71/stat"] = stat_line("java", "T", threads: 2)
   expect sight(70)?.state == :stopped
 }
+
+test "a process that was reaped while it was being read has ended" {
+  Fs.files["/proc/70/stat"] = stat_line("cc", "R", threads: 0)
+  expect sight(70)?.state == :ended(none)
+}
