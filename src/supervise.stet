@@ -21,6 +21,24 @@ pub data Trigger { at: Duration, interrupt: SignalKind? }
 pub data Outcome { family: Family, trigger: Trigger?, steps: List<TakenStep>, ended_at: Duration }
 
 pub fn Outcome.exit_code(self) -> u8 {
+  spec command = @family.members[0]
+
+  // A command that no signal reached keeps its own status.
+  claim if command.received.is_empty() and command.refused.is_empty() {
+    match command.end?.status {
+      some(:exited(code)) => result == code
+      some(:killed(number)) => result == 128 + number
+      none => true
+    }
+  }
+
+  // A command that had to be stopped never looks like a success.
+  claim if result == 0 {
+    command.end?.status == :exited(0)
+      and command.refused.is_empty()
+      and every signal in command.received { signal.kind is :kill }
+  }
+
   if @family.command().own_status() is some(status) { return status.exit_code() }
   if @trigger?.interrupt is some(kind) { kind.exit_code() } else { timed_out_code }
 }
@@ -45,6 +63,8 @@ fn pause(look_began: Duration, interval: Duration, until: Duration) -> SignalKin
 fn wait_for_trigger(edit family: Family, deadline: Duration) -> Trigger? {
   var interrupt: SignalKind? = none
   loop {
+    invariant if interrupt is not none { Host.pause returned :interrupted(_) }
+
     now = Host.now()
     refresh(edit family, is_before_ladder: true)
     if family.is_gone() { return none }
@@ -56,6 +76,14 @@ fn wait_for_trigger(edit family: Family, deadline: Duration) -> Trigger? {
 
 // Gives the signal to a member that remains, unless it has had this step already.
 fn send(edit member: Member, signal: Signal) {
+  // A signal is recorded as received just when the kernel has delivered it.
+  claim member.received
+    == if Host.signal((old member).id, signal.kind) returned :delivered {
+      (old member).received + [signal]
+    } else {
+      (old member).received
+    }
+
   if not member.remains() or member.has_had(signal.step) { return }
   match Host.signal(member.id, signal.kind) {
     :delivered => member.received.push(signal)
@@ -77,6 +105,9 @@ fn wake_stopped(edit family: Family, number: Int) {
 
 // Returns the time at which the step's grace period begins, which is after its last signal.
 fn send_step(edit family: Family, number: Int, step: Step) -> Duration {
+  claim last Host.now returned result
+  claim after Host.signal(_, _) returned _ { Host.now called }
+
   signal = Signal { step: number, kind: step.signal, at: Host.now() }
   for edit member in family.members { send(edit member, signal) }
 
@@ -113,15 +144,46 @@ fn wait_out_grace(edit family: Family, number: Int, step: Step, began: Duration)
   }
 }
 
+// Returns whether anything remains after this step.
+fn take_step(edit family: Family, number: Int, step: Step) -> Bool {
+  claim before Host.signal(_, kind) { kind == step.signal or kind is :cont }
+  claim send_step.calls.size == 1
+  claim result == not family.is_gone()
+
+  // While anything remains, the step lasts until the clock has shown the end of its grace period.
+  claim if result {
+    after send_step(_, _, _) returned began {
+      any Host.now() returned now { now >= began + step.grace }
+    }
+  }
+
+  began = send_step(edit family, number, step)
+  wait_out_grace(edit family, number, step, began)
+}
+
 pub fn run(take family: Family, deadline: Duration, ladder: Ladder) -> Outcome {
+  claim never uses Host.signal except [take_step]
+
+  // Nothing is signaled before the deadline, unless the wrapper was told to stop.
+  claim before take_step(_, _, _) {
+    Host.pause returned :interrupted(_) or any Host.now() returned now { now >= deadline }
+  }
+
+  // The steps are taken in order, and none is skipped or repeated.
+  claim before take_step(_, number, step) {
+    number == take_step.calls.size + 1 and number <= ladder.size and step == ladder[number - 1]
+  }
+
+  // The run only ends when the family is gone, or the ladder is used up.
+  claim result.family.is_gone() or take_step.calls.size == ladder.size
+
   var steps = List<TakenStep>()
   trigger = wait_for_trigger(edit family, deadline)
   if trigger is not none {
     for index, step in ladder {
       number = index + 1
       steps.push(TakenStep { number, step, at: Host.now() })
-      began = send_step(edit family, number, step)
-      if not wait_out_grace(edit family, number, step, began) { break }
+      if not take_step(edit family, number, step) { break }
     }
   }
 
