@@ -5,3 +5,5 @@ limits src/main.stet
   may read /proc
   may edit $--report
   may run anything
+  only src/linux may use ProcessControl.signal_exact
+  only src/linux, src/relay may use Exec.signal

@@ -25,6 +25,8 @@ pub fn Family.remaining_pids(self) -> List<Int> {
 }
 
 pub fn Family.is_gone(self) -> Bool {
+  claim result == (not @has_children and every member in @members { member.end is not none })
+
   not @has_children and not @members.any(member => member.remains())
 }
 

@@ -118,6 +118,12 @@ pub Linux is Host {
   }
 
   fn signal(self, target: Id, kind: SignalKind) -> Host.signal {
+    claim before ProcessControl.signal_exact(pid, start_time, what) {
+      pid == target.pid and start_time == target.start_time and what == kind
+    }
+
+    claim (result is :delivered) == (ProcessControl.signal_exact returned :done)
+
     match ProcessControl.signal_exact(target.pid, target.start_time, kind) {
       :done => :delivered
       :failed(:missing) => :gone

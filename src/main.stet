@@ -3,7 +3,7 @@ import exec
 import io
 import sockets { SignalQueue, Signals }
 import system
-import unix { Stderr }
+import unix { ProcessControl, Stderr }
 import ./host { Host }
 import ./ladder { Ladder }
 import ./linux { StartError }
@@ -11,6 +11,9 @@ import ./relay
 import ./report { Report }
 import ./report_text
 import ./supervise
+
+// No signal is ever sent to a bare pid, which could have been reused.
+claim never uses ProcessControl except [ProcessControl.signal_exact]
 
 // These are the codes of timeout(1) and the shell.
 const wrapper_failed: u8 = 125

@@ -50,6 +50,13 @@ pub fn Member.find_in(self, look: Look) -> read Sighting? {
 }
 
 pub fn Member.observe(edit self, look: Look, home_group: Int) {
+  claim @id == old @id and @received == old @received
+
+  // A member has ended if another process has its pid, and remains if it's there itself.
+  claim if look.sightings.get(@id.pid) is some(seen) and not look.hidden.has(@id.pid) {
+    (@end is none) == (seen.id == @id and seen.state is not :ended(_))
+  }
+
   sighting = @find_in(look) else {
     if not look.hidden.has(@id.pid) { @note_end(look.at, none) }
     return

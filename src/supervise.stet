@@ -76,6 +76,8 @@ fn wait_for_trigger(edit family: Family, deadline: Duration) -> Trigger? {
 
 // Gives the signal to a member that remains, unless it has had this step already.
 fn send(edit member: Member, signal: Signal) {
+  claim before Host.signal(target, _) { target == (old member).id and (old member).end is none }
+
   // A signal is recorded as received just when the kernel has delivered it.
   claim member.received
     == if Host.signal((old member).id, signal.kind) returned :delivered {
@@ -105,6 +107,13 @@ fn wake_stopped(edit family: Family, number: Int) {
 
 // Returns the time at which the step's grace period begins, which is after its last signal.
 fn send_step(edit family: Family, number: Int, step: Step) -> Duration {
+  // Nobody who remains is left out.
+  claim every member in old family.members {
+    if member.end is none and not member.has_had(number) {
+      Host.signal(member.id, step.signal) called
+    }
+  }
+
   claim last Host.now returned result
   claim after Host.signal(_, _) returned _ { Host.now called }
 
