@@ -1,0 +1,25 @@
+#!/bin/sh
+# A large family is stopped and accounted for, and so is one that's still growing.
+set -eu
+. "$(dirname "$0")/helpers.sh"
+
+"$PROGRAM" --ladder TERM:200ms,KILL:20s --report report 50s sh -c '
+  trap "" TERM
+  for _ in $(seq 1000); do setsid sleep 50 & done
+  echo ready > ready
+  wait' &
+wrapper=$!
+wait_for_file ready
+kill -TERM "$wrapper"
+expect_exit 143 wait "$wrapper"
+killed=$(grep -c ' forced  *was killed by step 2 (KILL)' report)
+[ "$killed" = 1001 ] || fail "$killed processes were reported as killed, and not 1001"
+
+# The pipe stays open for as long as any of them lives.
+"$PROGRAM" --ladder TERM:100ms,KILL:20s --report report 200ms sh -c '
+  trap "" TERM
+  for _ in 1 2 3 4; do
+    for _ in $(seq 500); do (sleep 30; echo escaped) & done &
+  done
+  wait' | cat > out
+[ ! -s out ] || fail "some got away: $(tail -n 3 report)"
