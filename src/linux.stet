@@ -10,14 +10,20 @@ import ./procfs
 
 pub type StartError = not_found | not_runnable | cannot_start(FsError) | cannot_watch
 
-// The queue that's passed to `start` has to catch these. Each but the first would otherwise end the
-// wrapper, and leave the command with no limit.
-pub const caught_signals: List<SignalKind> = [:chld, :term, :int, :hup, :quit, :usr1, :usr2, :alrm]
-
 // Orphans may end as fast as they're reaped, and that mustn't hold up the ladder.
 const most_reaped_unseen = 1000
 
 pub type Linux { child: ChildId, signals: read SignalQueue, started: MonotonicTime }
+
+// Returns the signals that the queue for `start` has to catch. Most would otherwise end the
+// wrapper, and leave the command with no limit.
+pub fn signals_to_catch(is_foreground: Bool) -> List<SignalKind> {
+  var kinds: List<SignalKind> = [:chld, :term, :int, :hup, :quit, :usr1, :usr2, :alrm]
+
+  // Ctrl-Z is ignored if it would suspend the wrapper and not the command.
+  if not is_foreground { kinds.push(:tstp) }
+  kinds
+}
 
 // Returns options that give a child all of the wrapper's streams, descriptors and variables.
 pub fn passing_everything() -> exec.Start {
@@ -136,7 +142,7 @@ pub Linux is Host {
 
     // While the command runs, its orphans can wait for the next regular look.
     while @signals.next(wait: until - Clock.monotonic()) is some(kind) {
-      if kind is not :chld { return :interrupted(kind) }
+      if kind is not :chld | :tstp { return :interrupted(kind) }
       if Exec.has_ended(@child) or Clock.monotonic() >= until { break }
     }
 

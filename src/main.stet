@@ -102,7 +102,7 @@ fn main() -> u8 {
   program_at = if words.first() == "--" { 1 } else { 0 }
   program = words.get(program_at) else return complain(wrapper_failed, "a command is needed")
   command = exec.any_program(program, words[program_at + 1..])
-  sockets.receive_signals(linux.caught_signals, signals => {
+  sockets.receive_signals(linux.signals_to_catch(options.foreground), signals => {
     run(options, command, steps, signals) catch e { explain(e, program) }
   })
 }

@@ -22,3 +22,17 @@ for pair in TERM:143 INT:130 USR1:138; do
   expect_match report "the wrapper received $signal"
   expect_match report 'was killed by step 2 \(KILL\)'
 done
+
+# Ctrl-Z neither suspends the wrapper nor starts the ladder.
+rm command
+"$PROGRAM" --report report 2s sh -c 'echo $$ > command; exec sleep 40' &
+wrapper=$!
+wait_for_file command
+kill -TSTP "$wrapper"
+sleep 0.2
+if grep -qs '^State:.T' "/proc/$wrapper/status"; then
+  kill -CONT "$wrapper"
+  fail "the wrapper was suspended"
+fi
+expect_exit 124 wait "$wrapper"
+expect_match report 'the deadline passed'
