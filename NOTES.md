@@ -20,3 +20,31 @@
 6. No descendant gets away by leaving the process group, by losing its parent or by being stopped.
    The wrapper only returns when they're all gone, or the ladder is used up.
 7. The report blames a step for a process's end only if that step's signal reached it.
+
+## Other rules that a user would notice
+- A signal is written as `TERM`, `SIGTERM`, `term` or `15`. A ladder may repeat a signal, and a
+  grace period may be `0s`. STOP, TSTP, TTIN, TTOU, a step after KILL and a deadline of zero are
+  refused. Options go before the deadline.
+- Only KILL may leave out its grace period. The wrapper waits at least 5 s after it before it calls
+  anything a survivor.
+- Survivors are a warning in the report, and don't change the exit code.
+- A grace period ends early once nobody remains.
+- Stopped processes get CONT just after each step's signal, and again whenever they stop during its
+  grace period. Nothing is woken before the ladder starts.
+- TERM, INT, HUP, QUIT, USR1, USR2 or ALRM to the wrapper starts the ladder from its first step, and
+  isn't passed on itself. Once the ladder has started, they change nothing. Ctrl-Z is ignored,
+  except with `--foreground`, where it suspends both the wrapper and the command.
+- A process that's forked in the moment between the last look and a step's signal counts as born
+  during the grace period.
+- "Natural" means that no signal from the ladder had a part in it. A process that its own parent
+  killed first is natural, and so is one that was already exiting when KILL arrived.
+- An overdue command that couldn't be signaled gives 124, even if it later exits with 0.
+- The timeline says when the wrapper noticed something. It looks about every 100 ms before the
+  deadline and every 10 ms after it, and less often if looking is slow. A process is shown under the
+  last name that it was seen with, and one that comes and goes between looks may not be seen.
+- Descendants that end while the command runs and before the ladder, or that are over before
+  they're first seen, are counted and not listed.
+- Children that the wrapper inherits through `exec` aren't the command's, and are left alone. In
+  that case, and as process 1, a second copy of the wrapper does the work.
+- A report that can't be saved goes to standard error, and turns an exit code of 0 into 125.
+- A script with no `#!` line can't be run (126). Pass it to `sh`.
