@@ -48,3 +48,5 @@
   that case, and as process 1, a second copy of the wrapper does the work.
 - A report that can't be saved goes to standard error, and turns an exit code of 0 into 125.
 - A script with no `#!` line can't be run (126). Pass it to `sh`.
+- If /proc hides the command from the start, no limit can be kept. The wrapper then tries to kill it
+  at once, and exits with 125.

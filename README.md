@@ -33,7 +33,7 @@ The usage is `escalate [options] DEADLINE COMMAND [ARGUMENT...]`. Times are writ
 |-|-|
 | `-l`, `--ladder STEPS` | `SIGNAL:GRACE` steps, with commas between. The default is `TERM:10s,KILL` |
 | `-r`, `--report FILE` | Writes the report there, and not to standard error |
-| `--json` | Writes the report as JSON, with times in seconds |
+| `--json` | Writes the report as JSON, with `exit_code`, `steps`, `processes` and a `timeline` in seconds |
 | `-q`, `--quiet` | Prints no report to standard error if nothing had to be signaled |
 | `-f`, `--foreground` | Keeps the command in the caller's process group, so that it can read the terminal |
 
@@ -51,7 +51,7 @@ and that it then exited, died of something else, or had its status collected by 
 
 ## What's proved
 These hold for any answers that the kernel gives.
-- Nothing is signaled before the deadline, unless the wrapper was told to stop.
+- No step is taken before the deadline, unless the wrapper was told to stop.
 - The steps are taken in order, and none is skipped. A step sends only its own signal and CONT, and
   tries its signal on every process that's known to remain.
 - While a known process remains, or the kernel says that the wrapper has a child, a step lasts for
@@ -65,9 +65,9 @@ These hold for any answers that the kernel gives.
 
 ## What's only tested
 Finding the descendants, telling them from strangers, waking stopped ones, collecting statuses,
-parsing the ladder and wording the report are only tested. The tests run generated families on a
-simulated kernel that reuses pids, and the built program on real ones: daemons, a thousand sessions,
-a fork storm and a process that keeps changing its pid.
+parsing the ladder, wording the report and passing the exit code out of `main` are only tested. The
+tests run generated families on a simulated kernel that reuses pids, and the built program on real
+ones: daemons, a thousand sessions, a fork storm and a process that keeps changing its pid.
 
 The start time is checked on every signal, by the runtime, which holds a pidfd for that from Linux
 5.3. Processes of another user are only simulated, and running as a container's process 1, or with a

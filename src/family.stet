@@ -68,6 +68,15 @@ fn Family.find_relatives(self, look: Look) -> List<Id> {
 }
 
 pub fn Family.observe(edit self, look: Look) {
+  claim @has_children == look.has_children
+
+  // No member remains whose pid now has another start time.
+  claim every member in @members {
+    if look.sightings.get(member.id.pid) is some(seen) and not look.hidden.has(member.id.pid) {
+      seen.id == member.id or member.end is not none
+    }
+  }
+
   known = Set.of(@members.map(member => member.id))
   for id in @find_relatives(look) {
     if not known.has(id) { @members.push(Member.new(look.sightings[id.pid])) }

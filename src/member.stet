@@ -32,6 +32,10 @@ pub fn Member.new(first: Sighting) -> Member {
 pub fn Member.remains(self) -> Bool { @end is none }
 
 pub fn Member.has_had(self, step: Int) -> Bool {
+  claim if result {
+    @received.any(signal => signal.step == step) or @refused.any(signal => signal.step == step)
+  }
+
   @received.last()?.step == step or @refused.last()?.step == step
 }
 
