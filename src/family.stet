@@ -30,41 +30,46 @@ pub fn Family.is_gone(self) -> Bool {
   not @has_children and not @members.any(member => member.remains())
 }
 
-// Returns the processes in this look that belong to the family, with parents first.
-fn Family.find_relatives(self, look: Look) -> List<Id> {
-  var children = Map<Int, List<Id>>(), group = List<Id>()
-
-  // This isn't the home group if that's the wrapper's, which strangers may share.
-  own_group = @command().id.pid
-  for _, sighting in look.sightings {
-    children.get_or_insert(sighting.parent, []).push(sighting.id)
-    if sighting.group == own_group { group.push(sighting.id) }
-  }
-
-  var found = Set<Id>()
-  for member in @members {
-    if member.find_in(look) is not none { found.add(member.id) }
-  }
-
-  if children.get(@wrapper) is some(adopted) { found.extend(adopted) }
-
-  var relatives = found.keys(), next = 0
-  while relatives.get(next) is some(relative) {
+// Adds these processes and all their descendants to `found`, with parents first.
+fn add_trees(edit found: Set<Id>, take queue: List<Id>, children: Map<Int, List<Id>>) {
+  var next = 0
+  while queue.get(next) is some(parent) {
     next += 1
+    if not found.add(parent) { continue }
 
     // A look isn't instant, so a parent's pid may have been reused during it. The new owner is
     // younger than the old one's children.
-    var linked =
-      children.get(relative.pid)?.filter(id => id.start_time >= relative.start_time) else []
-
-    // The group's number can be reused too, so it only counts while a relative is in it.
-    if look.sightings[relative.pid].group == own_group { linked.append(replace(edit group, [])) }
-    for id in linked {
-      if found.add(id) { relatives.push(id) }
+    if children.get(parent.pid) is some(ids) {
+      queue.append(ids.filter(id => id.start_time >= parent.start_time))
     }
   }
+}
 
-  relatives
+// Returns the processes in this look that belong to the family. Among newcomers, parents come
+// first.
+fn Family.find_relatives(self, look: Look) -> Set<Id> {
+  var children = Map<Int, List<Id>>()
+  for _, sighting in look.sightings {
+    children.get_or_insert(sighting.parent, []).push(sighting.id)
+  }
+
+  var found = Set<Id>(), roots = @members.filter_map(member => member.find_in(look)?.id)
+  if children.get(@wrapper) is some(adopted) { roots.extend(adopted) }
+  add_trees(edit found, roots, children)
+
+  // A process can also join the command's group from outside. That isn't the home group if that's
+  // the wrapper's. Its number can be reused, so it only counts while a relative is in it.
+  group = @command().id.pid
+  if found.any(id => look.sightings[id.pid].group == group) {
+    joiners = look.sightings.filter_map((_, sighting) => {
+      is_root = sighting.group == group and look.sightings.get(sighting.parent)?.group != group
+      if is_root { sighting.id } else { none }
+    })
+
+    add_trees(edit found, joiners, children)
+  }
+
+  found
 }
 
 pub fn Family.observe(edit self, look: Look) {

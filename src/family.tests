@@ -38,6 +38,18 @@ test "descendants are found at any depth, with parents first, and strangers aren
   expect family.remaining_pids() == [command, 30, 5]
 }
 
+test "parents come first even if the process table lists their children first" {
+  family = family_of([
+    seen(3, parent: 4),
+    seen(4, parent: 30, group: 4),
+    seen(5, parent: 40),
+    seen(command, parent: wrapper),
+    seen(30, parent: command),
+    seen(40, parent: 2),
+  ])
+  expect family.remaining_pids() == [command, 30, 4, 3, 40, 5]
+}
+
 test "an orphan in a session of its own is found, though it was never seen with its parent" {
   family = family_of([seen(command, parent: wrapper), seen(40, parent: wrapper, group: 40)])
   expect family.members.map(member => member.left_group_at) == [none, some(1s)]
