@@ -31,9 +31,10 @@
 - A grace period ends early once nobody remains.
 - Stopped processes get CONT just after each step's signal, and again whenever they stop during its
   grace period. Nothing is woken before the ladder starts.
-- TERM, INT, HUP, QUIT, USR1, USR2 or ALRM to the wrapper starts the ladder from its first step, and
-  isn't passed on itself. Once the ladder has started, they change nothing. Ctrl-Z is ignored,
-  except with `--foreground`, where it suspends both the wrapper and the command.
+- TERM, INT, HUP, QUIT, USR1, USR2, ALRM, VTALRM, PROF, XCPU, IO, PWR or a real-time signal to the
+  wrapper starts the ladder from its first step, and isn't passed on itself. Once the ladder has
+  started, they change nothing. Ctrl-Z is ignored, except with `--foreground`, where it suspends
+  both the wrapper and the command.
 - A process that's forked in the moment between the last look and a step's signal counts as born
   during the grace period.
 - "Natural" means that no signal from the ladder had a part in it. A process that its own parent

@@ -18,11 +18,11 @@ pub type Linux { child: ChildId, signals: read SignalQueue, started: MonotonicTi
 // Returns the signals that the queue for `start` has to catch. Most would otherwise end the
 // wrapper, and leave the command with no limit.
 pub fn signals_to_catch(is_foreground: Bool) -> List<SignalKind> {
-  var kinds: List<SignalKind> = [:chld, :term, :int, :hup, :quit, :usr1, :usr2, :alrm]
-
-  // Ctrl-Z is ignored if it would suspend the wrapper and not the command.
-  if not is_foreground { kinds.push(:tstp) }
-  kinds
+  SignalKind.all.filter(kind => match kind {
+    :winch | :cont => false     // These do no harm.
+    :tstp => not is_foreground  // Ctrl-Z is ignored if it would suspend the wrapper alone.
+    else => kind.can_be_received
+  })
 }
 
 // Returns options that give a child all of the wrapper's streams, descriptors and variables.
