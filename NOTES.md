@@ -18,7 +18,8 @@
 5. A process whose start time no longer matches is never signaled, and nor is any other that isn't
    the command's.
 6. No descendant gets away by leaving the process group, by losing its parent or by being stopped.
-   The wrapper only returns when they're all gone, or the ladder is used up.
+   The wrapper only returns when they're all gone, or the ladder is used up. No signal to the
+   wrapper's own pid lifts the limit.
 7. The report blames a step for a process's end only if that step's signal reached it.
 
 ## Other rules that a user would notice
@@ -45,8 +46,10 @@
   last name that it was seen with, and one that comes and goes between looks may not be seen.
 - Descendants that end while the command runs and before the ladder, or that are over before
   they're first seen, are counted and not listed.
-- Children that the wrapper inherits through `exec` aren't the command's, and are left alone. In
-  that case, and as process 1, a second copy of the wrapper does the work.
+- A second copy of the wrapper, which `ps` shows as `escalate: supervisor`, is the command's parent
+  and does the work. If a signal that can't be caught, such as ABRT or KILL, ends the wrapper, the
+  copy starts the ladder and reports that it received HUP. Under `nohup` it keeps to the deadline.
+- Children that the wrapper inherits through `exec` aren't the command's, and are left alone.
 - A report that can't be saved goes to standard error, and turns an exit code of 0 into 125.
 - A script with no `#!` line can't be run (126). Pass it to `sh`.
 - If /proc hides the command from the start, no limit can be kept. The wrapper then tries to kill it

@@ -76,4 +76,7 @@ The start time is checked on every signal, by the runtime, which holds a pidfd f
 ## What it can't do
 - It can't stop a process that it may not signal, as under sudo. That's reported as a survivor.
 - It doesn't follow work that's handed to a service, such as Docker's daemon.
-- If the wrapper itself gets KILL, the command runs on.
+- The wrapper is two processes, so that the limit holds whatever signal is sent to the one that you
+  started. But the command runs on if the second gets a signal that it can't catch, as from a KILL
+  to the wrapper's whole process group. Those that end it are KILL, ABRT, ILL, TRAP, BUS, FPE, SEGV,
+  SYS, STKFLT, 32 and 33. STOP, TTIN and TTOU suspend it, and the limit with it.

@@ -76,7 +76,7 @@ fn deliver(report: Report, options: Options) -> u8 {
 }
 
 fn run(options: Options, command: Command, steps: Ladder, signals: SignalQueue) -> u8 {
-  if relay.is_needed() { return relay.run(signals) }
+  if not relay.is_copy() { return relay.run(signals) }
   (kernel, family) = linux.start(command, options.foreground, signals)
   outcome = with Host = kernel { supervise.run(family, options.deadline, steps) }
   exit_code = deliver(Report.of(outcome), options)

@@ -1,26 +1,32 @@
-// The wrapper takes every child of its own for one of the command's. That's wrong if it inherited
-// children, as after `logger & exec escalate …`, or if it's a container's process 1, which adopts
-// everybody's orphans. A fresh copy of the wrapper then does the work, and this one stands in for
-// it.
+// A fresh copy of the wrapper does the work, and the one that the user started stands in for it.
+// - ABRT, KILL and some other signals can't be caught. If one ends the stand-in, the copy gets HUP
+//   and takes the command down the ladder.
+// - The copy takes every child of its own for one of the command's. That would be wrong of the
+//   stand-in, which may have inherited children, as after `logger & exec escalate …`, or be a
+//   container's process 1, which adopts everybody's orphans.
 import exec { Exec }
 import sockets { SignalQueue, Signals }
 import unix { Process, SignalKind }
 import ./linux { StartError }
-import ./procfs
 
-pub fn is_needed() -> Bool {
-  sightings = procfs.scan() catch _ { fail StartError.cannot_watch }
-  wrapper = Process.pid()
-  wrapper == 1 or sightings.any((_, sighting) => sighting.parent == wrapper)
-}
+// The copy knows itself by this argv[0], which unlike a variable isn't passed on to the command.
+const name_of_copy = "escalate: supervisor"
+
+pub fn is_copy() -> Bool { Process.program_name() is :ok(name) and name == name_of_copy }
 
 // Passes signals on to the copy, and ends as it does.
 pub fn run(signals: SignalQueue) -> u8 {
   command = exec.any_program("/proc/self/exe", Env.args().map(argument => copy argument[..]))
-  options = exec.Start { ..linux.passing_everything(), group: :inherit, parent_death_signal: :hup }
+  options = exec.Start {
+    ..linux.passing_everything(),
+    argv0: name_of_copy,
+    group: :inherit,
+    parent_death_signal: :hup,
+  }
+
   child = match exec.start(command, options) {
     :started(started) => started
-    :not_runnable => fail StartError.cannot_watch
+    :not_runnable | :failed(:missing) => fail StartError.cannot_watch
     :failed(cause) => fail StartError.cannot_start(cause)
   }
 

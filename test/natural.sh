@@ -20,6 +20,9 @@ expect_match out '^STET_WORD=kept$'
 expect_exit 0 "$PROGRAM" 1m printf '[%s]' --ladder '' 'a b' "$(printf '\377')" -- --help
 printf '[--ladder][][a b][\377][--][--help]' | cmp - out
 
+# It may use the wrapper itself.
+expect_exit 3 "$PROGRAM" 1m "$PROGRAM" 1m sh -c 'exit 3'
+
 # It keeps its status when what it left behind has to be stopped.
 expect_exit 3 "$PROGRAM" --quiet 2s sh -c 'sleep 60 & echo $! > leftover; exit 3'
 expect_gone leftover
