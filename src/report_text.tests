@@ -24,7 +24,7 @@ test "each process is listed with the step that ended it" {
     Plan { name: "make" },
     Plan { name: "db", stops_at: 0s, reaction: :cleans_up(100ms), code: 1 },
     Plan { name: "daemon", reaction: :ignores, leaves_group: true },
-    Plan { name: "rm", born_at: 1.2s, exits_at: 1.4s },
+    Plan { name: "rm", parent: 2, is_daemon: true, born_at: 1.2s, exits_at: 1.4s },
   ]
   expect report_on(plans, "TERM:1s,KILL") == """
     escalate: forced: the command was killed by step 1 (TERM)
@@ -39,6 +39,7 @@ test "each process is listed with the step that ended it" {
       1.001s  woke db[21], which was stopped
       1.001s  make[20] was killed by TERM
       1.111s  db[21] exited with 1
+      1.210s  rm[23] left the process group
       1.409s  rm[23] exited with 0
       2.002s  step 2: KILL
       2.002s  sent KILL to daemon[22]

@@ -13,15 +13,18 @@ pub const command = 20
 // What a process does about any signal but KILL and CONT.
 pub type Reaction = dies | ignores | cleans_up(Duration) | is_protected
 
-// The first plan is the command's, and the others are its children, with the pids that follow.
+// The first plan is the command's, and the others are its descendants', with the pids that follow.
 pub data Plan {
   name: Text = "sh",
+  parent: Int = 0,  // This is the index of an earlier plan. If that has ended, there's no birth.
+  is_daemon: Bool = false,  // It's forked twice, and so is an orphan from the start.
   born_at: Duration = 0s,
   exits_at: Duration = forever,
   stops_at: Duration = forever,
   code: u8 = 0,
   reaction: Reaction = :dies,
   leaves_group: Bool = false,
+  reaps_children: Bool = true,  // If not, they stay as zombies until it ends.
 }
 
 pub data Call { at: Duration, pid: Int, kind: SignalKind }
@@ -30,9 +33,12 @@ pub data Actor {
   plan: Plan,
   ends_at: Duration,
   status: Status,
+  group: Int = command,
   pending: SignalKind? = none,
+  is_born: Bool = false,
   is_woken: Bool = false,
   is_reaped: Bool = false,
+  is_status_told: Bool = false,  // The wrapper has been given its status.
 }
 
 pub data Kernel {
@@ -45,10 +51,14 @@ pub data Kernel {
 
 pub fn Kernel.new(plans: [Plan]) -> Kernel {
   actors = plans.map(plan => Actor { plan, ends_at: plan.exits_at, status: :exited(plan.code) })
-  Kernel { actors }
+  var kernel = Kernel { actors }
+  kernel.advance(0s)
+  kernel
 }
 
-pub fn Actor.is_alive(self, at: Duration) -> Bool { @plan.born_at <= at < @ends_at }
+pub fn Actor.is_alive(self, at: Duration) -> Bool { @is_born and @plan.born_at <= at < @ends_at }
+
+fn Actor.start_time(self) -> Int { @plan.born_at.micros() }
 
 fn Actor.end(edit self, at: Duration, status: Status) {
   if at < @ends_at {
@@ -77,61 +87,107 @@ fn Actor.receive(edit self, kind: SignalKind, at: Duration) {
   if @plan.reaction is :cleans_up(time) { @end(at + time, :exited(@plan.code)) }
 }
 
-fn Kernel.is_group_in_use(self) -> Bool {
-  @actors.any(actor => not actor.is_reaped and not actor.plan.leaves_group)
+// Returns the index of this actor's parent at that time, or none if that's the wrapper.
+fn Kernel.parent_of(self, index: Int, at: Duration) -> Int? {
+  plan = @actors[index].plan
+  if index == 0 or plan.is_daemon or not @actors[plan.parent].is_alive(at) { return none }
+  plan.parent
 }
 
-fn Kernel.sight(self, index: Int) -> Sighting {
+// Lets time pass, in which processes are born, and are reaped by parents other than the wrapper.
+fn Kernel.advance(edit self, time: Duration) {
+  @clock += time
+  for index in 0..@actors.size {
+    plan = @actors[index].plan
+    if not @actors[index].is_born {
+      if plan.born_at > @clock { continue }
+      if index > 0 and not @actors[plan.parent].is_alive(plan.born_at) { continue }
+      @actors[index].is_born = true
+      @actors[index].group = if plan.leaves_group {
+        command + index
+      } else {
+        @actors[plan.parent].group
+      }
+    }
+
+    ends_at = @actors[index].ends_at
+    if ends_at <= @clock and @parent_of(index, ends_at) is some(parent) {
+      @actors[index].is_reaped |= @actors[parent].plan.reaps_children
+    }
+  }
+}
+
+// Returns what /proc shows under this actor's pid, which never includes a status.
+fn Kernel.sight(self, index: Int) -> Sighting? {
   actor = @actors[index]
   pid = command + index
+  if not actor.is_born { return none }
   if actor.is_reaped {
-    id = Id { pid, start_time: 2 }
+    // The kernel doesn't reuse a pid while it still names a group.
+    if @actors.any(other => other.is_born and not other.is_reaped and other.group == pid) {
+      return none
+    }
+
+    id = Id { pid, start_time: actor.ends_at.micros() + 1 }
     return Sighting { id, name: "stranger", parent: 1, group: pid, state: :running }
   }
 
-  var state: State = if actor.is_alive(@clock) { :running } else { :ended(actor.status) }
+  var state: State = if actor.is_alive(@clock) { :running } else { :ended(none) }
   if actor.is_stopped(@clock) { state = :stopped }
   Sighting {
-    id: Id { pid, start_time: 1 },
+    id: Id { pid, start_time: actor.start_time() },
     name: actor.plan.name,
-    parent: if index > 0 and @actors[0].is_alive(@clock) { command } else { wrapper },
-    group: if actor.plan.leaves_group { pid } else { command },
+    parent: if @parent_of(index, @clock) is some(parent) { command + parent } else { wrapper },
+    group: actor.group,
     state,
+  }
+}
+
+// Reaps the wrapper's own children that have ended. Each status is told just once.
+fn Kernel.reap(edit self, edit look: Look) {
+  for index in 0..@actors.size {
+    if @parent_of(index, @clock) is not none { continue }
+    edit actor = @actors[index]
+    if not actor.is_born or actor.is_reaped or actor.is_alive(look.at) { continue }
+    actor.is_reaped = true
+    if index == 0 {
+      look.command_status = actor.status
+      actor.is_status_told = true
+    } else if edit look.sightings.get(command + index) is some(sighting) {
+      sighting.state = :ended(actor.status)
+      actor.is_status_told = true
+    }
   }
 }
 
 pub Kernel is Host {
   fn now(edit self) -> Duration {
-    @clock += 1us
+    @advance(1us)
     @clock
   }
 
   fn look(edit self, _tracked_pids: [Int]) -> Host.look {
-    var look = Look { at: @clock, sightings: Map(), has_children: false }
-    for index in 0..@actors.size {
-      if @actors[index].plan.born_at > @clock { continue }
-
-      // The kernel doesn't reuse a pid while it still names a group.
-      if index == 0 and @actors[0].is_reaped and @is_group_in_use() { continue }
-      look.sightings[command + index] = @sight(index)
-      if @actors[index].is_alive(@clock) {
-        look.has_children = true
-      } else {
-        @actors[index].is_reaped = true
-      }
+    var look = Look {
+      at: @clock,
+      sightings: Map(),
+      has_children: @actors.any(actor => actor.is_alive(@clock)),
     }
 
-    if @actors[0].is_reaped { look.command_status = @actors[0].status }
-    @clock += 1ms  // So a look is out of date by the time that it's used.
+    for index in 0..@actors.size {
+      if @sight(index) is some(sighting) { look.sightings[command + index] = sighting }
+    }
+
+    @reap(edit look)
+    @advance(1ms)  // So a look is out of date by the time that it's used.
     :ok(look)
   }
 
   fn new_orphans(self, _tracked_pids: [Int]) -> Host.new_orphans { :ok([]) }
 
   fn signal(edit self, target: Id, kind: SignalKind) -> Host.signal {
-    @clock += 100us
-    if target.start_time != 1 { @has_hit_stranger = true }
+    @advance(100us)
     edit actor = @actors[target.pid - command]
+    if target.start_time != actor.start_time() { @has_hit_stranger = true }
     if not actor.is_alive(@clock) { return :gone }
     if actor.plan.reaction is :is_protected { return :refused }
     actor.receive(kind, @clock)
@@ -141,16 +197,17 @@ pub Kernel is Host {
 
   fn pause(edit self, longest: Duration) -> Host.pause {
     if @interrupts_at.first() is some(at) and at < @clock + longest {
-      @clock = max(@clock, @interrupts_at.remove(0))
+      @advance(max(@interrupts_at.remove(0) - @clock, 0s))
       return :interrupted(:int)
     }
 
-    @clock += longest
+    @advance(longest)
     :woke
   }
 }
 
 pub fn Kernel.supervise(edit self, deadline: Duration, steps: Str) -> Outcome {
-  family = Family.new(wrapper, home_group: command, command: @sight(0))
+  first = @sight(0) else panic("the command has just been born")
+  family = Family.new(wrapper, home_group: command, command: first)
   with Host = edit self { supervise.run(family, deadline, ladder.parse(steps)) }
 }

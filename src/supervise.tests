@@ -25,6 +25,26 @@ test "the ladder is climbed only for those that remain" {
     == [(20, :int), (21, :int), (22, :int), (21, :term), (22, :term), (22, :kill)]
 }
 
+test "a grandchild in a group of its own is followed after its parent has gone" {
+  var kernel = Kernel.new([
+    Plan {},
+    Plan { exits_at: 500ms },
+    Plan { parent: 1, leaves_group: true },
+    Plan { parent: 2, born_at: 700ms, reaction: :ignores },
+  ])
+  expect fates(kernel.supervise(1s, "TERM:1s,KILL"))
+    == [:killed_by(1), :killed_by(1), :killed_by(2)]
+  expect kernel.signals() == [(20, :term), (22, :term), (23, :term), (23, :kill)]
+}
+
+test "a child's status is unknown if its own parent reaps it, and known if it's left a zombie" {
+  reaps_children = each(true, false)
+  var kernel = Kernel.new([Plan { reaction: :ignores, reaps_children }, Plan {}])
+  expect fates(kernel.supervise(1s, "TERM:1s,KILL"))
+    == [Fate.killed_by(2), if reaps_children { :ended_after(1) } else { :killed_by(1) }]
+  expect kernel.signals() == [(20, :term), (21, :term), (20, :kill)]
+}
+
 test "a grace period ends as soon as nobody remains" {
   var kernel = Kernel.new([Plan { reaction: :cleans_up(1s) }])
   outcome = kernel.supervise(1s, "TERM:1h,KILL")
@@ -44,12 +64,12 @@ test "what a command leaves behind has until the deadline" {
 }
 
 test "a helper that's born during a grace period is spared until the next step" {
-  var kernel = Kernel.new([Plan { reaction: :ignores }, Plan { born_at: 1.5s }])
+  var kernel = Kernel.new([Plan { reaction: :ignores }, Plan { born_at: 1.5s, is_daemon: true }])
   expect fates(kernel.supervise(1s, "INT:1s,TERM:1s")) == [:survived, :killed_by(2)]
 }
 
 test "KILL goes to newcomers, and a process that can't be signaled survives" {
-  var kernel = Kernel.new([Plan { reaction: :is_protected }, Plan { born_at: 2s }])
+  var kernel = Kernel.new([Plan { reaction: :is_protected }, Plan { born_at: 2s, is_daemon: true }])
   outcome = kernel.supervise(1s, "KILL")
   expect fates(outcome) == [:survived, :killed_by(1)]
   expect outcome.family.command().refused.size == 1 and outcome.ended_at >= 6s
@@ -90,15 +110,27 @@ fn Time.duration(self) -> Duration {
 }
 
 type Temper = dies | ignores | cleans_up(Time) | is_protected
-data Life { born: Time?, exits: Time?, stops: Time?, temper: Temper, code: u8, leaves_group: Bool }
+
+data Life {
+  parent: u8,
+  is_daemon: Bool,
+  born: Time?,
+  exits: Time?,
+  stops: Time?,
+  temper: Temper,
+  code: u8,
+  leaves_group: Bool,
+  reaps_children: Bool,
+}
+
 type Lives = List<Life> where 1 <= it.size <= 5
 
 // Each step has a signal of its own, so that the kernel's record shows which step sent it.
 const polite_signals: [SignalKind; 3] = [:int, :hup, :term]
 type Graces = List<Time> where 1 <= it.size <= 3
 
-fn Life.plan(self, is_command: Bool) -> Plan {
-  born_at = if is_command { 0s } else { @born?.duration() else 0s }
+fn Life.plan(self, index: Int) -> Plan {
+  born_at = if index == 0 { 0s } else { @born?.duration() else 0s }
   reaction: Reaction = match @temper {
     :dies => :dies
     :ignores => :ignores
@@ -107,12 +139,15 @@ fn Life.plan(self, is_command: Bool) -> Plan {
   }
 
   Plan {
+    parent: Int(@parent) % max(index, 1),
+    is_daemon: @is_daemon,
     born_at,
     exits_at: born_at + (@exits?.duration() else forever),
     stops_at: @stops?.duration() else forever,
     code: @code,
     reaction,
     leaves_group: @leaves_group,
+    reaps_children: @reaps_children,
   }
 }
 
@@ -123,7 +158,7 @@ test "every rule holds, by the kernel's own record" (lives: Lives, graces: Grace
   }
 
   if kills { steps.push(Step { signal: :kill, grace: 0s }) }
-  for index, life in lives { plans.push(life.plan(index == 0)) }
+  for index, life in lives { plans.push(life.plan(index)) }
   var kernel = Kernel.new(plans)
   written = steps.map(step => "{step.signal.name}:{step.grace.micros()}us").join(",")
   outcome = kernel.supervise(1s, written)
@@ -151,7 +186,7 @@ test "every rule holds, by the kernel's own record" (lives: Lives, graces: Grace
     is_protected = actor.plan.reaction is :is_protected
 
     // One that was there from the start gets each step once, in order, for as long as it lives.
-    if actor.plan.born_at == 0s and not is_protected {
+    if actor.is_alive(0s) and not is_protected {
       expect got.map(call => call.kind) == steps.first_items(got.size).map(step => step.signal)
       if actor.is_alive(outcome.ended_at) {
         expect got.size == steps.size and not kills
@@ -162,6 +197,7 @@ test "every rule holds, by the kernel's own record" (lives: Lives, graces: Grace
     }
 
     if outcome.family.members.first_where(member => member.id.pid == pid) is some(member) {
+      expect member.end?.status == if actor.is_status_told { actor.status } else { none }
       match member.fate() {
         :natural => expect got.is_empty() and not actor.is_alive(outcome.ended_at)
         :killed_by(step) => expect actor.status == :killed(steps[step - 1].signal.number)
