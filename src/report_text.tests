@@ -69,3 +69,8 @@ test "a survivor is a warning, and its name can't control the terminal" {
 
     """
 }
+
+test "a survivor that can't be seen is a warning too" {
+  expect report_on([Plan {}, Plan { hidden_from: 0s }], "KILL")
+    .ends_with("warning: something outlasted the ladder, but couldn't be found in /proc\n")
+}

@@ -24,7 +24,9 @@ pub data Plan {
   code: u8 = 0,
   reaction: Reaction = :dies,
   leaves_group: Bool = false,
-  reaps_children: Bool = true,  // If not, they stay as zombies until it ends.
+  reaps_children: Bool = true,      // If not, they stay as zombies until it ends.
+  hidden_from: Duration = forever,  // Between these times /proc can't be read for it.
+  hidden_until: Duration = forever,
 }
 
 pub data Call { at: Duration, pid: Int, kind: SignalKind }
@@ -57,6 +59,10 @@ pub fn Kernel.new(plans: [Plan]) -> Kernel {
 }
 
 pub fn Actor.is_alive(self, at: Duration) -> Bool { @is_born and @plan.born_at <= at < @ends_at }
+
+fn Actor.is_hidden(self, at: Duration) -> Bool {
+  @is_born and not @is_reaped and @plan.hidden_from <= at < @plan.hidden_until
+}
 
 fn Actor.start_time(self) -> Int { @plan.born_at.micros() }
 
@@ -121,7 +127,7 @@ fn Kernel.advance(edit self, time: Duration) {
 fn Kernel.sight(self, index: Int) -> Sighting? {
   actor = @actors[index]
   pid = command + index
-  if not actor.is_born { return none }
+  if not actor.is_born or actor.is_hidden(@clock) { return none }
   if actor.is_reaped {
     // The kernel doesn't reuse a pid while it still names a group.
     if @actors.any(other => other.is_born and not other.is_reaped and other.group == pid) {
@@ -166,10 +172,11 @@ pub Kernel is Host {
     @clock
   }
 
-  fn look(edit self, _tracked_pids: [Int]) -> Host.look {
+  fn look(edit self, tracked_pids: [Int]) -> Host.look {
     var look = Look {
       at: @clock,
       sightings: Map(),
+      hidden: Set.of(tracked_pids.filter(pid => @actors[pid - command].is_hidden(@clock))),
       has_children: @actors.any(actor => actor.is_alive(@clock)),
     }
 
@@ -182,7 +189,15 @@ pub Kernel is Host {
     :ok(look)
   }
 
-  fn new_orphans(self, _tracked_pids: [Int]) -> Host.new_orphans { :ok([]) }
+  fn new_orphans(self, tracked_pids: [Int]) -> Host.new_orphans {
+    var orphans = List<Sighting>()
+    for index in 1..@actors.size {
+      if not @actors[index].is_alive(@clock) or tracked_pids.has(command + index) { continue }
+      if @sight(index) is some(seen) and seen.parent == wrapper { orphans.push(seen) }
+    }
+
+    :ok(orphans)
+  }
 
   fn signal(edit self, target: Id, kind: SignalKind) -> Host.signal {
     @advance(100us)
@@ -207,7 +222,7 @@ pub Kernel is Host {
 }
 
 pub fn Kernel.supervise(edit self, deadline: Duration, steps: Str) -> Outcome {
-  first = @sight(0) else panic("the command has just been born")
+  first = @sight(0) else panic("a command that's hidden from the start isn't supervised")
   family = Family.new(wrapper, home_group: command, command: first)
   with Host = edit self { supervise.run(family, deadline, ladder.parse(steps)) }
 }

@@ -75,6 +75,30 @@ test "KILL goes to newcomers, and a process that can't be signaled survives" {
   expect outcome.family.command().refused.size == 1 and outcome.ended_at >= 6s
 }
 
+test "KILL catches a process that has a new pid before any look is over" {
+  var plans: List<Plan> = [Plan { exits_at: 990ms }]
+  for hop in 0..100 {
+    born_at = 989ms + 900us * hop
+    plans.push(Plan { parent: hop, born_at, exits_at: born_at + 901us, leaves_group: true })
+  }
+
+  var kernel = Kernel.new(plans)
+  outcome = kernel.supervise(1s, "KILL")
+  expect kernel.delivered.size == 1 and not kernel.actors[100].is_born
+  expect fates(outcome).count(fate => fate is :killed_by(1)) == 1
+}
+
+test "a process that goes out of sight still gets every step" {
+  var kernel = Kernel.new([Plan {}, Plan { hidden_from: 500ms, reaction: :ignores }])
+  expect fates(kernel.supervise(1s, "TERM:1s,KILL")) == [:killed_by(1), :ended_after(2)]
+  expect kernel.signals() == [(20, :term), (21, :term), (21, :kill)]
+}
+
+test "a process that was never in sight is waited for, and gets the steps after it appears" {
+  var kernel = Kernel.new([Plan {}, Plan { hidden_from: 0s, hidden_until: 1.5s }])
+  expect fates(kernel.supervise(1s, "INT:1s,TERM:1s")) == [:killed_by(1), :killed_by(2)]
+}
+
 test "a stopped process is woken after its signal, and not before the deadline" {
   var kernel = Kernel.new([Plan { stops_at: 0s, reaction: :cleans_up(500ms) }])
   expect fates(kernel.supervise(1s, "TERM:1s,KILL")) == [:ended_after(1)]
