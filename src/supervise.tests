@@ -1,6 +1,6 @@
 import unix { SignalKind }
 import ./member { Fate }
-import ./simulated { Kernel, Plan, Reaction }
+import ./simulated { Call, Kernel, Plan, Reaction }
 
 fn fates(outcome: Outcome) -> List<Fate> { outcome.family.members.map(member => member.fate()) }
 
@@ -145,13 +145,16 @@ data Life {
   code: u8,
   leaves_group: Bool,
   reaps_children: Bool,
+  hidden: (Time, Time?)?,  // This says from when, and for how long.
 }
 
 type Lives = List<Life> where 1 <= it.size <= 5
 
-// Each step has a signal of its own, so that the kernel's record shows which step sent it.
-const polite_signals: [SignalKind; 3] = [:int, :hup, :term]
-type Graces = List<Time> where 1 <= it.size <= 3
+type PoliteSignal = int | hup | term
+type Rungs = List<(PoliteSignal, Time)> where 1 <= it.size <= 3
+type Interrupts = List<Time> where it.size <= 3
+
+data World { lives: Lives, rungs: Rungs, kills: Bool, interrupts: Interrupts }
 
 fn Life.plan(self, index: Int) -> Plan {
   born_at = if index == 0 { 0s } else { @born?.duration() else 0s }
@@ -162,6 +165,8 @@ fn Life.plan(self, index: Int) -> Plan {
     :is_protected => :is_protected
   }
 
+  // The wrapper refuses a command that it can't see at the start.
+  hidden_from = max(@hidden?.0.duration() else forever, if index == 0 { 1us } else { 0s })
   Plan {
     parent: Int(@parent) % max(index, 1),
     is_daemon: @is_daemon,
@@ -172,68 +177,176 @@ fn Life.plan(self, index: Int) -> Plan {
     reaction,
     leaves_group: @leaves_group,
     reaps_children: @reaps_children,
+    hidden_from,
+    hidden_until: hidden_from + (@hidden?.1?.duration() else forever),
   }
 }
 
-test "every rule holds, by the kernel's own record" (lives: Lives, graces: Graces, kills: Bool) {
-  var steps = List<Step>(), plans = List<Plan>()
-  for index, grace in graces {
-    steps.push(Step { signal: polite_signals[index], grace: grace.duration() })
-  }
+// A finished run. `due` is when its ladder ought to start.
+data Run { kernel: Kernel, steps: List<Step>, due: Duration, outcome: Outcome }
 
-  if kills { steps.push(Step { signal: :kill, grace: 0s }) }
-  for index, life in lives { plans.push(life.plan(index)) }
-  var kernel = Kernel.new(plans)
-  written = steps.map(step => "{step.signal.name}:{step.grace.micros()}us").join(",")
-  outcome = kernel.supervise(1s, written)
+const deadline = 1s
 
-  expect not kernel.has_hit_stranger
-  expect kernel.delivered.all(call => call.at >= 1s)
+// This is time enough for a look, and for a signal to each process.
+const moment = 5ms
 
-  // Each signal comes at least the grace periods between them after any of an earlier step.
-  sent = kernel.delivered.filter_map(call => {
-    (try steps.find_where(step => step.signal == call.kind), call.at)
+fn World.run(self) -> Run {
+  var steps = @rungs.map(((signal, grace)) => Step {
+    signal: SignalKind.from_name(signal.name) else panic("each is a signal's name"),
+    grace: grace.duration(),
   })
 
-  for (earlier, earlier_at) in sent {
-    for (later, later_at) in sent {
+  if @kills { steps.push(Step { signal: :kill, grace: 0s }) }
+  var kernel = Kernel.new(List.filled_by(@lives.size, index => @lives[index].plan(index)))
+  kernel.interrupts_at = @interrupts.map(time => time.duration()).sorted()
+  due = min(deadline, kernel.interrupts_at.first() else forever)
+  written = steps.map(step => "{step.signal.name}:{step.grace.micros()}us").join(",")
+  outcome = kernel.supervise(deadline, written)
+  Run { kernel, steps, due, outcome }
+}
+
+// Returns the index of the step that was under way at that time. A ladder may repeat a signal, so
+// the signal alone doesn't tell.
+fn Run.step_at(self, at: Duration) -> Int {
+  @outcome.steps.find_last_where(step => step.at <= at) else panic("a signal came before any step")
+}
+
+fn Run.end_of_step(self, step: Int) -> Duration {
+  @outcome.steps.get(step + 1)?.at else @outcome.ended_at
+}
+
+// Returns the ladder's signals that reached this actor, without the CONTs that woke it.
+fn Run.signals_to(self, index: Int) -> List<Call> {
+  @kernel.delivered.filter(call => call.pid == simulated.command + index and call.kind != :cont)
+}
+
+fn Run.is_anyone_alive(self, at: Duration) -> Bool {
+  @kernel.actors.any(actor => actor.is_alive(at))
+}
+
+// Returns whether the wrapper could have followed this actor's line of descent all that while.
+fn Run.is_in_sight(self, index: Int, from: Duration, until: Duration) -> Bool {
+  plan = @kernel.actors[index].plan
+  plan.born_at <= from
+    and (until < plan.hidden_from or plan.hidden_until <= from)
+    and (index == 0 or @is_in_sight(plan.parent, from, until))
+}
+
+fn Run.expect_steps_on_time(self) {
+  expect @kernel.delivered.all(call => call.at >= @due)
+  if @is_anyone_alive(@due + moment) { expect @outcome.steps[0].at <= @due + moment }
+  expect @outcome.steps.map(taken => taken.step) == @steps.first_items(@outcome.steps.size)
+
+  // Each signal comes at least the grace periods between them after any of an earlier step.
+  sent = @kernel.delivered.filter(call => call.kind != :cont)
+  for call in sent {
+    earlier = @step_at(call.at)
+    expect call.kind == @steps[earlier].signal
+    for next in sent {
+      later = @step_at(next.at)
       if earlier < later {
-        expect (later_at - earlier_at).micros()
-          >= steps[earlier..later].sum(step => step.grace.micros())
+        expect (next.at - call.at).micros()
+          >= @steps[earlier..later].sum(step => step.grace.micros())
       }
     }
   }
 
-  for index, actor in kernel.actors {
-    pid = simulated.command + index
-    got = kernel.delivered.filter(call => call.pid == pid and call.kind != :cont)
-    is_protected = actor.plan.reaction is :is_protected
-
-    // One that was there from the start gets each step once, in order, for as long as it lives.
-    if actor.is_alive(0s) and not is_protected {
-      expect got.map(call => call.kind) == steps.first_items(got.size).map(step => step.signal)
-      if actor.is_alive(outcome.ended_at) {
-        expect got.size == steps.size and not kills
-        expect outcome.ended_at - got[got.size - 1].at >= steps[steps.size - 1].grace
-      }
-
-      if actor.plan.stops_at < 1s and got.size > 0 { expect actor.is_woken }
-    }
-
-    if outcome.family.members.first_where(member => member.id.pid == pid) is some(member) {
-      expect member.end?.status == if actor.is_status_told { actor.status } else { none }
-      match member.fate() {
-        :natural => expect got.is_empty() and not actor.is_alive(outcome.ended_at)
-        :killed_by(step) => expect actor.status == :killed(steps[step - 1].signal.number)
-        :ended_after(step) => expect got.last()?.kind == steps[step - 1].signal
-        :survived => expect outcome.steps.size == steps.size
-      }
-    } else {
-      expect got.is_empty()
-    }
+  // A step is over as soon as its grace period is, and no sooner while anyone remains.
+  for index, taken in @outcome.steps {
+    grace = if taken.step.signal is :kill { 5s } else { taken.step.grace }
+    length = @end_of_step(index) - taken.at
+    expect length <= grace + moment
+    if @is_anyone_alive(@end_of_step(index)) { expect length >= grace }
   }
 
-  first = kernel.actors[0]
-  if first.plan.exits_at <= 1s { expect outcome.exit_code() == first.plan.code }
-  if first.plan.exits_at > 1.01s { expect outcome.exit_code() == 124 }
+  // The run ends when the ladder is used up, or within two looks of the last process's end.
+  if @is_anyone_alive(@outcome.ended_at) { expect @outcome.steps.size == @steps.size }
+  expect @kernel.actors.any(
+    actor => actor.is_born and actor.ends_at + 200ms + moment > @outcome.ended_at
+  )
+}
+
+fn Run.expect_reached(self, index: Int) {
+  actor = @kernel.actors[index]
+  got = @signals_to(index)
+  for step, taken in @outcome.steps {
+    count = got.count(call => @step_at(call.at) == step)
+    expect count <= 1
+
+    // One that was seen at the start is followed even if it's hidden later.
+    was_found = @is_in_sight(index, 0s, moment) or @is_in_sight(index, taken.at - moment, taken.at)
+    if was_found and actor.is_alive(taken.at + moment) { expect count == 1 }
+  }
+
+  if actor.is_alive(@outcome.ended_at) and got.last() is some(last) {
+    expect last.kind != :kill and @outcome.ended_at - last.at >= @steps[@step_at(last.at)].grace
+  }
+
+  // KILL also goes to one that's born, or comes into sight, during its grace period.
+  if @steps.last()?.signal == :kill
+      and @is_in_sight(index, @outcome.ended_at - 20ms, @outcome.ended_at) {
+    expect not actor.is_alive(@outcome.ended_at)
+  }
+}
+
+fn Run.expect_woken(self, index: Int) {
+  actor = @kernel.actors[index]
+  wakes =
+    @kernel.delivered.filter(call => call.pid == simulated.command + index and call.kind == :cont)
+  expect wakes.all(wake => wake.at >= actor.plan.stops_at)
+  for step, taken in @outcome.steps {
+    // The wrapper looks just before a step, and every 10 ms during its grace period.
+    stopped_at = max(max(actor.plan.stops_at, actor.plan.born_at), taken.at - moment)
+    if taken.step.signal is :kill or stopped_at > @end_of_step(step) - moment { continue }
+    limit = min(stopped_at + 10ms + moment, @end_of_step(step))
+    if actor.is_alive(limit) and @is_in_sight(index, stopped_at, limit) {
+      expect wakes.any(wake => wake.at <= limit)
+    }
+  }
+}
+
+fn Run.expect_fair_report(self, index: Int) {
+  actor = @kernel.actors[index]
+  got = @signals_to(index)
+  member = @outcome.family.members.first_where(
+    each => each.id.pid == simulated.command + index
+  ) else {
+    expect got.is_empty()
+    return
+  }
+
+  expect member.end?.status == if actor.is_status_told { actor.status } else { none }
+  match member.fate() {
+    :natural => expect got.is_empty() and not actor.is_alive(@outcome.ended_at)
+    :killed_by(step) => {
+      expect actor.status == :killed(@steps[step - 1].signal.number)
+      expect got.any(call => @step_at(call.at) == step - 1)
+    }
+    :ended_after(step) => expect @step_at(got[got.size - 1].at) == step - 1
+    :survived => expect @outcome.steps.size == @steps.size
+  }
+}
+
+fn Run.expect_exit_code(self) {
+  plan = @kernel.actors[0].plan
+  code = @outcome.exit_code()
+  if plan.exits_at <= @due { expect code == plan.code }
+
+  if plan.exits_at > @due + moment {
+    expect code == if @due < deadline { 130 } else { 124 }
+  }
+}
+
+test "every rule holds, by the kernel's own record" (world: World) {
+  run = world.run()
+  expect not run.kernel.has_hit_stranger
+  run.expect_steps_on_time()
+  run.expect_exit_code()
+  for index, actor in run.kernel.actors {
+    run.expect_fair_report(index)
+    if actor.plan.reaction is not :is_protected {
+      run.expect_reached(index)
+      run.expect_woken(index)
+    }
+  }
 }
