@@ -138,6 +138,22 @@ pub Linux is Host {
   }
 
   fn pause(self, longest: Duration) -> Host.pause {
+    // However many signals it passes over, its waits end when `longest` is up.
+    claim before SignalQueue.next(_, wait) {
+      Clock.monotonic.calls.first()?.result is some(began)
+        and last Clock.monotonic returned now
+        and wait == began + longest - now
+    }
+
+    // It's interrupted just when a signal other than CHLD or TSTP comes.
+    claim if result is :interrupted(kind) {
+      kind is not :chld | :tstp and last SignalQueue.next returned some(kind)
+    }
+
+    claim every SignalQueue.next(_, _) returned signal {
+      if signal is some(kind) and kind is not :chld | :tstp { result == :interrupted(kind) }
+    }
+
     until = Clock.monotonic() + longest
 
     // While the command runs, its orphans can wait for the next regular look.

@@ -53,6 +53,14 @@ fn refresh(edit family: Family, is_before_ladder: Bool) {
 // at most a tenth of a core on a machine with many processes.
 // Returns the signal that told the wrapper to stop, if one came.
 fn pause(look_began: Duration, interval: Duration, until: Duration) -> SignalKind? {
+  // It never sleeps past `until`.
+  claim before Host.pause(length) { last Host.now returned now and now + length <= until }
+  claim Host.pause.calls.size <= 1
+
+  claim every Host.pause(_) returned answer {
+    if answer is :interrupted(kind) { result == kind }
+  }
+
   now = Host.now()
   if now >= until { return none }
   length = min(max(interval, (now - look_began) * 9), until - now)
@@ -61,6 +69,18 @@ fn pause(look_began: Duration, interval: Duration, until: Duration) -> SignalKin
 
 // Returns the reason to start the ladder, or none if the family was gone in time.
 fn wait_for_trigger(edit family: Family, deadline: Duration) -> Trigger? {
+  // It only goes round again after a pause. There's none once the clock has shown the deadline, or
+  // the wrapper has been told to stop.
+  claim before refresh(_, _) { refresh.calls.size == pause.calls.size }
+  claim before pause(_, _, until) {
+    until == deadline
+      and Host.pause never returned :interrupted(_)
+      and last Host.now returned now
+      and now < deadline
+  }
+
+  claim (result is none) == family.is_gone()
+
   var interrupt: SignalKind? = none
   loop {
     invariant if interrupt is not none { Host.pause returned :interrupted(_) }
@@ -134,8 +154,25 @@ fn kill_newcomers(edit family: Family, number: Int) {
   for edit member in family.members { send(edit member, signal) }
 }
 
+spec fn grace_of(step: Step) -> Duration {
+  if step.signal is :kill { max(step.grace, 5s) } else { step.grace }
+}
+
+spec fn has_read_time_before(limit: Duration) -> Bool {
+  any Host.now() returned now { now < limit }
+}
+
 // Returns false if the family was gone before the grace period ran out.
 fn wait_out_grace(edit family: Family, number: Int, step: Step, began: Duration) -> Bool {
+  // It only goes round again after a pause. Each needs a new reading of the clock that's before the
+  // end of the grace period.
+  claim before refresh(_, _) { refresh.calls.size == pause.calls.size }
+  claim before pause(_, _, until) {
+    until == began + grace_of(step)
+      and has_read_time_before(until)
+      and after pause(_, _, _) returned _ { has_read_time_before(until) }
+  }
+
   is_kill = step.signal is :kill
   until = began + if is_kill { max(step.grace, least_wait_after_kill) } else { step.grace }
   loop {
@@ -156,13 +193,17 @@ fn wait_out_grace(edit family: Family, number: Int, step: Step, began: Duration)
 // Returns whether anything remains after this step.
 fn take_step(edit family: Family, number: Int, step: Step) -> Bool {
   claim before Host.signal(_, kind) { kind == step.signal or kind is :cont }
-  claim send_step.calls.size == 1
+  claim send_step.calls.size == 1 and wait_out_grace.calls.size == 1
+  claim before wait_out_grace(_, _, waited, began) {
+    waited == step and last send_step returned began
+  }
+
   claim result == not family.is_gone()
 
   // While anything remains, the step lasts until the clock has shown the end of its grace period.
   claim if result {
     after send_step(_, _, _) returned began {
-      any Host.now() returned now { now >= began + step.grace }
+      any Host.now() returned now { now >= began + grace_of(step) }
     }
   }
 
@@ -182,6 +223,14 @@ pub fn run(take family: Family, deadline: Duration, ladder: Ladder) -> Outcome {
   claim before take_step(_, number, step) {
     number == take_step.calls.size + 1 and number <= ladder.size and step == ladder[number - 1]
   }
+
+  // The run waits for nothing but the deadline and the steps' grace periods.
+  claim never uses Host.pause except [pause]
+  claim never uses Host.look except [refresh]
+  claim never uses pause except [wait_for_trigger, wait_out_grace]
+  claim never uses refresh except [wait_for_trigger, wait_out_grace]
+  claim never uses wait_out_grace except [take_step]
+  claim before wait_for_trigger(_, until) { until == deadline and wait_for_trigger never called }
 
   // The run only ends when the family is gone, or the ladder is used up.
   claim result.family.is_gone() or take_step.calls.size == ladder.size
