@@ -15,6 +15,12 @@ pub type Family {
 }
 
 pub fn Family.new(wrapper: Int, home_group: Int, command: Sighting) -> Family {
+  claim result.members is [member]
+    and member.id == command.id
+    and member.end is none
+    and member.received.is_empty()
+    and member.refused.is_empty()
+
   Family { wrapper, home_group, members: [Member.new(command)] }
 }
 
@@ -82,6 +88,19 @@ pub fn Family.observe(edit self, look: Look) {
     }
   }
 
+  // The command's status is the first that a look has given for it.
+  claim if (old self).members.first() is some(was) {
+    @members.first() is some(now)
+      and now.id == was.id
+      and now.received == was.received
+      and now.refused == was.refused
+      and (if look.command_status is not none { now.status() is not none })
+      and (if was.status() is not none { now.status() == was.status() })
+      and if was.status() is none and now.status() is some(status) {
+        look.command_status == status or look.shows_status(now.id, status)
+      }
+  }
+
   known = Set.of(@members.map(member => member.id))
   for id in @find_relatives(look) {
     if not known.has(id) { @members.push(Member.new(look.sightings[id.pid])) }
@@ -102,6 +121,8 @@ pub fn Family.add_orphans(edit self, orphans: [Sighting]) {
 // were over before they were first seen, since a long build has millions. A zombie stays until it's
 // reaped, or the next look would take it for a newcomer.
 pub fn Family.forget_finished(edit self, look: Look, is_before_ladder: Bool) {
+  claim @members.first() == old @members.first()
+
   command = @command().id
   is_at_work = is_before_ladder and @command().remains()
   count = @members.size

@@ -74,6 +74,14 @@ pub fn start(command: Command, is_foreground: Bool, signals: SignalQueue) -> (Li
 
 // Reaps the orphans that have ended, and puts their statuses in the look.
 fn reap_orphans(edit look: Look) {
+  claim every pid, seen in look.sightings {
+    (old look).sightings.get(pid) == seen or match seen.state {
+      :ended(some(:exited(code))) => Exec.reap returned :exited(pid, Int(code))
+      :ended(some(:killed(number))) => Exec.reap returned :killed(pid, number)
+      else => false
+    }
+  }
+
   for _ in 0..look.sightings.size + most_reaped_unseen {
     (pid, status) = match Exec.reap() {
       :exited(pid, code) => (pid, Status.exited(u8(code)))
@@ -92,6 +100,14 @@ fn has_orphans() -> Bool {
 
 // Returns a child's status just once, after it has ended.
 pub fn reap(child: ChildId) -> Status? {
+  claim before exec.wait_for_end(waited) { waited == child }
+  claim exec.wait_for_end called or Exec.has_ended(child) returned false
+  claim match result {
+    some(:exited(code)) => exec.wait_for_end returned :exited(Int(code))
+    some(:killed(number)) => exec.wait_for_end returned :killed(number)
+    none => exec.wait_for_end never returned :exited(_) | :killed(_)
+  }
+
   if not Exec.has_ended(child) { return none }
   match exec.wait_for_end(child) {
     :exited(code) => :exited(u8(code))
@@ -105,6 +121,9 @@ pub Linux is Host {
   fn now(self) -> Duration { Clock.monotonic() - @started }
 
   fn look(self, tracked_pids: [Int]) -> Host.look {
+    claim before reap(child) { child == @child and reap never called }
+    claim result is :ok(look) and last reap returned status and look.command_status == status
+
     // If /proc can't be listed, as when memory is short, the tracked processes count as hidden.
     // They can still be signaled.
     sightings = procfs.scan() catch _ { Map() }

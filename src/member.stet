@@ -31,6 +31,8 @@ pub fn Member.new(first: Sighting) -> Member {
 
 pub fn Member.remains(self) -> Bool { @end is none }
 
+pub fn Member.status(self) -> Status? { @end?.status }
+
 pub fn Member.has_had(self, step: Int) -> Bool {
   claim if result {
     @received.any(signal => signal.step == step) or @refused.any(signal => signal.step == step)
@@ -42,7 +44,7 @@ pub fn Member.has_had(self, step: Int) -> Bool {
 // A status can come later than the end, when a zombie is orphaned and the wrapper reaps it.
 pub fn Member.note_end(edit self, at: Duration, status: Status?) {
   @is_stopped = false
-  @end = End { at: @end?.at else at, status: @end?.status else status }
+  @end = End { at: @end?.at else at, status: @status() else status }
 }
 
 // Returns none if the pid is free, or now belongs to another process.
@@ -54,13 +56,20 @@ pub fn Member.find_in(self, look: Look) -> read Sighting? {
 }
 
 pub fn Member.observe(edit self, look: Look, home_group: Int) {
-  claim @id == old @id and @received == old @received
+  claim @id == old @id and @received == old @received and @refused == old @refused
 
   // A member has ended if another process has its pid, and remains if it's there itself.
   claim if look.sightings.get(@id.pid) is some(seen) and not look.hidden.has(@id.pid) {
-    (@end is none) == (seen.id == @id and seen.state is not :ended(_))
+    (@end is none) == (seen.id == @id and seen.state is not :ended(_) and old @status() is none)
   }
 
+  // Its status is the first that a look has shown for it.
+  claim if old @status() is not none { @status() == old @status() }
+  claim every status: Status {
+    if old @status() is none { (@status() == status) == look.shows_status(@id, status) }
+  }
+
+  if @status() is not none { return }  // It has been reaped, so it's over for good.
   sighting = @find_in(look) else {
     if not look.hidden.has(@id.pid) { @note_end(look.at, none) }
     return
@@ -86,13 +95,13 @@ pub fn Member.fate(self) -> Fate {
 
   claim if result is :killed_by(step) {
     any signal in @received {
-      signal.step == step and @end?.status == :killed(signal.kind.number)
+      signal.step == step and @status() == :killed(signal.kind.number)
     }
   }
 
   // A process that could act on a signal from the ladder never counts as a natural exit.
   claim if result is :natural {
-    every signal in @received { signal.kind is :kill and @end?.status != :killed(9) }
+    every signal in @received { signal.kind is :kill and @status() != :killed(9) }
   }
 
   end = @end else return :survived
@@ -111,12 +120,12 @@ pub fn Member.fate(self) -> Fate {
 
 // Returns the status that it came to by itself, or none if the ladder had to deal with it.
 pub fn Member.own_status(self) -> Status? {
-  claim if @received.is_empty() and @refused.is_empty() { result == @end?.status }
+  claim if @received.is_empty() and @refused.is_empty() { result == @status() }
   claim if result is some(status) {
-    @end?.status == status
+    @status() == status
       and @refused.is_empty()
       and every signal in @received { signal.kind is :kill and status != :killed(9) }
   }
 
-  if @fate() is :natural and @refused.is_empty() { @end?.status } else { none }
+  if @fate() is :natural and @refused.is_empty() { @status() } else { none }
 }

@@ -41,3 +41,11 @@ test "an overdue process that couldn't be signaled doesn't keep its status" {
   member.refused.push(Signal { step: 1, kind: :term, at: 1s })
   expect member.fate() == :natural and member.own_status() is none
 }
+
+test "a process that has been reaped keeps its status, whatever a later look shows" {
+  var member = ended_with([], :exited(3))
+  state = each(process.State.running, :ended(none), :ended(:exited(0)))
+  seen = Sighting { id: member.id, name: "make", parent: 10, group: 20, state }
+  member.observe(Look { at: 3s, sightings: Map.of_pairs([(20, seen)]), has_children: true }, 20)
+  expect member.own_status() == :exited(3)
+}

@@ -32,3 +32,7 @@ pub data Look {
   // descendant is left without one, however quickly they come and go.
   has_children: Bool,
 }
+
+pub spec fn Look.shows_status(self, id: Id, status: Status) -> Bool {
+  @sightings.get(id.pid) is some(seen) and seen.id == id and seen.state == :ended(status)
+}

@@ -34,6 +34,8 @@ fn has_stopped_thread(pid: Pid) -> Bool {
 }
 
 fn state_of(pid: Pid, stat: Stat) -> State {
+  claim result is not :ended(some(_))  // A status only comes from reaping.
+
   // One that's being reaped as it's read has no threads, and its other fields may be stale or
   // blank.
   if stat.threads == 0 { return :ended(none) }

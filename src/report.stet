@@ -75,7 +75,7 @@ fn entry_of(member: Member) -> Entry {
     },
     step: if fate is :killed_by(step) | :ended_after(step) { step } else { none },
     was_killed_by_step: fate is :killed_by(_),
-    status: member.end?.status,
+    status: member.status(),
     left_group: member.left_group_at is not none,
     refused_signal: not member.refused.is_empty(),
   }

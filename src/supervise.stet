@@ -4,6 +4,7 @@ import ./family { Family }
 import ./host { Host }
 import ./ladder { Ladder, Step }
 import ./member { Member, Signal }
+import ./process { Id, Status }
 
 const timed_out_code: u8 = 124  // This is what timeout(1) uses.
 
@@ -25,7 +26,7 @@ pub fn Outcome.exit_code(self) -> u8 {
 
   // A command that no signal reached keeps its own status.
   claim if command.received.is_empty() and command.refused.is_empty() {
-    match command.end?.status {
+    match command.status() {
       some(:exited(code)) => result == code
       some(:killed(number)) => result == 128 + number
       none => true
@@ -34,16 +35,53 @@ pub fn Outcome.exit_code(self) -> u8 {
 
   // A command that had to be stopped never looks like a success.
   claim if result == 0 {
-    command.end?.status == :exited(0)
+    command.status() == :exited(0)
       and command.refused.is_empty()
       and every signal in command.received { signal.kind is :kill }
+  }
+
+  // Its exit code is then 124, or that of the signal that told the wrapper to stop.
+  claim if command.end is none
+      or not command.refused.is_empty()
+      or command.received.any(
+        signal => signal.kind is not :kill or command.status() == :killed(9)
+      ) {
+    result == if @trigger?.interrupt is some(kind) { 128 + kind.number } else { 124 }
   }
 
   if @family.command().own_status() is some(status) { return status.exit_code() }
   if @trigger?.interrupt is some(kind) { kind.exit_code() } else { timed_out_code }
 }
 
+// Whether a look has given this as the command's status.
+spec fn was_told(command: Id, status: Status) -> Bool {
+  any Host.look(_) returned :ok(look) {
+    look.command_status == status or look.shows_status(command, status)
+  }
+}
+
+spec fn was_reaped() -> Bool {
+  any Host.look(_) returned :ok(look) { look.command_status is not none }
+}
+
+// The command's record has changed just as the kernel's answers say. It has a status once it's been
+// reaped, and that's one that the kernel gave. No signal is made up for it, and none is dropped.
+spec fn is_true_record(earlier: Family, later: Family) -> Bool {
+  if earlier.members.first() is some(was) {
+    later.members.first() is some(now)
+      and now.id == was.id
+      and (if now.status() is some(status) { was.status() == status or was_told(now.id, status) })
+      and (if was.status() is not none or was_reaped() { now.status() is not none })
+      and was.received.is_prefix_of(now.received)
+      and was.refused.is_prefix_of(now.refused)
+      and (now.received == was.received or Host.signal(now.id, _) returned :delivered)
+      and (now.refused == was.refused or Host.signal(now.id, _) returned :refused)
+  }
+}
+
 fn refresh(edit family: Family, is_before_ladder: Bool) {
+  claim is_true_record(old family, family)
+
   :ok(look) = Host.look(family.remaining_pids()) else panic("nothing cancels a run")
   family.observe(look)
   family.forget_finished(look, is_before_ladder)
@@ -80,10 +118,12 @@ fn wait_for_trigger(edit family: Family, deadline: Duration) -> Trigger? {
   }
 
   claim (result is none) == family.is_gone()
+  claim is_true_record(old family, family)
 
   var interrupt: SignalKind? = none
   loop {
-    invariant if interrupt is not none { Host.pause returned :interrupted(_) }
+    invariant is_true_record(old family, family)
+    invariant if interrupt is some(kind) { Host.pause returned :interrupted(kind) }
 
     now = Host.now()
     refresh(edit family, is_before_ladder: true)
@@ -98,12 +138,21 @@ fn wait_for_trigger(edit family: Family, deadline: Duration) -> Trigger? {
 fn send(edit member: Member, signal: Signal) {
   claim before Host.signal(target, _) { target == (old member).id and (old member).end is none }
 
-  // A signal is recorded as received just when the kernel has delivered it.
+  // A signal is recorded as received just when the kernel has delivered it, and likewise refused.
+  spec was = old member
+  claim member.id == was.id and member.end == was.end
   claim member.received
-    == if Host.signal((old member).id, signal.kind) returned :delivered {
-      (old member).received + [signal]
+    == if Host.signal(was.id, signal.kind) returned :delivered {
+      was.received + [signal]
     } else {
-      (old member).received
+      was.received
+    }
+
+  claim member.refused
+    == if Host.signal(was.id, signal.kind) returned :refused {
+      was.refused + [signal]
+    } else {
+      was.refused
     }
 
   if not member.remains() or member.has_had(signal.step) { return }
@@ -117,6 +166,8 @@ fn send(edit member: Member, signal: Signal) {
 // A stopped process can't act on any signal but KILL. One that keeps stopping, as it does if it
 // reads the terminal from the background, is woken each time, but that's noted once for each step.
 fn wake_stopped(edit family: Family, number: Int) {
+  claim is_true_record(old family, family)
+
   wake = Signal { step: number, kind: :cont, at: Host.now() }
   for edit member in family.members {
     if member.is_stopped and Host.signal(member.id, :cont) is :delivered {
@@ -134,6 +185,7 @@ fn send_step(edit family: Family, number: Int, step: Step) -> Duration {
     }
   }
 
+  claim is_true_record(old family, family)
   claim last Host.now returned result
   claim after Host.signal(_, _) returned _ { Host.now called }
 
@@ -148,6 +200,8 @@ fn send_step(edit family: Family, number: Int, step: Step) -> Duration {
 // A process that keeps forking and exiting has a new pid before any look is over. So this also asks
 // for the latest orphans, and signals them at once.
 fn kill_newcomers(edit family: Family, number: Int) {
+  claim is_true_record(old family, family)
+
   signal = Signal { step: number, kind: :kill, at: Host.now() }
   :ok(orphans) = Host.new_orphans(family.remaining_pids()) else panic("nothing cancels a run")
   family.add_orphans(orphans)
@@ -173,9 +227,13 @@ fn wait_out_grace(edit family: Family, number: Int, step: Step, began: Duration)
       and after pause(_, _, _) returned _ { has_read_time_before(until) }
   }
 
+  claim is_true_record(old family, family)
+
   is_kill = step.signal is :kill
   until = began + if is_kill { max(step.grace, least_wait_after_kill) } else { step.grace }
   loop {
+    invariant is_true_record(old family, family)
+
     now = Host.now()
     refresh(edit family, is_before_ladder: false)
     if family.is_gone() { return false }
@@ -199,6 +257,7 @@ fn take_step(edit family: Family, number: Int, step: Step) -> Bool {
   }
 
   claim result == not family.is_gone()
+  claim is_true_record(old family, family)
 
   // While anything remains, the step lasts until the clock has shown the end of its grace period.
   claim if result {
@@ -235,10 +294,16 @@ pub fn run(take family: Family, deadline: Duration, ladder: Ladder) -> Outcome {
   // The run only ends when the family is gone, or the ladder is used up.
   claim result.family.is_gone() or take_step.calls.size == ladder.size
 
+  // What the exit code is worked out from is what the kernel said.
+  claim is_true_record(old family, result.family)
+  claim if result.trigger?.interrupt is some(kind) { Host.pause returned :interrupted(kind) }
+
   var steps = List<TakenStep>()
   trigger = wait_for_trigger(edit family, deadline)
   if trigger is not none {
     for index, step in ladder {
+      invariant is_true_record(old family, family)
+
       number = index + 1
       steps.push(TakenStep { number, step, at: Host.now() })
       if not take_step(edit family, number, step) { break }

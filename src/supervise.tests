@@ -315,7 +315,7 @@ fn Run.expect_fair_report(self, index: Int) {
     return
   }
 
-  expect member.end?.status == if actor.is_status_told { actor.status } else { none }
+  expect member.status() == if actor.is_status_told { actor.status } else { none }
   match member.fate() {
     :natural => expect got.is_empty() and not actor.is_alive(@outcome.ended_at)
     :killed_by(step) => {
