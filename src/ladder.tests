@@ -14,6 +14,32 @@ test "a signal may be repeated, and a grace period may be zero" {
   expect parse("INT:0s,INT:0s").size == 2
 }
 
+type Spelling = name | prefixed | lower_case | number
+
+test "any ladder reads back as it was written" (rungs: List<(SignalKind, Spelling, u32)>) {
+  var steps = List<Step>(), parts = List<Text>()
+  for (signal, spelling, ms) in rungs {
+    name = match spelling {
+      :name => signal.name.upper_ascii()
+      :prefixed => "SIG{signal.name.upper_ascii()}"
+      :lower_case => "{signal.name}"
+      :number => "{signal.number}"
+    }
+
+    steps.push(Step { signal, grace: Duration.from_ms(ms) })
+    parts.push("{name}:{ms}ms")
+  }
+
+  is_refused = steps.is_empty()
+    or steps.any(step => step.signal is :stop | :tstp | :ttin | :ttou)
+    or steps[..steps.size - 1].any(step => step.signal is :kill)
+  if is_refused {
+    expect parse(parts.join(",")) fails _
+  } else {
+    expect parse(parts.join(",")) == steps
+  }
+}
+
 test "a ladder that makes no sense is refused" {
   expect parse("") fails LadderError.unknown_signal("")
   expect parse("TERM:1s,") fails LadderError.unknown_signal("")

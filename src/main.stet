@@ -15,6 +15,20 @@ import ./supervise
 // No signal is ever sent to a bare pid, which could have been reused.
 claim never uses ProcessControl except [ProcessControl.signal_exact]
 
+// So the claims on supervise.run cover every signal of the ladder.
+claim never uses Host.signal except [supervise.run]
+
+// The run gets the user's deadline and ladder, and the family of the one command that was started.
+claim before supervise.run(family, deadline, steps) {
+  supervise.run never called
+    and linux.start.calls.size == 1
+    and last linux.start returned started
+    and identical(family, started.1)
+    and any cli.read<Options>(_, _, _, _, _) returned options {
+      deadline == options.deadline and ladder.parse(options.ladder) returned steps
+    }
+}
+
 // These are the codes of timeout(1) and the shell.
 const wrapper_failed: u8 = 125
 const not_runnable: u8 = 126
@@ -58,6 +72,9 @@ fn explain(error: StartError, program: Str) -> u8 {
 
 // Writes the report, and returns the wrapper's exit code.
 fn deliver(report: Report, options: Options) -> u8 {
+  claim result
+    == if report.exit_code == 0 and io.save_or_print failed _ { 125 } else { report.exit_code }
+
   text = if options.json { report.json() } else { report_text.render(report) }
   file = options.report else {
     if not (options.quiet and report.steps.is_empty()) { _ = Stderr.write(text) }
@@ -76,6 +93,11 @@ fn deliver(report: Report, options: Options) -> u8 {
 }
 
 fn run(options: Options, command: Command, steps: Ladder, signals: SignalQueue) -> u8 {
+  // Dying of a signal shows the shell the same code.
+  claim if succeeds and relay.run never called {
+    every Signals.exit_with_signal(kind) returned _ { result == 128 + kind.number }
+  }
+
   if not relay.is_copy() { return relay.run(signals) }
   (kernel, family) = linux.start(command, options.foreground, signals)
   outcome = with Host = kernel { supervise.run(family, options.deadline, steps) }
@@ -90,6 +112,21 @@ fn run(options: Options, command: Command, steps: Ladder, signals: SignalQueue) 
 }
 
 fn main() -> u8 {
+  // A command that was started is supervised, and the exit code is that run's.
+  claim linux.start never returned _ or supervise.run called
+  claim every supervise.run(_, _, _) returned outcome {
+    result
+      == if outcome.exit_code() == 0 and io.save_or_print failed _ {
+        125
+      } else {
+        outcome.exit_code()
+      }
+  }
+
+  // The stand-in ends as its copy did. Nothing else is a success but a request for help.
+  claim every relay.run(_) returned exit_code { result == exit_code }
+  claim result != 0 or supervise.run called or relay.run returned 0 or cli.report returned 0
+
   options = cli.read<Options>("escalate") catch e {
     return if cli.report(e) == 0 { 0 } else { wrapper_failed }
   }

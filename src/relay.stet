@@ -16,6 +16,18 @@ pub fn is_copy() -> Bool { Process.program_name() is :ok(name) and name == name_
 
 // Passes signals on to the copy, and ends as it does.
 pub fn run(signals: SignalQueue) -> u8 {
+  claim before linux.reap(child) {
+    any exec.start(_, _) returned :started(started) { child == started.id() }
+  }
+
+  claim if succeeds {
+    last linux.reap returned some(status) and result == status.exit_code()
+  }
+
+  claim before Signals.exit_with_signal(kind) {
+    last linux.reap returned some(:killed(kind.number))
+  }
+
   command = exec.any_program("/proc/self/exe", Env.args().map(argument => copy argument[..]))
   options = exec.Start {
     ..linux.passing_everything(),
