@@ -1,6 +1,6 @@
 // All that supervising a command needs from the operating system.
 import unix { SignalKind }
-import ./process { Id, Look, Sighting }
+import ./process { Id, Look, Sighting, is_by_pid }
 
 pub port Host {
   // The time since the command started, on a clock that never goes backward.
@@ -8,6 +8,7 @@ pub port Host {
 
   // Reads the process table, and reaps the wrapper's children that have ended.
   look(tracked_pids: [Int]) within forever -> Look
+    claim if result is :ok(look) { is_by_pid(look.sightings) }
 
   // Returns the live orphans that the wrapper has adopted and doesn't track yet. It's far quicker
   // than a look.

@@ -5,7 +5,7 @@ import system { FsError }
 import unix { Process, ProcessControl, SignalKind }
 import ./family { Family }
 import ./host { Host }
-import ./process { Id, Look, Pid, Status }
+import ./process { Id, Look, Pid, Status, is_by_pid }
 import ./procfs
 
 pub type StartError = not_found | not_runnable | cannot_start(FsError) | cannot_watch
@@ -43,6 +43,21 @@ pub fn passing_everything() -> exec.Start {
 
 // Starts the command in a process group of its own, unless it needs the wrapper's for the terminal.
 pub fn start(command: Command, is_foreground: Bool, signals: SignalQueue) -> (Linux, Family) {
+  // The family starts from this process and the child that it has just started.
+  claim before Family.new(wrapper, _, first) {
+    Process.pid() returned wrapper and any exec.start_detached(_, _) returned :started(child) {
+      Exec.pid(child) returned first.id.pid
+    }
+  }
+
+  claim if succeeds {
+    last Family.new returned family and identical(family, result.1)
+  }
+
+  claim if succeeds {
+    any exec.start_detached(_, _) returned :started(child) { child == result.0.child }
+  }
+
   if not procfs.shows_this_process() or Exec.adopt_orphans() is not :done {
     fail StartError.cannot_watch
   }
@@ -74,6 +89,7 @@ pub fn start(command: Command, is_foreground: Bool, signals: SignalQueue) -> (Li
 
 // Reaps the orphans that have ended, and puts their statuses in the look.
 fn reap_orphans(edit look: Look) {
+  claim if is_by_pid(old look.sightings) { is_by_pid(look.sightings) }
   claim every pid, seen in look.sightings {
     (old look).sightings.get(pid) == seen or match seen.state {
       :ended(some(:exited(code))) => Exec.reap returned :exited(pid, Int(code))
@@ -137,9 +153,15 @@ pub Linux is Host {
   }
 
   fn new_orphans(self, tracked_pids: [Int]) -> Host.new_orphans {
+    // Each is one that the kernel lists as the wrapper's own child.
+    claim result is :ok(orphans)
+      and (orphans.is_empty()
+        or last Exec.adopted returned :ok(pids)
+          and every orphan in orphans { pids.has(orphan.id.pid) })
+
     :ok(pids) = Exec.adopted() else return :ok([])  // The next look finds what this can't.
     tracked = Set.of(tracked_pids)
-    :ok(pids.filter(pid => not tracked.has(pid)).filter_map(pid => procfs.sight(Pid(pid))))
+    :ok(pids.filter_map(pid => if tracked.has(pid) { none } else { procfs.sight(Pid(pid)) }))
   }
 
   fn signal(self, target: Id, kind: SignalKind) -> Host.signal {

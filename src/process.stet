@@ -36,3 +36,9 @@ pub data Look {
 pub spec fn Look.shows_status(self, id: Id, status: Status) -> Bool {
   @sightings.get(id.pid) is some(seen) and seen.id == id and seen.state == :ended(status)
 }
+
+pub spec fn is_by_pid(sightings: Map<Int, Sighting>) -> Bool {
+  every pid, seen in sightings { seen.id.pid == pid }
+}
+
+pub spec fn Look.shows(self, id: Id) -> Bool { @sightings.get(id.pid)?.id == id }

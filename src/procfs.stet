@@ -1,7 +1,7 @@
 // Reads the process table from /proc.
 import io
 import unix { Process }
-import ./process { Id, Pid, Sighting, State }
+import ./process { Id, Pid, Sighting, State, is_by_pid }
 
 // The fields of /proc/PID/stat that matter here. proc(5) lists them all.
 data Stat { name: Text, state: u8, parent: Int, group: Int, threads: Int, start_time: Int }
@@ -34,8 +34,6 @@ fn has_stopped_thread(pid: Pid) -> Bool {
 }
 
 fn state_of(pid: Pid, stat: Stat) -> State {
-  claim result is not :ended(some(_))  // A status only comes from reaping.
-
   // One that's being reaped as it's read has no threads, and its other fields may be stale or
   // blank.
   if stat.threads == 0 { return :ended(none) }
@@ -50,6 +48,8 @@ fn state_of(pid: Pid, stat: Stat) -> State {
 }
 
 pub fn sight(pid: Pid) -> Sighting? {
+  claim if result is some(seen) { seen.id.pid == pid and seen.state is not :ended(some(_)) }
+
   stat = try read_stat("/proc/{pid}/stat")
   Sighting {
     id: Id { pid, start_time: stat.start_time },
@@ -72,6 +72,13 @@ fn list_pids() -> List<Pid> {
 
 // Returns every process that can be read, by pid.
 pub fn scan() -> Map<Int, Sighting> {
+  claim if succeeds { is_by_pid(result) }
+
+  // A status only comes from reaping.
+  claim if succeeds {
+    every _, seen in result { seen.state is not :ended(some(_)) }
+  }
+
   var sightings = Map<Int, Sighting>()
 
   // On a busy machine the first pass is slow. The second is quick, and finds what was born

@@ -2,6 +2,7 @@
 import unix { SignalKind }
 import ./family { Family }
 import ./host { Host }
+import ./kin { Kin }
 import ./ladder { Ladder, Step }
 import ./member { Member, Signal }
 import ./process { Id, Status }
@@ -79,8 +80,29 @@ spec fn is_true_record(earlier: Family, later: Family) -> Bool {
   }
 }
 
+// Only the command's kin, as the kernel's answers have shown them, are followed or signaled.
+spec fn spares_strangers(earlier: Family, later: Family) -> Bool {
+  every kin: Kin {
+    if earlier.is_within(kin) and fits_all_answers(kin) {
+      later.is_within(kin) and every Host.signal(target, _) returned _ { kin.ids.has(target) }
+    }
+  }
+}
+
+spec fn fits_all_answers(kin: Kin) -> Bool {
+  (every Host.look(_) returned answer {
+    if answer is :ok(look) { kin.is_closed_in(look) }
+  })
+    and every Host.new_orphans(_) returned answer {
+      if answer is :ok(orphans) {
+        every orphan in orphans { kin.ids.has(orphan.id) }
+      }
+    }
+}
+
 fn refresh(edit family: Family, is_before_ladder: Bool) {
   claim is_true_record(old family, family)
+  claim spares_strangers(old family, family)
 
   :ok(look) = Host.look(family.remaining_pids()) else panic("nothing cancels a run")
   family.observe(look)
@@ -119,10 +141,12 @@ fn wait_for_trigger(edit family: Family, deadline: Duration) -> Trigger? {
 
   claim (result is none) == family.is_gone()
   claim is_true_record(old family, family)
+  claim spares_strangers(old family, family)
 
   var interrupt: SignalKind? = none
   loop {
     invariant is_true_record(old family, family)
+    invariant spares_strangers(old family, family)
     invariant if interrupt is some(kind) { Host.pause returned :interrupted(kind) }
 
     now = Host.now()
@@ -167,6 +191,7 @@ fn send(edit member: Member, signal: Signal) {
 // reads the terminal from the background, is woken each time, but that's noted once for each step.
 fn wake_stopped(edit family: Family, number: Int) {
   claim is_true_record(old family, family)
+  claim spares_strangers(old family, family)
 
   wake = Signal { step: number, kind: :cont, at: Host.now() }
   for edit member in family.members {
@@ -186,6 +211,7 @@ fn send_step(edit family: Family, number: Int, step: Step) -> Duration {
   }
 
   claim is_true_record(old family, family)
+  claim spares_strangers(old family, family)
   claim last Host.now returned result
   claim after Host.signal(_, _) returned _ { Host.now called }
 
@@ -201,6 +227,7 @@ fn send_step(edit family: Family, number: Int, step: Step) -> Duration {
 // for the latest orphans, and signals them at once.
 fn kill_newcomers(edit family: Family, number: Int) {
   claim is_true_record(old family, family)
+  claim spares_strangers(old family, family)
 
   signal = Signal { step: number, kind: :kill, at: Host.now() }
   :ok(orphans) = Host.new_orphans(family.remaining_pids()) else panic("nothing cancels a run")
@@ -228,11 +255,13 @@ fn wait_out_grace(edit family: Family, number: Int, step: Step, began: Duration)
   }
 
   claim is_true_record(old family, family)
+  claim spares_strangers(old family, family)
 
   is_kill = step.signal is :kill
   until = began + if is_kill { max(step.grace, least_wait_after_kill) } else { step.grace }
   loop {
     invariant is_true_record(old family, family)
+    invariant spares_strangers(old family, family)
 
     now = Host.now()
     refresh(edit family, is_before_ladder: false)
@@ -258,6 +287,7 @@ fn take_step(edit family: Family, number: Int, step: Step) -> Bool {
 
   claim result == not family.is_gone()
   claim is_true_record(old family, family)
+  claim spares_strangers(old family, family)
 
   // While anything remains, the step lasts until the clock has shown the end of its grace period.
   claim if result {
@@ -294,6 +324,8 @@ pub fn run(take family: Family, deadline: Duration, ladder: Ladder) -> Outcome {
   // The run only ends when the family is gone, or the ladder is used up.
   claim result.family.is_gone() or take_step.calls.size == ladder.size
 
+  claim spares_strangers(old family, result.family)
+
   // What the exit code is worked out from is what the kernel said.
   claim is_true_record(old family, result.family)
   claim if result.trigger?.interrupt is some(kind) { Host.pause returned :interrupted(kind) }
@@ -303,6 +335,7 @@ pub fn run(take family: Family, deadline: Duration, ladder: Ladder) -> Outcome {
   if trigger is not none {
     for index, step in ladder {
       invariant is_true_record(old family, family)
+      invariant spares_strangers(old family, family)
 
       number = index + 1
       steps.push(TakenStep { number, step, at: Host.now() })
