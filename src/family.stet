@@ -1,5 +1,6 @@
 // The family is the command, its descendants and the rest of its process group. This module follows
 // it from one look at the process table to the next.
+import ./descent { add_trees, are_shown, children_by_parent, has_all_children }
 import ./kin { Kin, is_child_of }
 import ./member { Member }
 import ./process { Id, Look, Sighting, is_by_pid }
@@ -43,74 +44,22 @@ pub fn Family.is_gone(self) -> Bool {
   not @has_children and not @members.any(member => member.remains())
 }
 
-// Whether each of these lists has only children of the pid that it's filed under.
-spec fn lists_children(children: Map<Int, List<Id>>, look: Look) -> Bool {
-  every parent, ids in children {
-    every id in ids {
-      look.sightings.get(id.pid) is some(seen) and seen.id == id and seen.parent == parent
-    }
-  }
-}
-
-fn children_by_parent(look: Look) -> Map<Int, List<Id>> {
-  proved require is_by_pid(look.sightings)
-  claim lists_children(result, look)
-
-  var children = Map<Int, List<Id>>()
-  for _, sighting in look.sightings {
-    children.get_or_insert(sighting.parent, []).push(sighting.id)
-  }
-
-  children
-}
-
-spec fn are_kin(ids: [Id], look: Look, kin: Kin) -> Bool {
-  every id in ids { look.shows(id) and kin.ids.has(id) }
-}
-
-// Adds these processes and all their descendants to `found`, with parents first.
-fn add_trees(
-  edit found: Set<Id>,
-  take queue: List<Id>,
-  children: Map<Int, List<Id>>,
-  look: ProofOnly<Look>,
-) {
-  proved require lists_children(children, look)
-  claim every kin: Kin {
-    if kin.is_closed_in(look)
-        and are_kin((old found).keys(), look, kin)
-        and are_kin(old queue, look, kin) {
-      are_kin(found.keys(), look, kin)
-    }
-  }
-
-  var next = 0
-  while queue.get(next) is some(parent) {
-    invariant every kin: Kin {
-      if kin.is_closed_in(look)
-          and are_kin((old found).keys(), look, kin)
-          and are_kin(old queue, look, kin) {
-        are_kin(found.keys(), look, kin) and are_kin(queue, look, kin)
-      }
-    }
-
-    next += 1
-    if not found.add(parent) { continue }
-
-    // A look isn't instant, so a parent's pid may have been reused during it. The new owner is
-    // younger than the old one's children.
-    if children.get(parent.pid) is some(ids) {
-      queue.append(ids.filter(id => id.start_time >= parent.start_time))
-    }
-  }
-}
-
 // Returns the processes in this look that belong to the family. Among newcomers, parents come
 // first.
 fn Family.find_relatives(self, look: Look) -> Set<Id> {
   proved require is_by_pid(look.sightings)
+  claim has_all_children(result, [], look)
+  claim every member in @members {
+    if look.shows(member.id) { result.has(member.id) }
+  }
+
+  claim every _, seen in look.sightings {
+    if seen.parent == @wrapper { result.has(seen.id) }
+  }
+
+  claim are_shown(result.keys(), look)
   claim every kin: Kin {
-    if @is_within(kin) and kin.is_closed_in(look) { are_kin(result.keys(), look, kin) }
+    if @is_within(kin) and kin.is_closed_in(look) { kin.has_all(result.keys()) }
   }
 
   children = children_by_parent(look)
@@ -133,9 +82,43 @@ fn Family.find_relatives(self, look: Look) -> Set<Id> {
   found
 }
 
+spec fn Family.has(self, id: Id) -> Bool {
+  any member in @members { member.id == id }
+}
+
+// Whether each child of the wrapper's or of a member's is a member, whatever its group or state.
+spec fn Family.has_all_descendants(self, look: Look) -> Bool {
+  every _, seen in look.sightings {
+    (if seen.parent == @wrapper { @has(seen.id) }) and every parent in @members {
+      if look.shows(parent.id) and is_child_of(seen, parent.id) { @has(seen.id) }
+    }
+  }
+}
+
+fn Family.add_relatives(edit self, look: Look) {
+  proved require is_by_pid(look.sightings)
+  claim @wrapper == old @wrapper and (old @members).is_prefix_of(@members)
+  claim @has_all_descendants(look)
+  claim every kin: Kin {
+    if (old self).is_within(kin) and kin.is_closed_in(look) { @is_within(kin) }
+  }
+
+  known = Set.of(@members.map(member => member.id))
+  relatives = @find_relatives(look)
+  for id in relatives {
+    invariant (old @members).is_prefix_of(@members)
+    invariant every member in @members { known.has(member.id) or relatives.has(member.id) }
+    invariant every relative in relatives { _rest.has(relative) or @has(relative) }
+
+    if not known.has(id) { @members.push(Member.new(look.sightings[id.pid])) }
+  }
+}
+
 pub fn Family.observe(edit self, look: Look) {
   proved require is_by_pid(look.sightings)
   claim @has_children == look.has_children
+
+  claim @has_all_descendants(look)
 
   // No stranger becomes a member.
   claim every kin: Kin {
@@ -162,11 +145,7 @@ pub fn Family.observe(edit self, look: Look) {
       }
   }
 
-  known = Set.of(@members.map(member => member.id))
-  for id in @find_relatives(look) {
-    if not known.has(id) { @members.push(Member.new(look.sightings[id.pid])) }
-  }
-
+  @add_relatives(look)
   for edit member in @members { member.observe(look, @home_group) }
   if look.command_status is some(status) { @members[0].note_end(look.at, status) }
   @has_children = look.has_children

@@ -8,6 +8,10 @@ import ./process { Id, Look, Sighting }
 // no look crosses. So a claim about all such lines is one about just its kin.
 pub spec data Kin { wrapper: Int, group: Int, ids: Set<Id> }
 
+pub spec fn Kin.has_all(self, ids: [Id]) -> Bool {
+  every id in ids { @ids.has(id) }
+}
+
 pub spec fn is_child_of(child: Sighting, parent: Id) -> Bool {
   child.parent == parent.pid and child.id.start_time >= parent.start_time
 }
