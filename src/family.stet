@@ -172,12 +172,19 @@ pub fn Family.forget_finished(edit self, look: Look, is_before_ladder: Bool) {
     if (old self).is_within(kin) { @is_within(kin) }
   }
 
+  // Nobody is forgotten who remains, or whose end may have been forced.
+  claim @has_children == old @has_children
+  claim every member in old @members {
+    if member.end is none or not member.received.is_empty() { @members.has(member) }
+  }
+
   command = @command().id
   is_at_work = is_before_ladder and @command().remains()
   count = @members.size
   @members.retain(member => {
     is_in_table = member.remains() or member.find_in(look)?.state == :ended(none)
-    member.id == command or is_in_table or (member.was_seen_alive and not is_at_work)
+    is_listed = not member.received.is_empty() or (member.was_seen_alive and not is_at_work)
+    member.id == command or is_in_table or is_listed
   })
 
   @unlisted += count - @members.size

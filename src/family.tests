@@ -130,3 +130,13 @@ test "later on, a descendant is forgotten only if it was never seen alive" {
   family.forget_finished(look, is_before_ladder: false)
   expect family.unlisted == 1 and family.members.map(member => member.id.pid) == [command, 30]
 }
+
+test "a descendant that looked dead at first is still listed once it has been signaled" {
+  var family = family_of([seen(command, parent: wrapper), seen(30, command, state: :ended(none))])
+  family.observe(look_at(2s, [seen(command, wrapper), seen(30, command)]))
+  family.members[1].received.push(member.Signal { step: 1, kind: :term, at: 2s })
+  look = look_at(3s, [seen(command, wrapper)])
+  family.observe(look)
+  family.forget_finished(look, is_before_ladder: false)
+  expect family.unlisted == 0 and family.members[1].fate() == :ended_after(1)
+}
