@@ -82,7 +82,7 @@ fn Family.find_relatives(self, look: Look) -> Set<Id> {
   found
 }
 
-spec fn Family.has(self, id: Id) -> Bool {
+pub spec fn Family.has(self, id: Id) -> Bool {
   any member in @members { member.id == id }
 }
 
@@ -132,6 +132,14 @@ pub fn Family.observe(edit self, look: Look) {
     }
   }
 
+  // A member that's seen alive remains until it's reaped, and counts as stopped just if it is.
+  claim every member in @members {
+    if look.shows(member.id) and member.status() is none {
+      state = look.sightings[member.id.pid].state
+      (member.end is none) == (state is not :ended(_)) and member.is_stopped == (state is :stopped)
+    }
+  }
+
   // The command's status is the first that a look has given for it.
   claim if (old self).members.first() is some(was) {
     @members.first() is some(now)
@@ -152,6 +160,7 @@ pub fn Family.observe(edit self, look: Look) {
 }
 
 pub fn Family.add_orphans(edit self, orphans: [Sighting]) {
+  claim (old @members).is_prefix_of(@members), every orphan in orphans { @has(orphan.id) }
   claim every kin: Kin {
     if (old self).is_within(kin) and (every orphan in orphans { kin.ids.has(orphan.id) }) {
       @is_within(kin)

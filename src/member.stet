@@ -63,6 +63,14 @@ pub fn Member.observe(edit self, look: Look, home_group: Int) {
     (@end is none) == (seen.id == @id and seen.state is not :ended(_) and old @status() is none)
   }
 
+  // It counts as stopped just while it's seen to be.
+  claim if look.shows(@id) and old @status() is none {
+    @is_stopped == (look.sightings[@id.pid].state is :stopped)
+  }
+
+  // It only ends when a look shows that it has, or that its pid is free or another's.
+  claim if old @end is none and look.hidden.has(@id.pid) and not look.shows(@id) { @end is none }
+
   // Its status is the first that a look has shown for it.
   claim if old @status() is not none { @status() == old @status() }
   claim every status: Status {

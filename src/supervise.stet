@@ -101,6 +101,8 @@ spec fn fits_all_answers(kin: Kin) -> Bool {
 }
 
 fn refresh(edit family: Family, is_before_ladder: Bool) {
+  claim last Host.look returned :ok(look)
+    and any Family.observe(_, observed) returned _ { identical(observed, look) }
   claim is_true_record(old family, family)
   claim spares_strangers(old family, family)
 
@@ -164,7 +166,7 @@ fn send(edit member: Member, signal: Signal) {
 
   // A signal is recorded as received just when the kernel has delivered it, and likewise refused.
   spec was = old member
-  claim member.id == was.id and member.end == was.end
+  claim member.id == was.id and member.end == was.end and member.is_stopped == was.is_stopped
   claim member.received
     == if Host.signal(was.id, signal.kind) returned :delivered {
       was.received + [signal]
@@ -187,9 +189,20 @@ fn send(edit member: Member, signal: Signal) {
   }
 }
 
+spec fn has_woken_all(family: Family) -> Bool {
+  every member in family.members {
+    if member.is_stopped { Host.signal(member.id, :cont) called }
+  }
+}
+
 // A stopped process can't act on any signal but KILL. One that keeps stopping, as it does if it
 // reads the terminal from the background, is woken each time, but that's noted once for each step.
 fn wake_stopped(edit family: Family, number: Int) {
+  claim has_woken_all(old family)
+  claim before Host.signal(target, _) {
+    (old family).members.any(member => member.id == target and member.is_stopped)
+  }
+
   claim is_true_record(old family, family)
   claim spares_strangers(old family, family)
 
@@ -210,6 +223,10 @@ fn send_step(edit family: Family, number: Int, step: Step) -> Duration {
     }
   }
 
+  // Then those that are stopped are woken, unless it was KILL.
+  claim if step.signal is :kill { wake_stopped never called } else { has_woken_all(old family) }
+  claim before send(_, _) { wake_stopped never called }
+
   claim is_true_record(old family, family)
   claim spares_strangers(old family, family)
   claim last Host.now returned result
@@ -226,6 +243,12 @@ fn send_step(edit family: Family, number: Int, step: Step) -> Duration {
 // A process that keeps forking and exiting has a new pid before any look is over. So this also asks
 // for the latest orphans, and signals them at once.
 fn kill_newcomers(edit family: Family, number: Int) {
+  claim last Host.new_orphans returned :ok(orphans)
+    and every orphan in orphans { family.has(orphan.id) }
+  claim every member in family.members {
+    if member.end is none and not member.has_had(number) { Host.signal(member.id, :kill) called }
+  }
+
   claim is_true_record(old family, family)
   claim spares_strangers(old family, family)
 
@@ -243,6 +266,12 @@ spec fn has_read_time_before(limit: Duration) -> Bool {
   any Host.now() returned now { now < limit }
 }
 
+spec fn has_acted_on_each_look(step: Step) -> Bool {
+  after refresh(_, _) returned _ {
+    if step.signal is :kill { kill_newcomers called } else { wake_stopped called }
+  }
+}
+
 // Returns false if the family was gone before the grace period ran out.
 fn wait_out_grace(edit family: Family, number: Int, step: Step, began: Duration) -> Bool {
   // It only goes round again after a pause. Each needs a new reading of the clock that's before the
@@ -253,6 +282,10 @@ fn wait_out_grace(edit family: Family, number: Int, step: Step, began: Duration)
       and has_read_time_before(until)
       and after pause(_, _, _) returned _ { has_read_time_before(until) }
   }
+
+  // Each look that finds anyone is acted on before the next pause, or the end of the step.
+  claim before pause(_, _, _) { has_acted_on_each_look(step) }
+  claim if result { has_acted_on_each_look(step) }
 
   claim is_true_record(old family, family)
   claim spares_strangers(old family, family)
