@@ -43,6 +43,9 @@ pub fn passing_everything() -> exec.Start {
 
 // Starts the command in a process group of its own, unless it needs the wrapper's for the terminal.
 pub fn start(command: Command, is_foreground: Bool, signals: SignalQueue) -> (Linux, Family) {
+  // Orphans are adopted from the first moment.
+  claim before exec.start_detached(_, _) { Exec.adopt_orphans returned :done }
+
   // The family starts from this process and the child that it has just started.
   claim before Family.new(wrapper, _, first) {
     Process.pid() returned wrapper and any exec.start_detached(_, _) returned :started(child) {
@@ -134,11 +137,22 @@ pub fn reap(child: ChildId) -> Status? {
 }
 
 pub Linux is Host {
-  fn now(self) -> Duration { Clock.monotonic() - @started }
+  fn now(self) -> Duration {
+    claim last Clock.monotonic returned time and result == time - @started
+
+    Clock.monotonic() - @started
+  }
 
   fn look(self, tracked_pids: [Int]) -> Host.look {
     claim before reap(child) { child == @child and reap never called }
     claim result is :ok(look) and last reap returned status and look.command_status == status
+
+    // The wrapper has no child only if the kernel says so. The order matters, since a process that
+    // ends between two of these questions mustn't slip through both.
+    claim result is :ok(look)
+      and (look.has_children or Exec.adopted returned :ok([]) and Exec.unreaped returned :ok([]))
+    claim before Exec.adopted() { Exec.has_ended(@child) returned true }
+    claim before Exec.unreaped() { Exec.adopted called }
 
     // If /proc can't be listed, as when memory is short, the tracked processes count as hidden.
     // They can still be signaled.
