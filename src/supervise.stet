@@ -7,6 +7,8 @@ import ./ladder { Ladder, Step }
 import ./member { Member, Signal }
 import ./process { Id, Status }
 
+part supervise_terms
+
 const timed_out_code: u8 = 124  // This is what timeout(1) uses.
 
 const interval_before_deadline = 100ms
@@ -52,52 +54,6 @@ pub fn Outcome.exit_code(self) -> u8 {
 
   if @family.command().own_status() is some(status) { return status.exit_code() }
   if @trigger?.interrupt is some(kind) { kind.exit_code() } else { timed_out_code }
-}
-
-// Whether a look has given this as the command's status.
-spec fn was_told(command: Id, status: Status) -> Bool {
-  any Host.look(_) returned :ok(look) {
-    look.command_status == status or look.shows_status(command, status)
-  }
-}
-
-spec fn was_reaped() -> Bool {
-  any Host.look(_) returned :ok(look) { look.command_status is not none }
-}
-
-// The command's record has changed just as the kernel's answers say. It has a status once it's been
-// reaped, and that's one that the kernel gave. No signal is made up for it, and none is dropped.
-spec fn is_true_record(earlier: Family, later: Family) -> Bool {
-  if earlier.members.first() is some(was) {
-    later.members.first() is some(now)
-      and now.id == was.id
-      and (if now.status() is some(status) { was.status() == status or was_told(now.id, status) })
-      and (if was.status() is not none or was_reaped() { now.status() is not none })
-      and was.received.is_prefix_of(now.received)
-      and was.refused.is_prefix_of(now.refused)
-      and (now.received == was.received or Host.signal(now.id, _) returned :delivered)
-      and (now.refused == was.refused or Host.signal(now.id, _) returned :refused)
-  }
-}
-
-// Only the command's kin, as the kernel's answers have shown them, are followed or signaled.
-spec fn spares_strangers(earlier: Family, later: Family) -> Bool {
-  every kin: Kin {
-    if earlier.is_within(kin) and fits_all_answers(kin) {
-      later.is_within(kin) and every Host.signal(target, _) returned _ { kin.ids.has(target) }
-    }
-  }
-}
-
-spec fn fits_all_answers(kin: Kin) -> Bool {
-  (every Host.look(_) returned answer {
-    if answer is :ok(look) { kin.is_closed_in(look) }
-  })
-    and every Host.new_orphans(_) returned answer {
-      if answer is :ok(orphans) {
-        every orphan in orphans { kin.ids.has(orphan.id) }
-      }
-    }
 }
 
 fn refresh(edit family: Family, is_before_ladder: Bool) {
@@ -189,12 +145,6 @@ fn send(edit member: Member, signal: Signal) {
   }
 }
 
-spec fn has_woken_all(family: Family) -> Bool {
-  every member in family.members {
-    if member.is_stopped { Host.signal(member.id, :cont) called }
-  }
-}
-
 // A stopped process can't act on any signal but KILL. One that keeps stopping, as it does if it
 // reads the terminal from the background, is woken each time, but that's noted once for each step.
 fn wake_stopped(edit family: Family, number: Int) {
@@ -256,20 +206,6 @@ fn kill_newcomers(edit family: Family, number: Int) {
   :ok(orphans) = Host.new_orphans(family.remaining_pids()) else panic("nothing cancels a run")
   family.add_orphans(orphans)
   for edit member in family.members { send(edit member, signal) }
-}
-
-spec fn grace_of(step: Step) -> Duration {
-  if step.signal is :kill { max(step.grace, 5s) } else { step.grace }
-}
-
-spec fn has_read_time_before(limit: Duration) -> Bool {
-  any Host.now() returned now { now < limit }
-}
-
-spec fn has_acted_on_each_look(step: Step) -> Bool {
-  after refresh(_, _) returned _ {
-    if step.signal is :kill { kill_newcomers called } else { wake_stopped called }
-  }
 }
 
 // Returns false if the family was gone before the grace period ran out.

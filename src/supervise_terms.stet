@@ -1,0 +1,68 @@
+// The terms in which supervise's claims speak of the calls that a run has made to its host.
+part of supervise
+
+// Whether a look has given this as the command's status.
+spec fn was_told(command: Id, status: Status) -> Bool {
+  any Host.look(_) returned :ok(look) {
+    look.command_status == status or look.shows_status(command, status)
+  }
+}
+
+spec fn was_reaped() -> Bool {
+  any Host.look(_) returned :ok(look) { look.command_status is not none }
+}
+
+// The command's record has changed just as the kernel's answers say. It has a status once it's been
+// reaped, and that's one that the kernel gave. No signal is made up for it, and none is dropped.
+spec fn is_true_record(earlier: Family, later: Family) -> Bool {
+  if earlier.members.first() is some(was) {
+    later.members.first() is some(now)
+      and now.id == was.id
+      and (if now.status() is some(status) { was.status() == status or was_told(now.id, status) })
+      and (if was.status() is not none or was_reaped() { now.status() is not none })
+      and was.received.is_prefix_of(now.received)
+      and was.refused.is_prefix_of(now.refused)
+      and (now.received == was.received or Host.signal(now.id, _) returned :delivered)
+      and (now.refused == was.refused or Host.signal(now.id, _) returned :refused)
+  }
+}
+
+// Only the command's kin, as the kernel's answers have shown them, are followed or signaled.
+spec fn spares_strangers(earlier: Family, later: Family) -> Bool {
+  every kin: Kin {
+    if earlier.is_within(kin) and fits_all_answers(kin) {
+      later.is_within(kin) and every Host.signal(target, _) returned _ { kin.ids.has(target) }
+    }
+  }
+}
+
+spec fn fits_all_answers(kin: Kin) -> Bool {
+  (every Host.look(_) returned answer {
+    if answer is :ok(look) { kin.is_closed_in(look) }
+  })
+    and every Host.new_orphans(_) returned answer {
+      if answer is :ok(orphans) {
+        every orphan in orphans { kin.ids.has(orphan.id) }
+      }
+    }
+}
+
+spec fn has_woken_all(family: Family) -> Bool {
+  every member in family.members {
+    if member.is_stopped { Host.signal(member.id, :cont) called }
+  }
+}
+
+spec fn grace_of(step: Step) -> Duration {
+  if step.signal is :kill { max(step.grace, 5s) } else { step.grace }
+}
+
+spec fn has_read_time_before(limit: Duration) -> Bool {
+  any Host.now() returned now { now < limit }
+}
+
+spec fn has_acted_on_each_look(step: Step) -> Bool {
+  after refresh(_, _) returned _ {
+    if step.signal is :kill { kill_newcomers called } else { wake_stopped called }
+  }
+}
