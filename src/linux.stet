@@ -90,15 +90,21 @@ pub fn start(command: Command, is_foreground: Bool, signals: SignalQueue) -> (Li
   (Linux { child, signals, started }, Family.new(Process.pid(), home_group, first))
 }
 
+spec fn has_only_reaped_statuses(look: Look) -> Bool {
+  every pid, seen in look.sightings {
+    match seen.state {
+      :ended(some(:exited(code))) => Exec.reap returned :exited(pid, Int(code))
+      :ended(some(:killed(number))) => Exec.reap returned :killed(pid, number)
+      else => true
+    }
+  }
+}
+
 // Reaps the orphans that have ended, and puts their statuses in the look.
 fn reap_orphans(edit look: Look) {
   claim if is_by_pid(old look.sightings) { is_by_pid(look.sightings) }
-  claim every pid, seen in look.sightings {
-    (old look).sightings.get(pid) == seen or match seen.state {
-      :ended(some(:exited(code))) => Exec.reap returned :exited(pid, Int(code))
-      :ended(some(:killed(number))) => Exec.reap returned :killed(pid, number)
-      else => false
-    }
+  claim if (every _, seen in old look.sightings { seen.state is not :ended(some(_)) }) {
+    has_only_reaped_statuses(look)
   }
 
   for _ in 0..look.sightings.size + most_reaped_unseen {
@@ -146,6 +152,7 @@ pub Linux is Host {
   fn look(self, tracked_pids: [Int]) -> Host.look {
     claim before reap(child) { child == @child and reap never called }
     claim result is :ok(look) and last reap returned status and look.command_status == status
+    claim result is :ok(look) and has_only_reaped_statuses(look)
 
     // The wrapper has no child only if the kernel says so. The order matters, since a process that
     // ends between two of these questions mustn't slip through both.
