@@ -8,11 +8,14 @@
   running, since the user may have left KILL out on purpose. The default ladder ends with KILL.
 - **Does a process that's born during a grace period get that step's signal?** No, because it may
   be doing the cleanup. It gets the next step. KILL is the exception, and goes to every newcomer.
+- **What if the wrapper itself is killed, as by ABRT or KILL?** That's taken as being told to stop,
+  so the command gets the ladder and doesn't run on. For that, the wrapper is always two processes.
 
 ## Rules that must always hold
-1. Nothing is signaled before the deadline, unless the wrapper itself is told to stop.
+1. Nothing is signaled before the deadline, unless the wrapper itself is told to stop. The ladder
+   starts as soon as either happens.
 2. Signals go out in the order of my ladder, and no step is skipped.
-3. No grace period is cut short while a process remains.
+3. No grace period is cut short while a process remains, and the next step comes once it's over.
 4. A command that's found to have exited before the first signal keeps its own status, and one that
    had to be stopped never looks like a success.
 5. A process whose start time no longer matches is never signaled, and nor is any other that isn't

@@ -50,28 +50,63 @@ that it died of that step's signal. "After step 2" means that this was the last 
 and that it then exited, died of something else, or had its status collected by its own parent.
 
 ## What's proved
-These hold for any answers that the kernel gives.
+These hold for any answers that the kernel gives. A *look* is one reading of /proc.
+
+**Time**
+- The run gets the deadline from the command line, and the ladder that `--ladder` was parsed to.
 - No step is taken before the deadline, unless the wrapper was told to stop.
-- The steps are taken in order, and none is skipped. A step sends only its own signal and CONT, and
-  tries its signal on every process that's known to remain.
+- The ladder does start. The wrapper never asks to sleep past the deadline. Once it has seen that
+  the deadline has passed, or been told to stop, it takes the first step with no more sleep and at
+  most one more look, unless everything is gone.
 - While a known process remains, or the kernel says that the wrapper has a child, a step lasts for
   its whole grace period, counted from after it went out. The run doesn't end before the last step.
-- A command that no signal was sent to keeps the status that was recorded for it. The run's exit
-  code is 0 only if the command exited with 0, and no signal that it could act on had been sent.
-- The ladder's signals go out by pid and start time together, never by a bare pid. A process whose
-  pid is seen with another start time counts as ended, and is sent no more steps.
+- The next step does come. The wrapper never asks to sleep past a grace period's end, and only goes
+  on waiting while each new reading of the clock is before it.
+
+**Signals**
+- The steps are taken in order, and none is skipped. A step sends only its own signal and CONT, and
+  tries its signal on every process that's known to remain and isn't recorded as having had it.
+- Every child that a look shows of the wrapper, or of a known process that it also shows, becomes
+  known, at any depth and in any group. None is forgotten while it remains, or once a step has
+  reached it.
+- Except under KILL, CONT is tried on every process that was last seen stopped, after the step's
+  signal and after each look in its grace period. Under KILL, newcomers get KILL after each look.
+- The ladder never signals a stranger. Its signals go only to the command, the wrapper's own
+  children, processes that a look showed in the command's group together with one of these, and
+  their descendants.
+- They go out by pid and start time together, never by a bare pid. A process whose pid is seen with
+  another start time counts as ended, and is sent no more steps.
+
+**Results**
+- The command's recorded status is one that the kernel gave for it, and it has one once it's been
+  reaped. If no signal reached it or was refused, that status is the run's exit code.
+- The run's exit code is 0 only if the command exited with 0, and no signal that it could act on is
+  recorded for it. If the ladder had to deal with it, the code is 124, or 128 + the signal that told
+  the wrapper to stop.
+- The wrapper exits with the run's exit code, except that a lost report turns 0 into 125.
 - A process's end is put down to a step only if that step's signal is recorded as having reached
-  it, and a signal is recorded only if the kernel delivered it.
+  it, and a signal is recorded as that just when the kernel delivered it.
+
+The proofs stop at the system's calls. They don't say how long a look takes, that a sleep ends on
+time, or that a look shows what's really there.
 
 ## What's only tested
-Finding the descendants, telling them from strangers, waking stopped ones, collecting statuses,
-parsing the ladder, wording the report and passing the exit code out of `main` are only tested. The
-tests run generated families on a simulated kernel that reuses pids, and the built program on real
-ones: daemons, a thousand sessions, a fork storm and a process that keeps changing its pid.
+These are only tested:
+- Reading /proc, which includes telling that a process is stopped, hidden or a zombie.
+- Finding a process that joins the command's group from outside.
+- Which signals the wrapper catches, and that the limit holds when one ends it. All 64 are tried.
+- Handing the arguments and signals on to the wrapper's second process, which keeps inherited
+  children from being taken for the command's.
+- Parsing the ladder, passing the command its arguments, and the report's contents and wording.
+
+The tests run generated families on a simulated kernel, which has trees of descendants, daemons,
+zombies, unknown statuses, hidden processes and reused pids. Their ladders repeat signals, and the
+wrapper is interrupted. Scripts run the built program on real families: daemons, a thousand
+sessions, a fork storm and a process that keeps changing its pid.
 
 The start time is checked on every signal, by the runtime, which holds a pidfd for that from Linux
-5.3. Processes of another user are only simulated, and running as a container's process 1, or with a
-`hidepid` /proc, is untested.
+5.3. Processes of another user and hidden ones are only simulated, and running as a container's
+process 1 is untested.
 
 ## What it can't do
 - It can't stop a process that it may not signal, as under sudo. That's reported as a survivor.
