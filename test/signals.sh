@@ -77,3 +77,11 @@ launcher=nohup
 for_each_signal changes_nothing 1
 for_each_signal keeps_the_limit 9
 expect_match 9/report 'the deadline passed'
+cd ..
+
+# A job runner cancels a job by a KILL to its whole process group.
+setsid "$PROGRAM" --report report 1s sh -c 'echo $$ > command; exec sleep 40' &
+wait_for_file command
+kill -KILL "-$!"
+sleep 2
+expect_gone command
