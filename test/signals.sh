@@ -1,15 +1,17 @@
-#!/bin/sh
-# No signal to the wrapper lets the command run on.
+#!/usr/bin/env bash
+# No signal to the wrapper, or to its whole process group, lets the command run on.
 set -eu
 . "$(dirname "$0")/helpers.sh"
 ulimit -c 0
 
 # Starts a wrapper with this deadline, and sends it this signal once its command is running.
 signal_wrapper() {
+  set -m  # This gives it a process group of its own, as a shell or a job runner does.
   ${launcher-} "$PROGRAM" --report report "$1" sh -c 'echo $$ > command; exec sleep 40' &
   wrapper=$!
+  set +m
   wait_for_file command
-  kill "-$2" "$wrapper"
+  if [ "$target" = group ]; then kill "-$2" -- "-$wrapper"; else kill "-$2" "$wrapper"; fi
 }
 
 starts_the_ladder() {
@@ -40,22 +42,26 @@ keeps_the_limit() {
   signal_wrapper 3s "$1"
   wait_for_file report
   expect_gone command
-  kill -CONT "$wrapper" 2> /dev/null || true
+  kill -CONT -- "-$wrapper" 2> /dev/null || true
   wait "$wrapper" || true
 }
 
-# Runs a check for each of these signals, side by side, and each in a folder of its own.
+# Runs a check for each of these signals and both targets, side by side, and each in its own folder.
 for_each_signal() {
   check=$1
   shift
   checks=
   for number in "$@"; do
-    mkdir "$number"
-    (cd "$number" && "$check" "$number") &
-    checks="$checks $number:$!"
+    for target in pid group; do
+      mkdir "$number-$target"
+      (cd "$number-$target" && "$check" "$number") &
+      checks="$checks $number-$target:$!"
+    done
   done
 
-  for each in $checks; do wait "${each#*:}" || fail "that was for signal ${each%:*}"; done
+  failed=
+  for each in $checks; do wait "${each#*:}" || failed="$failed ${each%:*}"; done
+  [ -z "$failed" ] || fail "that was for these signals:$failed"
 }
 
 # HUP, INT, QUIT, USR1, USR2, ALRM, TERM, XCPU, VTALRM, PROF, IO, PWR and the real-time signals.
@@ -76,12 +82,4 @@ cd nohup
 launcher=nohup
 for_each_signal changes_nothing 1
 for_each_signal keeps_the_limit 9
-expect_match 9/report 'the deadline passed'
-cd ..
-
-# A job runner cancels a job by a KILL to its whole process group.
-setsid "$PROGRAM" --report report 1s sh -c 'echo $$ > command; exec sleep 40' &
-wait_for_file command
-kill -KILL "-$!"
-sleep 2
-expect_gone command
+expect_match 9-pid/report 'the deadline passed'
