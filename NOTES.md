@@ -22,7 +22,8 @@
    the command's.
 6. No descendant gets away by leaving the process group, by losing its parent or by being stopped.
    The wrapper only returns when they're all gone, or the ladder is used up. No signal to the
-   wrapper's own pid lifts the limit.
+   wrapper's own pid lifts the limit, and nor does one to its process group, unless the copy has to
+   share that.
 7. The report blames a step for a process's end only if that step's signal reached it.
 
 ## Other rules that a user would notice
@@ -51,7 +52,8 @@
   they're first seen, are counted and not listed.
 - A second copy of the wrapper, which `ps` shows as `escalate: supervisor`, is the command's parent
   and does the work. If a signal that can't be caught, such as ABRT or KILL, ends the wrapper, the
-  copy starts the ladder and reports that it received HUP. Under `nohup` it keeps to the deadline.
+  copy starts the ladder and reports that it received HUP. The copy has a process group of its own,
+  except with `--foreground` or if the terminal is set to `stty tostop` at the start.
 - Children that the wrapper inherits through `exec` aren't the command's, and are left alone.
 - A report that can't be saved goes to standard error, and turns an exit code of 0 into 125.
 - A script with no `#!` line can't be run (126). Pass it to `sh`.

@@ -94,7 +94,8 @@ time, or that a look shows what's really there.
 These are only tested:
 - Reading /proc, which includes telling that a process is stopped, hidden or a zombie.
 - Finding a process that joins the command's group from outside.
-- Which signals the wrapper catches, and that the limit holds when one ends it. All 64 are tried.
+- Which signals the wrapper catches, and that the limit holds when one ends it. All 64 are tried,
+  on its pid and on its process group.
 - Handing the arguments and signals on to the wrapper's second process, which keeps inherited
   children from being taken for the command's.
 - Parsing the ladder, passing the command its arguments, and the report's contents and wording.
@@ -112,6 +113,6 @@ process 1 is untested.
 - It can't stop a process that it may not signal, as under sudo. That's reported as a survivor.
 - It doesn't follow work that's handed to a service, such as Docker's daemon.
 - The wrapper is two processes, so that the limit holds whatever signal is sent to the one that you
-  started. But the command runs on if the second gets a signal that it can't catch, as from a KILL
-  to the wrapper's whole process group. Those that end it are KILL, ABRT, ILL, TRAP, BUS, FPE, SEGV,
-  SYS, STKFLT, 32 and 33. STOP, TTIN and TTOU suspend it, and the limit with it.
+  started, or to its process group. But the command runs on if the second gets a signal that it
+  can't catch, such as KILL or ABRT, and STOP, TTIN and TTOU suspend it and the limit with it. With
+  `--foreground` or `stty tostop`, a signal to the group does reach the second process.

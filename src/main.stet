@@ -98,7 +98,7 @@ fn run(options: Options, command: Command, steps: Ladder, signals: SignalQueue) 
     every Signals.exit_with_signal(kind) returned _ { result == 128 + kind.number }
   }
 
-  if not relay.is_copy() { return relay.run(signals) }
+  if not relay.is_copy() { return relay.run(options.foreground, signals) }
   (kernel, family) = linux.start(command, options.foreground, signals)
   outcome = with Host = kernel { supervise.run(family, options.deadline, steps) }
   exit_code = deliver(Report.of(outcome), options)
@@ -124,7 +124,7 @@ fn main() -> u8 {
   }
 
   // The stand-in ends as its copy did. Nothing else is a success but a request for help.
-  claim every relay.run(_) returned exit_code { result == exit_code }
+  claim every relay.run(_, _) returned exit_code { result == exit_code }
   claim result != 0 or supervise.run called or relay.run returned 0 or cli.report returned 0
 
   options = cli.read<Options>("escalate") catch e {

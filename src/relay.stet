@@ -1,6 +1,7 @@
 // A fresh copy of the wrapper does the work, and the one that the user started stands in for it.
 // - ABRT, KILL and some other signals can't be caught. If one ends the stand-in, the copy gets HUP
-//   and takes the command down the ladder.
+//   and takes the command down the ladder. It has a process group of its own, so that a signal to
+//   the whole job doesn't end or suspend it too.
 // - The copy takes every child of its own for one of the command's. That would be wrong of the
 //   stand-in, which may have inherited children, as after `logger & exec escalate …`, or be a
 //   container's process 1, which adopts everybody's orphans.
@@ -14,8 +15,14 @@ const name_of_copy = "escalate: supervisor"
 
 pub fn is_copy() -> Bool { Process.program_name() is :ok(name) and name == name_of_copy }
 
+// After `stty tostop`, a copy outside the job's group would be stopped as it printed the report.
+fn may_background_print() -> Bool {
+  :ok(terminal) = Exec.open_stream("/dev/tty", :reads) else return true  // There's no terminal.
+  not (Exec.modes(terminal) is :ok(modes) and modes.has(:tostop))
+}
+
 // Passes signals on to the copy, and ends as it does.
-pub fn run(signals: SignalQueue) -> u8 {
+pub fn run(is_foreground: Bool, signals: SignalQueue) -> u8 {
   claim before linux.reap(child) {
     any exec.start(_, _) returned :started(started) { child == started.id() }
   }
@@ -32,7 +39,7 @@ pub fn run(signals: SignalQueue) -> u8 {
   options = exec.Start {
     ..linux.passing_everything(),
     argv0: name_of_copy,
-    group: :inherit,
+    group: if is_foreground or not may_background_print() { :inherit } else { :new_group },
     parent_death_signal: :hup,
   }
 

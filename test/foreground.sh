@@ -19,3 +19,9 @@ fi
 echo 'read -r word; echo "got $word"' > ask.sh
 echo hello | expect_exit 0 script -qec '"$PROGRAM" --foreground 20s sh ask.sh' /dev/null
 expect_match out 'got hello'
+
+# The report is printed even on a terminal that stops background processes when they print.
+for mode in tostop -tostop; do
+  expect_exit 124 script -qec "stty $mode"'; "$PROGRAM" 100ms sleep 60' /dev/null < /dev/null
+  expect_match out 'killed by step 1'
+done

@@ -76,10 +76,9 @@ for_each_signal leaves_it_to_the_copy 4 5 6 7 8 9 11 16 31
 # Nor can STOP, TTIN, TTOU and the two that the C library keeps for itself.
 for_each_signal keeps_the_limit 19 21 22 32 33
 
-# Under nohup the copy ignores HUP too, so it keeps to the deadline if the wrapper is killed.
+# Under nohup a hangup changes nothing, but the copy still learns that the wrapper was killed.
 mkdir nohup
 cd nohup
 launcher=nohup
 for_each_signal changes_nothing 1
-for_each_signal keeps_the_limit 9
-expect_match 9-pid/report 'the deadline passed'
+for_each_signal leaves_it_to_the_copy 9
