@@ -43,7 +43,8 @@
 - A process that's forked in the moment between the last look and a step's signal counts as born
   during the grace period.
 - "Natural" means that no signal from the ladder had a part in it. A process that its own parent
-  killed first is natural, and so is one that was already exiting when KILL arrived.
+  killed first is natural, and so is one that had exited, but was still being cleared away, when a
+  step came.
 - An overdue command that couldn't be signaled gives 124, even if it later exits with 0.
 - The timeline says when the wrapper noticed something. It looks about every 100 ms before the
   deadline and every 10 ms after it, and less often if looking is slow. A process is shown under the

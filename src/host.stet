@@ -15,7 +15,7 @@ pub port Host {
   new_orphans(tracked_pids: [Int]) within forever -> List<Sighting>
 
   // Returns :gone, and sends nothing, unless a live process has both this pid and this start time.
-  signal(target: Id, kind: SignalKind) -> delivered | gone | refused
+  signal(target: Id, kind: SignalKind) within forever -> delivered | gone | refused
 
   // It may return early, as it does when the command ends or the wrapper is told to stop.
   pause(longest: Duration) within forever -> woke | interrupted(SignalKind)

@@ -192,6 +192,12 @@ pub Linux is Host {
 
     claim (result is :delivered) == (ProcessControl.signal_exact returned :done)
 
+    // Only a process that has exited is passed over, and never by KILL.
+    claim ProcessControl.signal_exact called
+      or kind is not :kill and procfs.has_exited(target.pid) returned true
+
+    // The kernel would accept the signal and drop it, and the step would then get the blame.
+    if kind is not :kill and procfs.has_exited(target.pid) { return :gone }
     match ProcessControl.signal_exact(target.pid, target.start_time, kind) {
       :done => :delivered
       :failed(:missing) => :gone

@@ -4,7 +4,15 @@ import unix { Process }
 import ./process { Id, Pid, Sighting, State, is_by_pid }
 
 // The fields of /proc/PID/stat that matter here. proc(5) lists them all.
-data Stat { name: Text, state: u8, parent: Int, group: Int, threads: Int, start_time: Int }
+data Stat {
+  name: Text,
+  state: u8,
+  parent: Int,
+  group: Int,
+  flags: Int,
+  threads: Int,
+  start_time: Int,
+}
 
 fn parse_stat(line: [u8]) -> Stat? {
   // A process chooses its own name, which can have any bytes, so it ends at the last parenthesis.
@@ -17,6 +25,7 @@ fn parse_stat(line: [u8]) -> Stat? {
     state: try fields[0].first(),
     parent: try fields[1].to_int(),
     group: try fields[2].to_int(),
+    flags: try fields[6].to_int(),
     threads: try fields[17].to_int(),
     start_time: try fields[19].to_int(),
   }
@@ -28,9 +37,31 @@ fn read_stat(path: Path) -> Stat? {
   parse_stat(line)
 }
 
+// Returns none if they can't be listed.
+fn list_threads(pid: Pid) -> List<Text>? {
+  io.list_names("/proc/{pid}/task") catch _ { return none }
+}
+
+fn read_thread(pid: Pid, thread: Str) -> Stat? { read_stat("/proc/{pid}/task/{thread}/stat") }
+
 fn has_stopped_thread(pid: Pid) -> Bool {
-  threads = io.list_names("/proc/{pid}/task") catch _ { return false }
-  threads.any(thread => read_stat("/proc/{pid}/task/{thread}/stat")?.state == 'T')
+  threads = list_threads(pid) else return false
+  threads.any(thread => read_thread(pid, thread)?.state == 'T')
+}
+
+const exiting_flag = 0x4  // This is the kernel's PF_EXITING.
+
+fn Stat.is_exiting(self) -> Bool { (@flags & exiting_flag) != 0 }
+
+// Returns true if every thread has exited, though the kernel may still be clearing the process
+// away. That takes a while for a large one, which meanwhile shows as running.
+pub fn has_exited(pid: Pid) -> Bool {
+  if read_stat("/proc/{pid}/stat")?.is_exiting() != true { return false }
+  threads = list_threads(pid) else return false
+  exited = Set.of(threads.filter(thread => read_thread(pid, thread)?.is_exiting() == true))
+
+  // They're listed again, since one may have started another just before it exited.
+  list_threads(pid) is some(remaining) and remaining.all(thread => exited.has(thread))
 }
 
 fn state_of(pid: Pid, stat: Stat) -> State {

@@ -2,11 +2,11 @@ import system { FakeDisk }
 
 with Fs, Disk, FileInfo, FileControl = FakeDisk.new()
 
-fn stat_line(name: [u8], state: Str, threads: Int = 1) -> List<u8> {
+fn stat_line(name: [u8], state: Str, threads: Int = 1, flags: Int = 0x400000) -> List<u8> {
   concat([
     "70 (",
     name,
-    ") {state} 60 50 40 0 -1 4194304 83 0 0 0 0 0 0 0 20 0 {threads} 0 999 1\n",
+    ") {state} 60 50 40 0 -1 {flags} 83 0 0 0 0 0 0 0 20 0 {threads} 0 999 1\n",
   ])
 }
 
@@ -17,6 +17,7 @@ test "a name can't disguise the fields after it" (name: List<u8>) {
       state: 'S',
       parent: 60,
       group: 50,
+      flags: 0x400000,
       threads: 1,
       start_time: 999,
     }
@@ -58,4 +59,28 @@ test "a zombie has ended only if its other threads have" {
 test "a process that was reaped while it was being read has ended" {
   Fs.files["/proc/70/stat"] = stat_line("cc", "R", threads: 0)
   expect sight(70)?.state == :ended(none)
+}
+
+test "a process has exited just when all its threads have" (
+  is_main_done: Bool,
+  others: List<Bool>,
+) {
+  threads = [is_main_done] + others
+  for index, is_done in threads {
+    line = stat_line("ld", "R", threads.size, flags: if is_done { 0x400004 } else { 0x400000 })
+    Fs.files["/proc/70/task/{70 + index}/stat"] = line
+    if index == 0 { Fs.files["/proc/70/stat"] = line }
+  }
+
+  expect has_exited(70) == not threads.has(false)
+}
+
+test "a process that can't be read isn't taken to have exited" {
+  expect not has_exited(70)
+
+  Fs.files["/proc/70/stat"] = stat_line("ld", "Z", threads: 2, flags: 0x400004)
+  expect not has_exited(70)
+
+  Fs.files["/proc/70/task/71/stat"] = []
+  expect not has_exited(70)
 }

@@ -141,7 +141,8 @@ fn send(edit member: Member, signal: Signal) {
   match Host.signal(member.id, signal.kind) {
     :delivered => member.received.push(signal)
     :refused => member.refused.push(signal)
-    :gone => {}  // It ended since the last look, so this signal had no part in that.
+    :gone => {}  // It has exited already, so this signal had no part in that.
+    else => panic("nothing cancels a run")
   }
 }
 

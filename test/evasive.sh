@@ -11,6 +11,7 @@ fi
 cc -O2 -pthread -o evasive "$(dirname "$0")/evasive.c"
 
 expect_exit 124 "$PROGRAM" --ladder TERM:100ms,KILL 1s ./evasive headless
+expect_match err 'sent TERM to evasive'
 expect_match err 'the command was killed by step 2 \(KILL\)'
 
 # The pipe stays open for as long as any of them lives.
