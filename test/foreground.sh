@@ -25,3 +25,12 @@ for mode in tostop -tostop; do
   expect_exit 124 script -qec "stty $mode"'; "$PROGRAM" 100ms sleep 60' /dev/null < /dev/null
   expect_match out 'killed by step 1'
 done
+
+# Ctrl-C stops the script that runs the wrapper, even if the command is the first to die of it.
+cat > job.sh <<'END'
+"$PROGRAM" --foreground 20s sh -c 'echo ready > ready; exec sleep 20'
+touch went-on
+END
+(wait_for_file ready; printf '\003') | script -qec 'exec bash job.sh' /dev/null > out || true
+[ ! -e went-on ] || fail "the script went on after Ctrl-C: $(cat out)"
+expect_match out 'the command was killed by'
