@@ -98,6 +98,14 @@ fn run(options: Options, command: Command, steps: Ladder, signals: SignalQueue) 
     every Signals.exit_with_signal(kind) returned _ { result == 128 + kind.number }
   }
 
+  // A shell only stops its script at Ctrl-C if the program dies of INT. So the wrapper never just
+  // exits with that signal's code, unless the command did.
+  claim after supervise.run(_, _, _) returned outcome {
+    if succeeds and result == 130 and outcome.family.members[0].status() != :exited(130) {
+      Signals.exit_with_signal(:int) called
+    }
+  }
+
   if not relay.is_copy() { return relay.run(options.foreground, signals) }
   (kernel, family) = linux.start(command, options.foreground, signals)
   outcome = with Host = kernel { supervise.run(family, options.deadline, steps) }

@@ -35,6 +35,8 @@ pub fn run(is_foreground: Bool, signals: SignalQueue) -> u8 {
     last linux.reap returned some(:killed(kind.number))
   }
 
+  claim after linux.reap(_) returned some(:killed(2)) { Signals.exit_with_signal(:int) called }
+
   command = exec.any_program("/proc/self/exe", Env.args().map(argument => copy argument[..]))
   options = exec.Start {
     ..linux.passing_everything(),
