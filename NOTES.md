@@ -40,6 +40,9 @@
   wrapper starts the ladder from its first step, and isn't passed on itself. Once the ladder has
   started, they change nothing. Ctrl-Z is ignored, except with `--foreground`, where it suspends
   both the wrapper and the command.
+- If the wrapper's exit code stands for a signal that it received, or for the command's death by INT,
+  it dies of that signal. So Ctrl-C also stops the script that runs it, unless it comes after the
+  deadline.
 - A process that's forked in the moment between the last look and a step's signal counts as born
   during the grace period.
 - "Natural" means that no signal from the ladder had a part in it. A process that its own parent

@@ -3,7 +3,7 @@ import exec
 import io
 import sockets { SignalQueue, Signals }
 import system
-import unix { ProcessControl, Stderr }
+import unix { ProcessControl, SignalKind, Stderr }
 import ./host { Host }
 import ./ladder { Ladder }
 import ./linux { StartError }
@@ -111,10 +111,15 @@ fn run(options: Options, command: Command, steps: Ladder, signals: SignalQueue) 
   outcome = with Host = kernel { supervise.run(family, options.deadline, steps) }
   exit_code = deliver(Report.of(outcome), options)
 
-  // A shell only stops its script at Ctrl-C if the program dies of that signal.
-  if outcome.trigger?.interrupt is some(kind) and exit_code == kind.exit_code() {
-    Signals.exit_with_signal(kind)
+  // In the foreground, Ctrl-C may end the command before the ladder can start.
+  died_of_int = outcome.family.command().own_status() == :killed(SignalKind.int.number)
+  interrupt = if died_of_int { SignalKind.int } else { outcome.trigger?.interrupt }
+  prove died_of_int == (outcome.family.members[0].own_status() == :killed(2))
+  prove if exit_code == 130 and outcome.family.members[0].status() != :exited(130) {
+    interrupt == :int
   }
+
+  if interrupt is some(kind) and exit_code == kind.exit_code() { Signals.exit_with_signal(kind) }
 
   exit_code
 }

@@ -52,6 +52,13 @@ pub fn Outcome.exit_code(self) -> u8 {
     result == if @trigger?.interrupt is some(kind) { 128 + kind.number } else { 124 }
   }
 
+  // There are just three ways to get the code of Ctrl-C.
+  claim if result == 130 {
+    command.status() == :exited(130)
+      or command.own_status() == :killed(2)
+      or @trigger?.interrupt == :int
+  }
+
   if @family.command().own_status() is some(status) { return status.exit_code() }
   if @trigger?.interrupt is some(kind) { kind.exit_code() } else { timed_out_code }
 }
