@@ -56,6 +56,27 @@ test "a zombie has ended only if its other threads have" {
   expect sight(70)?.state == :stopped
 }
 
+// These are all the states in which Linux shows a live thread.
+table Letter | text: Str | state: State {
+  running    | "R"       | :running
+  sleeping   | "S"       | :running
+  on_disk    | "D"       | :running
+  idle       | "I"       | :running
+  parked     | "P"       | :running
+  stopped    | "T"       | :stopped
+  traced     | "t"       | :stopped
+}
+
+test "every state of a thread is understood, whether or not it's the main one" {
+  letter = each(Letter.all)
+  Fs.files["/proc/70/stat"] = stat_line("java", letter.text)
+  expect sight(70)?.state == letter.state
+
+  Fs.files["/proc/70/stat"] = stat_line("java", "Z", threads: 2)
+  Fs.files["/proc/70/task/71/stat"] = stat_line("java", letter.text, threads: 2)
+  expect sight(70)?.state == letter.state
+}
+
 test "a process that was reaped while it was being read has ended" {
   Fs.files["/proc/70/stat"] = stat_line("cc", "R", threads: 0)
   expect sight(70)?.state == :ended(none)
