@@ -35,7 +35,8 @@
 - Survivors are a warning in the report, and don't change the exit code.
 - A grace period ends early once nobody remains.
 - Stopped processes get CONT just after each step's signal, and again whenever they stop during its
-  grace period. Nothing is woken before the ladder starts.
+  grace period. Nothing is woken before the ladder starts. A process that a tracer is holding counts
+  as stopped too, so it's reported as woken, though only the tracer can release it.
 - TERM, INT, HUP, QUIT, USR1, USR2, ALRM, VTALRM, PROF, XCPU, IO, PWR or a real-time signal to the
   wrapper starts the ladder from its first step, and isn't passed on itself. Once the ladder has
   started, they change nothing. Ctrl-Z is ignored, except with `--foreground`, where it suspends

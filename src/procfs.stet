@@ -44,9 +44,12 @@ fn list_threads(pid: Pid) -> List<Text>? {
 
 fn read_thread(pid: Pid, thread: Str) -> Stat? { read_stat("/proc/{pid}/task/{thread}/stat") }
 
+// A thread that's being traced shows t in place of T.
+fn Stat.is_stopped(self) -> Bool { @state is 'T' | 't' }
+
 fn has_stopped_thread(pid: Pid) -> Bool {
   threads = list_threads(pid) else return false
-  threads.any(thread => read_thread(pid, thread)?.state == 'T')
+  threads.any(thread => read_thread(pid, thread)?.is_stopped() == true)
 }
 
 const exiting_flag = 0x4  // This is the kernel's PF_EXITING.
@@ -69,8 +72,8 @@ fn state_of(pid: Pid, stat: Stat) -> State {
   // blank.
   if stat.threads == 0 { return :ended(none) }
 
+  if stat.is_stopped() { return :stopped }
   match stat.state {
-    'T' => :stopped
     // A process shows as a zombie once its main thread has exited, even while other threads run.
     'Z' if stat.threads > 1 => if has_stopped_thread(pid) { :stopped } else { :running }
     'Z' | 'X' => :ended(none)
