@@ -1,0 +1,53 @@
+import exec { FakeExec, FakeStreams, Script, Scripts }
+import sockets { FakeSignals, Signals }
+import system { FakeDisk }
+import unix { FakeProcess }
+
+with Fs, Disk, FileInfo, FileControl = FakeDisk.new()
+with Exec, Scripts = FakeExec.new(), Net = FakeStreams.new()
+with Process, ProcessControl = FakeProcess.new(), Signals = FakeSignals.new()
+
+const pid = 70
+const start_time = 999
+
+fn put_in_proc(started: Int) {
+  line = "{pid} (cc) S 60 50 40 0 -1 0 83 0 0 0 0 0 0 0 20 0 1 0 {started} 1\n"
+  Fs.files["/proc/{pid}/stat"] = line.into_bytes()
+}
+
+// Each of a scan's two passes gets this answer.
+fn list_proc_as(answer: Fs.list) {
+  for _ in 0..2 { Fs.list.answer_next(answer) }
+}
+
+// Returns whether the process that started at `start_time` still remains after a look.
+fn remains_after_look() -> Bool {
+  Exec.register("make", Script { steps: [:sleep(1h)] })
+  :started(child) =
+    exec.start_detached(exec.any_program("make"), exec.Start {}) else panic("it's registered")
+  first = process.Sighting {
+    id: Id { pid, start_time },
+    name: "cc",
+    parent: 60,
+    group: 50,
+    state: :running,
+  }
+
+  var family = Family.new(60, 50, first)
+  sockets.receive_signals([:chld], signals => {
+    kernel = Linux { child, signals, started: Clock.monotonic() }
+    answer = with Host = kernel { Host.look(family.remaining_pids()) }
+    :ok(look) = answer else panic("nothing cancels it")
+    family.observe(look)
+  })
+
+  family.command().remains()
+}
+
+// /proc doesn't list a thread, but it can be read there, and it answers to kill.
+test "a process has ended if a thread now has its pid" {
+  put_in_proc(start_time + 1)
+  list_proc_as(:ok([]))
+  Process.live_pids.push(pid)
+  expect not remains_after_look()
+}
