@@ -44,10 +44,21 @@ fn remains_after_look() -> Bool {
   family.command().remains()
 }
 
-// /proc doesn't list a thread, but it can be read there, and it answers to kill.
-test "a process has ended if a thread now has its pid" {
-  put_in_proc(start_time + 1)
-  list_proc_as(:ok([]))
-  Process.live_pids.push(pid)
-  expect not remains_after_look()
+type Owner = nobody | itself | other_process | other_thread
+
+test "a process remains unless its pid is free, or can be seen to be another's" {
+  owner = each(Owner.all)
+  can_read = each(true, false)
+  can_list = each(true, false)
+  if owner is not :nobody {
+    Process.live_pids.push(pid)
+    if can_read {
+      put_in_proc(if owner is :itself { start_time } else { start_time + 1 })
+    }
+  }
+
+  // /proc doesn't list a thread, but it can be read there, and it answers to kill.
+  names: List<Text> = if owner is :itself | :other_process { ["{pid}"] } else { [] }
+  list_proc_as(if can_list { :ok(names) } else { :failed(:denied) })
+  expect remains_after_look() == (owner is :itself or owner is not :nobody and not can_read)
 }
