@@ -34,9 +34,11 @@ pub spec fn Family.is_within(self, kin: Kin) -> Bool {
 
 pub fn Family.command(self) -> read Member { @members[0] }
 
-pub fn Family.remaining_pids(self) -> List<Int> {
-  @members.filter_map(member => if member.remains() { member.id.pid } else { none })
+pub fn Family.remaining_ids(self) -> List<Id> {
+  @members.filter_map(member => if member.remains() { member.id } else { none })
 }
+
+pub fn Family.remaining_pids(self) -> List<Int> { @remaining_ids().map(id => Int(id.pid)) }
 
 pub fn Family.is_gone(self) -> Bool {
   claim result == (not @has_children and every member in @members { member.end is not none })

@@ -7,7 +7,7 @@ pub port Host {
   now() -> Duration
 
   // Reads the process table, and reaps the wrapper's children that have ended.
-  look(tracked_pids: [Int]) within forever -> Look
+  look(tracked: [Id]) within forever -> Look
     claim if result is :ok(look) { is_by_pid(look.sightings) }
 
   // Returns the live orphans that the wrapper has adopted and doesn't track yet. It's far quicker

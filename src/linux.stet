@@ -123,6 +123,11 @@ fn has_orphans() -> Bool {
   Exec.adopted() is not :ok([]) or Exec.unreaped() is not :ok([])
 }
 
+// A pid that's in use may have gone to a thread, which /proc doesn't list but does let be read.
+fn may_be_there(id: Id) -> Bool {
+  if procfs.sight(id.pid) is some(seen) { seen.id == id } else { Process.is_alive(id.pid) }
+}
+
 // Returns a child's status just once, after it has ended.
 pub fn reap(child: ChildId) -> Status? {
   claim before exec.wait_for_end(waited) { waited == child }
@@ -149,7 +154,7 @@ pub Linux is Host {
     Clock.monotonic() - @started
   }
 
-  fn look(self, tracked_pids: [Int]) -> Host.look {
+  fn look(self, tracked: [Id]) -> Host.look {
     claim before reap(child) { child == @child and reap never called }
     claim result is :ok(look) and last reap returned status and look.command_status == status
     claim result is :ok(look) and has_only_reaped_statuses(look)
@@ -164,8 +169,9 @@ pub Linux is Host {
     // If /proc can't be listed, as when memory is short, the tracked processes count as hidden.
     // They can still be signaled.
     sightings = procfs.scan() catch _ { Map() }
-    hidden = tracked_pids.filter(pid => not sightings.has(pid) and Process.is_alive(pid))
-    var look = Look { at: 0s, sightings, hidden: Set.of(hidden), has_children: true }
+    unlisted = tracked.filter(id => not sightings.has(id.pid) and may_be_there(id))
+    hidden = Set.of(unlisted.map(id => Int(id.pid)))
+    var look = Look { at: 0s, sightings, hidden, has_children: true }
     reap_orphans(edit look)
     look.has_children = not Exec.has_ended(@child) or has_orphans()
     look.command_status = reap(@child)

@@ -36,7 +36,7 @@ fn remains_after_look() -> Bool {
   var family = Family.new(60, 50, first)
   sockets.receive_signals([:chld], signals => {
     kernel = Linux { child, signals, started: Clock.monotonic() }
-    answer = with Host = kernel { Host.look(family.remaining_pids()) }
+    answer = with Host = kernel { Host.look(family.remaining_ids()) }
     :ok(look) = answer else panic("nothing cancels it")
     family.observe(look)
   })

@@ -172,7 +172,8 @@ pub Kernel is Host {
     @clock
   }
 
-  fn look(edit self, tracked_pids: [Int]) -> Host.look {
+  fn look(edit self, tracked: [Id]) -> Host.look {
+    tracked_pids = tracked.map(id => Int(id.pid))
     var look = Look {
       at: @clock,
       sightings: Map(),

@@ -69,7 +69,7 @@ fn refresh(edit family: Family, is_before_ladder: Bool) {
   claim is_true_record(old family, family)
   claim spares_strangers(old family, family)
 
-  :ok(look) = Host.look(family.remaining_pids()) else panic("nothing cancels a run")
+  :ok(look) = Host.look(family.remaining_ids()) else panic("nothing cancels a run")
   family.observe(look)
   family.forget_finished(look, is_before_ladder)
 }
