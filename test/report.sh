@@ -17,3 +17,8 @@ expect_exit 125 "$PROGRAM" --report missing/report 1m true
 expect_match err '^escalate: natural'
 expect_match err "couldn't write the report"
 expect_exit 3 "$PROGRAM" --report missing/report 1m sh -c 'exit 3'
+
+# Nor is it if the report was meant for standard error, and that's full.
+expect_exit 125 sh -c '"$PROGRAM" 1m true 2> /dev/full'
+expect_exit 3 sh -c '"$PROGRAM" 1m sh -c "exit 3" 2> /dev/full'
+expect_exit 0 sh -c '"$PROGRAM" --quiet 1m true 2> /dev/full'
