@@ -75,6 +75,12 @@ fn deliver(report: Report, options: Options) -> u8 {
   claim result
     == if report.exit_code == 0 and io.save_or_print failed _ { 125 } else { report.exit_code }
 
+  // It's only a success if the report went out, or none was wanted.
+  claim result != 0
+    or io.save_or_print returned _
+    or Stderr.write returned :done
+    or options.quiet and options.report is none and report.steps.is_empty()
+
   text = if options.json { report.json() } else { report_text.render(report) }
   file = options.report else {
     if not (options.quiet and report.steps.is_empty()) { _ = Stderr.write(text) }
