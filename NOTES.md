@@ -60,7 +60,8 @@
   copy starts the ladder and reports that it received HUP. The copy has a process group of its own,
   except with `--foreground` or if the terminal is set to `stty tostop` at the start.
 - Children that the wrapper inherits through `exec` aren't the command's, and are left alone.
-- A report that can't be saved goes to standard error, and turns an exit code of 0 into 125.
+- A report that can't be saved goes to standard error, and turns an exit code of 0 into 125. So
+  does one that was meant for standard error and can't be written there, even to a closed pipe.
 - A script with no `#!` line can't be run (126). Pass it to `sh`.
 - If /proc hides the command from the start, no limit can be kept. The wrapper then tries to kill it
   at once, and exits with 125.

@@ -70,10 +70,13 @@ fn explain(error: StartError, program: Str) -> u8 {
   }
 }
 
+spec fn has_lost_report() -> Bool {
+  io.save_or_print failed _ or Stderr.write returned :failed(_)
+}
+
 // Writes the report, and returns the wrapper's exit code.
 fn deliver(report: Report, options: Options) -> u8 {
-  claim result
-    == if report.exit_code == 0 and io.save_or_print failed _ { 125 } else { report.exit_code }
+  claim result == if report.exit_code == 0 and has_lost_report() { 125 } else { report.exit_code }
 
   // It's only a success if the report went out, or none was wanted.
   claim result != 0
@@ -82,17 +85,17 @@ fn deliver(report: Report, options: Options) -> u8 {
     or options.quiet and options.report is none and report.steps.is_empty()
 
   text = if options.json { report.json() } else { report_text.render(report) }
+
+  // A lost report mustn't pass for a success, or hide the command's own failure.
+  code_if_lost = if report.exit_code == 0 { wrapper_failed } else { report.exit_code }
   file = options.report else {
-    if not (options.quiet and report.steps.is_empty()) { _ = Stderr.write(text) }
-    return report.exit_code
+    if options.quiet and report.steps.is_empty() { return report.exit_code }
+    return if Stderr.write(text) is :done { report.exit_code } else { code_if_lost }
   }
 
   io.save_or_print(file.path(), add => add(text)) catch e {
     _ = Stderr.write(text)
-
-    // A lost report mustn't pass for a success, or hide the command's own failure.
-    exit_code = if report.exit_code == 0 { wrapper_failed } else { report.exit_code }
-    return complain(exit_code, "couldn't write the report: {e.unquoted()}")
+    return complain(code_if_lost, "couldn't write the report: {e.unquoted()}")
   }
 
   report.exit_code
@@ -134,12 +137,7 @@ fn main() -> u8 {
   // A command that was started is supervised, and the exit code is that run's.
   claim linux.start never returned _ or supervise.run called
   claim every supervise.run(_, _, _) returned outcome {
-    result
-      == if outcome.exit_code() == 0 and io.save_or_print failed _ {
-        125
-      } else {
-        outcome.exit_code()
-      }
+    result == if outcome.exit_code() == 0 and has_lost_report() { 125 } else { outcome.exit_code() }
   }
 
   // The stand-in ends as its copy did. Nothing else is a success but a request for help.
