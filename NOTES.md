@@ -1,15 +1,26 @@
 # Notes
 
 ## Open questions about the spec
-- **What if the command exits in time, but leaves processes behind?** The deadline is taken to be for
-  the whole family. They may run until then, and then get the ladder. The command keeps its own
-  status. So a leftover daemon makes the wrapper wait for the full deadline.
+- **What if the command exits in time, but leaves processes behind?** The deadline is taken to be
+  for the whole family. They may run until then, and then get the ladder. The command keeps its own
+  status. So a leftover daemon makes the wrapper wait for the full deadline, and a run can exit with
+  0 though its leftovers had to be stopped. The alternative is 124 whenever anything was.
+- **Should the command lead its process group?** It does, as in an interactive shell. So `setsid
+  CMD` forks and exits with 0 at once, and CMD's own status or timeout isn't the exit code. `setsid
+  -w` keeps it. The alternative is that of timeout(1), where a wrapper leads the group.
 - **What if processes outlast a ladder that has no KILL?** They're reported as survivors and left
   running, since the user may have left KILL out on purpose. The default ladder ends with KILL.
 - **Does a process that's born during a grace period get that step's signal?** No, because it may
   be doing the cleanup. It gets the next step. KILL is the exception, and goes to every newcomer.
+  This includes one that's forked between the last look and the signal, so a command that forks fast
+  can have children that only ever get KILL. The alternative is to signal the whole group at once,
+  which can't check start times.
 - **What if the wrapper itself is killed, as by ABRT or KILL?** That's taken as being told to stop,
   so the command gets the ladder and doesn't run on. For that, the wrapper is always two processes.
+- **What if the second process is killed, as by `pkill -9 -f escalate`?** The command runs on with
+  no limit and no report. The alternative is to have a cgroup or the first process take over.
+- **Is a signal that the kernel refuses tried again?** Not within its step, even if the cause was a
+  passing lack of memory or descriptors. The process is reported as one that couldn't be signaled.
 
 ## Rules that must always hold
 1. Nothing is signaled before the deadline, unless the wrapper itself is told to stop. The ladder
@@ -41,11 +52,9 @@
   wrapper starts the ladder from its first step, and isn't passed on itself. Once the ladder has
   started, they change nothing. Ctrl-Z is ignored, except with `--foreground`, where it suspends
   both the wrapper and the command.
-- If the wrapper's exit code stands for a signal that it received, or for the command's death by INT,
-  it dies of that signal. So Ctrl-C also stops the script that runs it, unless it comes after the
-  deadline.
-- A process that's forked in the moment between the last look and a step's signal counts as born
-  during the grace period.
+- If the wrapper's exit code stands for a signal that it received, or for the command's death by
+  INT, it dies of that signal. So Ctrl-C also stops the script that runs it, unless the command had
+  already ended or the ladder had started.
 - "Natural" means that no signal from the ladder had a part in it. A process that its own parent
   killed first is natural, and so is one that had exited, but was still being cleared away, when a
   step came.
@@ -58,10 +67,16 @@
 - A second copy of the wrapper, which `ps` shows as `escalate: supervisor`, is the command's parent
   and does the work. If a signal that can't be caught, such as ABRT or KILL, ends the wrapper, the
   copy starts the ladder and reports that it received HUP. The copy has a process group of its own,
-  except with `--foreground` or if the terminal is set to `stty tostop` at the start.
+  except with `--foreground` or if the terminal is set to `stty tostop` at the start. In those
+  cases, under `nohup`, it keeps to the deadline when the wrapper is killed. If `tostop` is turned
+  on during a run, the copy is stopped as it prints the report, until that's undone and it gets
+  CONT.
+- Except with `--foreground`, the command doesn't inherit the ignoring of HUP, INT or QUIT, as from
+  `nohup`.
 - Children that the wrapper inherits through `exec` aren't the command's, and are left alone.
 - A report that can't be saved goes to standard error, and turns an exit code of 0 into 125. So
   does one that was meant for standard error and can't be written there, even to a closed pipe.
+- If the command can't be started, there's no report, and an earlier `--report` file stays as it is.
 - A script with no `#!` line can't be run (126). Pass it to `sh`.
 - If /proc hides the command from the start, no limit can be kept. The wrapper then tries to kill it
   at once, and exits with 125.

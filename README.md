@@ -42,7 +42,7 @@ The usage is `escalate [options] DEADLINE COMMAND [ARGUMENT...]`. Times are writ
 | The command's own, or 128 + its signal | It ended by itself, even if its leftovers had to be stopped |
 | 124 | It was still there when the ladder started, at the deadline |
 | 128 + the signal | The wrapper got TERM, INT or the like, and so started the ladder early |
-| 125 | The wrapper was used wrongly, or failed |
+| 125 | The wrapper was used wrongly or failed, or the command succeeded but the report was lost |
 | 126, 127 | The command can't be run, or wasn't found |
 
 Each process is `natural`, `forced` or `survived`. "Killed by step 2" means that its status shows
@@ -83,7 +83,8 @@ These hold for any answers that the kernel gives. A *look* is one reading of /pr
 - The run's exit code is 0 only if the command exited with 0, and no signal that it could act on is
   recorded for it. If the ladder had to deal with it, the code is 124, or 128 + the signal that told
   the wrapper to stop.
-- The wrapper exits with the run's exit code, except that a lost report turns 0 into 125.
+- The wrapper exits with the run's exit code, except that a report that can't be written turns 0
+  into 125. It dies of INT whenever that code is 130, unless the command itself exited with 130.
 - A process's end is put down to a step only if that step's signal is recorded as having reached
   it, and a signal is recorded as that just when the kernel delivered it.
 
@@ -92,7 +93,8 @@ time, or that a look shows what's really there.
 
 ## What's only tested
 These are only tested:
-- Reading /proc, which includes telling that a process is stopped, hidden or a zombie.
+- Reading /proc, which includes telling that a process is stopped, hidden or has exited. A process
+  that /proc shows to have exited is sent nothing but KILL.
 - Finding a process that joins the command's group from outside.
 - Which signals the wrapper catches, and that the limit holds when one ends it. All 64 are tried,
   on its pid and on its process group.
@@ -103,7 +105,8 @@ These are only tested:
 The tests run generated families on a simulated kernel, which has trees of descendants, daemons,
 zombies, unknown statuses, hidden processes and reused pids. Their ladders repeat signals, and the
 wrapper is interrupted. Scripts run the built program on real families: daemons, a thousand
-sessions, a fork storm and a process that keeps changing its pid.
+sessions, a fork storm, a traced process, a large one that's slow to exit, and one that keeps
+changing its pid.
 
 The start time is checked on every signal, by the runtime, which holds a pidfd for that from Linux
 5.3. Processes of another user and hidden ones are only simulated, and running as a container's
