@@ -46,6 +46,12 @@ pub fn start(command: Command, is_foreground: Bool, signals: SignalQueue) -> (Li
   // Orphans are adopted from the first moment.
   claim before exec.start_detached(_, _) { Exec.adopt_orphans returned :done }
 
+  // The command leads no group or session, so it's free to start one. It's in the caller's group
+  // only in the foreground.
+  claim before exec.start_detached(_, options) {
+    if is_foreground { options.group is :inherit } else { options.group is :join(_) }
+  }
+
   // The family starts from this process and the child that it has just started.
   claim before Family.new(wrapper, _, first) {
     Process.pid() returned wrapper and any exec.start_detached(_, _) returned :started(child) {
