@@ -5,9 +5,6 @@
   for the whole family. They may run until then, and then get the ladder. The command keeps its own
   status. So a leftover daemon makes the wrapper wait for the full deadline, and a run can exit with
   0 though its leftovers had to be stopped. The alternative is 124 whenever anything was.
-- **Should the command lead its process group?** It does, as in an interactive shell. So `setsid
-  CMD` forks and exits with 0 at once, and CMD's own status or timeout isn't the exit code. `setsid
-  -w` keeps it. The alternative is that of timeout(1), where a wrapper leads the group.
 - **What if processes outlast a ladder that has no KILL?** They're reported as survivors and left
   running, since the user may have left KILL out on purpose. The default ladder ends with KILL.
 - **Does a process that's born during a grace period get that step's signal?** No, because it may
@@ -36,6 +33,9 @@
    wrapper's own pid lifts the limit, and nor does one to its process group, unless the copy has to
    share that.
 7. The report blames a step for a process's end only if that step's signal reached it.
+8. A command that fails, or has to be stopped, never looks like a success because it started its own
+   session.
+9. No signal that the command sends to its own group lifts the limit, except with `--foreground`.
 
 ## Other rules that a user would notice
 - A signal is written as `TERM`, `SIGTERM`, `term` or `15`. A ladder may repeat a signal, and a
@@ -71,6 +71,11 @@
   cases, under `nohup`, it keeps to the deadline when the wrapper is killed. If `tostop` is turned
   on during a run, the copy is stopped as it prints the report, until that's undone and it gets
   CONT.
+- Except with `--foreground`, the command starts in a new process group, which it doesn't lead. So it
+  can start a session, and `kill -- -$$` doesn't work. If it leaves the group, it's still the
+  command. A signal that it sends to that group doesn't start the ladder or suspend the limit.
+- No process of the wrapper's is listed or counted in the report, delays the run's end, or outlives
+  the run.
 - Except with `--foreground`, the command doesn't inherit the ignoring of HUP, INT or QUIT, as from
   `nohup`.
 - Children that the wrapper inherits through `exec` aren't the command's, and are left alone.

@@ -5,9 +5,12 @@ import ./kin { Kin, is_child_of }
 import ./member { Member }
 import ./process { Id, Look, Sighting, is_by_pid }
 
+// The process group that the command started in. That's the caller's, or else was made for it.
+pub data Home { group: Int, is_callers: Bool }
+
 pub type Family {
   wrapper: Int,
-  home_group: Int,  // The command started in this process group.
+  home: Home,
   // The command comes first, and a parent before its children. Signals go out in this order, so
   // that a shell is signaled before it can see its child die and start the next one.
   pub members: List<Member>,
@@ -16,19 +19,21 @@ pub type Family {
   has_children: Bool = true,
 }
 
-pub fn Family.new(wrapper: Int, home_group: Int, command: Sighting) -> Family {
+pub fn Family.new(wrapper: Int, home: Home, command: Sighting) -> Family {
   claim result.members is [member]
     and member.id == command.id
     and member.end is none
     and member.received.is_empty()
     and member.refused.is_empty()
 
-  Family { wrapper, home_group, members: [Member.new(command)] }
+  Family { wrapper, home, members: [Member.new(command)] }
 }
 
 pub spec fn Family.is_within(self, kin: Kin) -> Bool {
   @wrapper == kin.wrapper
-    and @members.first()?.id.pid == kin.group
+    and @members.first() is some(command)
+    and kin.groups.has(command.id.pid)
+    and (@home.is_callers or kin.groups.has(@home.group))
     and every member in @members { kin.ids.has(member.id) }
 }
 
@@ -44,6 +49,24 @@ pub fn Family.is_gone(self) -> Bool {
   claim result == (not @has_children and every member in @members { member.end is not none })
 
   not @has_children and not @members.any(member => member.remains())
+}
+
+// Returns those in this group whose parents aren't. Its number can be reused, so the group only
+// counts while a relative is in it.
+fn joiners(group: Int, relatives: Set<Id>, look: Look) -> List<Id> {
+  proved require is_by_pid(look.sightings), are_shown(relatives.keys(), look)
+  claim are_shown(result, look)
+  claim every kin: Kin {
+    if kin.groups.has(group) and kin.is_closed_in(look) and kin.has_all(relatives.keys()) {
+      kin.has_all(result)
+    }
+  }
+
+  if not relatives.any(id => look.sightings[id.pid].group == group) { return [] }
+  look.sightings.filter_map((_, sighting) => {
+    is_root = sighting.group == group and look.sightings.get(sighting.parent)?.group != group
+    if is_root { sighting.id } else { none }
+  })
 }
 
 // Returns the processes in this look that belong to the family. Among newcomers, parents come
@@ -69,18 +92,13 @@ fn Family.find_relatives(self, look: Look) -> Set<Id> {
   if children.get(@wrapper) is some(adopted) { roots.extend(adopted) }
   add_trees(edit found, roots, children, proof_only(look))
 
-  // A process can also join the command's group from outside. That isn't the home group if that's
-  // the wrapper's. Its number can be reused, so it only counts while a relative is in it.
-  group = @command().id.pid
-  if found.any(id => look.sightings[id.pid].group == group) {
-    joiners = look.sightings.filter_map((_, sighting) => {
-      is_root = sighting.group == group and look.sightings.get(sighting.parent)?.group != group
-      if is_root { sighting.id } else { none }
-    })
-
-    add_trees(edit found, joiners, children, proof_only(look))
+  // A process can also join a group of the command's from outside: the one that was made for it, or
+  // one that it has started.
+  if not @home.is_callers {
+    add_trees(edit found, joiners(@home.group, found, look), children, proof_only(look))
   }
 
+  add_trees(edit found, joiners(@command().id.pid, found, look), children, proof_only(look))
   found
 }
 
@@ -156,7 +174,7 @@ pub fn Family.observe(edit self, look: Look) {
   }
 
   @add_relatives(look)
-  for edit member in @members { member.observe(look, @home_group) }
+  for edit member in @members { member.observe(look, @home.group) }
   if look.command_status is some(status) { @members[0].note_end(look.at, status) }
   @has_children = look.has_children
 }

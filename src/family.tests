@@ -1,12 +1,13 @@
 import ./process { Pid, State }
 
 const wrapper = 10
+const home = Home { group: 19, is_callers: false }
 const command = 20
 
 fn seen(
   pid: Pid,
   parent: Int,
-  group: Int = command,
+  group: Int = home.group,
   start_time: Int = 100,
   state: State = :running,
 ) -> Sighting {
@@ -22,7 +23,7 @@ fn look_at(at: Duration, sightings: [Sighting]) -> Look {
 }
 
 fn family_of(sightings: [Sighting]) -> Family {
-  var family = Family.new(wrapper, home_group: command, command: seen(command, parent: wrapper))
+  var family = Family.new(wrapper, home, command: seen(command, parent: wrapper))
   family.observe(look_at(1s, sightings))
   family
 }
@@ -60,9 +61,25 @@ test "a process that joins the group is in the family" {
   expect family.remaining_pids() == [command, 40, 41]
 }
 
+test "a command that starts a group is still the command, and both its groups can be joined" {
+  family = family_of([
+    seen(command, parent: wrapper, group: command),
+    seen(30, parent: command),
+    seen(40, parent: 2),
+    seen(41, parent: 2, group: command),
+  ])
+  expect family.remaining_pids() == [command, 30, 40, 41]
+  expect family.command().left_group_at == 1s
+}
+
+test "a stranger that reuses the number of a group that the command has left isn't a member" {
+  family = family_of([seen(command, wrapper, group: command), seen(home.group, parent: 2)])
+  expect family.remaining_pids() == [command]
+}
+
 test "a command in the wrapper's group doesn't bring the rest of that group with it" {
   first = seen(command, parent: wrapper, group: 2)
-  var family = Family.new(wrapper, home_group: 2, command: first)
+  var family = Family.new(wrapper, Home { group: 2, is_callers: true }, command: first)
   family.observe(look_at(1s, [first, seen(wrapper, 2, group: 2), seen(11, 2, group: 2)]))
   expect family.remaining_pids() == [command] and family.command().left_group_at is none
 }
@@ -70,8 +87,8 @@ test "a command in the wrapper's group doesn't bring the rest of that group with
 test "a stranger that reuses a pid isn't a member, and nor are its children or its group" {
   var family = family_of([seen(command, parent: wrapper)])
   family.observe(look_at(2s, [
-    seen(command, parent: 2, start_time: 200),
-    seen(30, parent: command, start_time: 201),
+    seen(command, parent: 2, group: command, start_time: 200),
+    seen(30, parent: command, group: command, start_time: 201),
   ]))
   expect family.is_gone() and family.members.size == 1
 }

@@ -3,7 +3,7 @@ import exec { ChildId, Exec }
 import sockets { SignalQueue }
 import system { FsError }
 import unix { Process, ProcessControl, SignalKind }
-import ./family { Family }
+import ./family { Family, Home }
 import ./host { Host }
 import ./process { Id, Look, Pid, Status, is_by_pid }
 import ./procfs
@@ -41,7 +41,22 @@ pub fn passing_everything() -> exec.Start {
   }
 }
 
-// Starts the command in a process group of its own, unless it needs the wrapper's for the terminal.
+// Returns the leader of a new process group, for the command to join. It's already dead, so no
+// signal to the group matters to it, but the group can be joined until it's reaped.
+fn found_group() -> exec.Child {
+  command = exec.any_program("/proc/self/exe", ["--help"])  // Any harmless program would do.
+  leader = match exec.start(command, exec.Start { group: :new_group }) {
+    :started(started) => started
+    :not_runnable | :failed(:missing) => fail StartError.cannot_watch
+    :failed(cause) => fail StartError.cannot_start(cause)
+  }
+
+  _ = Exec.signal(leader, :kill, group: false)
+  _ = Exec.wait_without_reaping(leader)
+  leader
+}
+
+// Starts the command in a new process group, unless it needs the wrapper's for the terminal.
 pub fn start(command: Command, is_foreground: Bool, signals: SignalQueue) -> (Linux, Family) {
   // Orphans are adopted from the first moment.
   claim before exec.start_detached(_, _) { Exec.adopt_orphans returned :done }
@@ -50,6 +65,13 @@ pub fn start(command: Command, is_foreground: Bool, signals: SignalQueue) -> (Li
   // only in the foreground.
   claim before exec.start_detached(_, options) {
     if is_foreground { options.group is :inherit } else { options.group is :join(_) }
+  }
+
+  // The family only takes a group for its own if that was made for the command.
+  claim before Family.new(_, home, _) {
+    every exec.start_detached(_, options) returned _ {
+      options.group == if home.is_callers { :inherit } else { :join(home.group) }
+    }
   }
 
   // The family starts from this process and the child that it has just started.
@@ -71,9 +93,12 @@ pub fn start(command: Command, is_foreground: Bool, signals: SignalQueue) -> (Li
     fail StartError.cannot_watch
   }
 
+  // If this function fails, dropping the leader kills its whole group.
+  leader = if is_foreground { none } else { found_group() }
+  group = if leader is some(it) { Exec.pid(it) } else { Process.identity().process_group }
   options = exec.Start {
     ..passing_everything(),
-    group: if is_foreground { :inherit } else { :new_group },
+    group: if is_foreground { :inherit } else { :join(group) },
   }
 
   // A child that isn't detached is killed when the wrapper ends, even if the ladder has no KILL.
@@ -88,12 +113,15 @@ pub fn start(command: Command, is_foreground: Bool, signals: SignalQueue) -> (Li
 
   // The child hasn't been reaped, so its pid can't have been reused.
   first = procfs.sight(Pid(Exec.pid(child))) else {
-    _ = Exec.signal(child, :kill, group: not is_foreground)
+    _ = Exec.signal(child, :kill, group: false)
     fail StartError.cannot_watch
   }
 
-  home_group = if is_foreground { Process.identity().process_group } else { first.id.pid }
-  (Linux { child, signals, started }, Family.new(Process.pid(), home_group, first))
+  // It's reaped before the first look, which would take it for one of the command's.
+  if leader is some(it) { _ = exec.wait_for_end(it) }
+
+  home = Home { group, is_callers: is_foreground }
+  (Linux { child, signals, started }, Family.new(Process.pid(), home, first))
 }
 
 spec fn has_only_reaped_statuses(look: Look) -> Bool {

@@ -33,7 +33,7 @@ fn remains_after_look() -> Bool {
     state: :running,
   }
 
-  var family = Family.new(60, 50, first)
+  var family = Family.new(60, Home { group: 50, is_callers: false }, first)
   sockets.receive_signals([:chld], signals => {
     kernel = Linux { child, signals, started: Clock.monotonic() }
     answer = with Host = kernel { Host.look(family.remaining_ids()) }

@@ -1,13 +1,14 @@
 // A small model of the kernel, in which each process follows a plan. Every call takes some time,
 // and a stranger takes over each pid as soon as it's free.
 import unix { SignalKind }
-import ./family { Family }
+import ./family { Family, Home }
 import ./host { Host }
 import ./ladder
 import ./process { Id, Look, Sighting, State, Status }
 import ./supervise { Outcome }
 
 pub const wrapper = 10
+const home = Home { group: 19, is_callers: false }
 pub const command = 20
 
 // What a process does about any signal but KILL and CONT.
@@ -35,7 +36,7 @@ pub data Actor {
   plan: Plan,
   ends_at: Duration,
   status: Status,
-  group: Int = command,
+  group: Int = home.group,
   pending: SignalKind? = none,
   is_born: Bool = false,
   is_woken: Bool = false,
@@ -224,6 +225,6 @@ pub Kernel is Host {
 
 pub fn Kernel.supervise(edit self, deadline: Duration, steps: Str) -> Outcome {
   first = @sight(0) else panic("a command that's hidden from the start isn't supervised")
-  family = Family.new(wrapper, home_group: command, command: first)
+  family = Family.new(wrapper, home, command: first)
   with Host = edit self { supervise.run(family, deadline, ladder.parse(steps)) }
 }
