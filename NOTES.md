@@ -36,6 +36,7 @@
 8. A command that fails, or has to be stopped, never looks like a success because it started its own
    session.
 9. No signal that the command sends to its own group lifts the limit, except with `--foreground`.
+10. A report never destroys the command's standard output or error.
 
 ## Other rules that a user would notice
 - A signal is written as `TERM`, `SIGTERM`, `term` or `15`. A ladder may repeat a signal, and a
@@ -79,6 +80,12 @@
 - Except with `--foreground`, the command doesn't inherit the ignoring of HUP, INT or QUIT, as from
   `nohup`.
 - Children that the wrapper inherits through `exec` aren't the command's, and are left alone.
+- If the `--report` file is, by any name, the one that the wrapper's standard output or error goes
+  to, the report is added to that stream, and the file is never emptied or replaced. What counts is
+  where the name leads at that moment. The wrapper can't tell that of a log that only the command
+  or a `tee` has opened.
+- If a stream isn't at the end of its file, as after `echo > /dev/stderr`, it's switched to
+  appending before it gets the report. It stays that way for the caller.
 - A report that can't be saved goes to standard error, and turns an exit code of 0 into 125. So
   does one that was meant for standard error and can't be written there, even to a closed pipe.
 - If the command can't be started, there's no report, and an earlier `--report` file stays as it is.

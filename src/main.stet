@@ -1,12 +1,13 @@
 import cli
-import exec
+import exec { Exec }
 import io
 import sockets { SignalQueue, Signals }
 import system
-import unix { ProcessControl, SignalKind, Stderr }
+import unix { FileControl, ProcessControl, SignalKind, Stderr }
 import ./host { Host }
 import ./ladder { Ladder }
 import ./linux { StartError }
+import ./outlet { Stream }
 import ./relay
 import ./report { Report }
 import ./report_text
@@ -27,6 +28,20 @@ claim before supervise.run(family, deadline, steps) {
     and any cli.read<Options>(_, _, _, _, _) returned options {
       deadline == options.deadline and ladder.parse(options.ladder) returned steps
     }
+}
+
+// No file is replaced or emptied until it's been found not to be standard output's or error's.
+claim never uses files except [
+  files.read,
+  io.save_or_print,
+  FileControl.open_append,
+  exec.start,
+  exec.start_detached,
+  Exec.open_stream,
+]
+
+claim before io.save_or_print(out, _) {
+  out is some(path) and last outlet.stream_to(path) returned none
 }
 
 // These are the codes of timeout(1) and the shell.
@@ -71,7 +86,11 @@ fn explain(error: StartError, program: Str) -> u8 {
 }
 
 spec fn has_lost_report() -> Bool {
-  io.save_or_print failed _ or Stderr.write returned :failed(_)
+  io.save_or_print failed _
+    or io.write_stdout failed _
+    or Stderr.write returned :failed(_)
+    or outlet.stream_to failed _
+    or FileControl.open_append returned :failed(_)
 }
 
 // Writes the report, and returns the wrapper's exit code.
@@ -81,6 +100,7 @@ fn deliver(report: Report, options: Options) -> u8 {
   // It's only a success if the report went out, or none was wanted.
   claim result != 0
     or io.save_or_print returned _
+    or io.write_stdout returned _
     or Stderr.write returned :done
     or options.quiet and options.report is none and report.steps.is_empty()
 
@@ -90,11 +110,12 @@ fn deliver(report: Report, options: Options) -> u8 {
   code_if_lost = if report.exit_code == 0 { wrapper_failed } else { report.exit_code }
   file = options.report else {
     if options.quiet and report.steps.is_empty() { return report.exit_code }
-    return if Stderr.write(text) is :done { report.exit_code } else { code_if_lost }
+    Stream.error.add(text) catch _ { return code_if_lost }
+    return report.exit_code
   }
 
-  io.save_or_print(file.path(), add => add(text)) catch e {
-    _ = Stderr.write(text)
+  outlet.write(file.path(), text) catch e {
+    Stream.error.add(text) catch _ {}  // The report is lost already.
     return complain(code_if_lost, "couldn't write the report: {e.unquoted()}")
   }
 

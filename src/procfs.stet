@@ -1,4 +1,4 @@
-// Reads the process table from /proc.
+// Reads the process table, and a little about this process, from /proc.
 import io
 import unix { Process }
 import ./process { Id, Pid, Sighting, State, is_by_pid }
@@ -98,6 +98,13 @@ pub fn sight(pid: Pid) -> Sighting? {
 pub fn shows_this_process() -> Bool {
   line = io.read("/proc/self/stat") catch _ { return false }
   line.starts_with("{Process.pid()} (")
+}
+
+// Returns how far into its file one of this process's descriptors is, or none if that can't be
+// read.
+pub fn position_of(descriptor: Int) -> Int? {
+  info = io.read("/proc/self/fdinfo/{descriptor}") catch _ { return none }
+  (try (try info.strip_prefix("pos:")).words().first()).to_int()
 }
 
 fn list_pids() -> List<Pid> {

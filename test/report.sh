@@ -22,3 +22,11 @@ expect_exit 3 "$PROGRAM" --report missing/report 1m sh -c 'exit 3'
 expect_exit 125 sh -c '"$PROGRAM" 1m true 2> /dev/full'
 expect_exit 3 sh -c '"$PROGRAM" 1m sh -c "exit 3" 2> /dev/full'
 expect_exit 0 sh -c '"$PROGRAM" --quiet 1m true 2> /dev/full'
+
+# Nor if it was to be added to standard output, and that can't be written.
+touch read-only
+expect_exit 125 sh -c '"$PROGRAM" --report read-only 1m true 1< read-only'
+expect_match err "couldn't write the report"
+
+# A closed standard output is no reason to fail if the report is to be discarded.
+expect_exit 0 sh -c '"$PROGRAM" --report /dev/null 1m true >&-'
