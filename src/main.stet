@@ -123,6 +123,15 @@ fn deliver(report: Report, options: Options) -> u8 {
 }
 
 fn run(options: Options, command: Command, steps: Ladder, signals: SignalQueue) -> u8 {
+  // Nothing is started until the report file has been saved anew, unless it's a log, or of a kind
+  // that holds no earlier report.
+  claim before relay.run(_, _) {
+    options.report is none
+      or io.save_or_print returned _
+      or outlet.stream_to returned some(_)
+      or any io.stat(_) returned some(file) { file.kind is :pipe | :char_device | :block_device }
+  }
+
   // Dying of a signal shows the shell the same code.
   claim if succeeds and relay.run never called {
     every Signals.exit_with_signal(kind) returned _ { result == 128 + kind.number }
