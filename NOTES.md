@@ -37,6 +37,8 @@
    session.
 9. No signal that the command sends to its own group lifts the limit, except with `--foreground`.
 10. A report never destroys the command's standard output or error.
+11. Once the wrapper tries to start the command, a file that's only for the report holds this run's
+    report or nothing.
 
 ## Other rules that a user would notice
 - A signal is written as `TERM`, `SIGTERM`, `term` or `15`. A ladder may repeat a signal, and a
@@ -86,9 +88,15 @@
   or a `tee` has opened.
 - If a stream isn't at the end of its file, as after `echo > /dev/stderr`, it's switched to
   appending before it gets the report. It stays that way for the caller.
-- A report that can't be saved goes to standard error, and turns an exit code of 0 into 125. So
-  does one that was meant for standard error and can't be written there, even to a closed pipe.
-- If the command can't be started, there's no report, and an earlier `--report` file stays as it is.
+- A report that can't be saved at the end goes to standard error, and turns an exit code of 0 into
+  125. So does one that was meant for standard error and can't be written there, even to a closed
+  pipe.
+- The `--report` file is created or emptied once the command line has been accepted, and stays empty
+  if the command can't be started. A pipe, a terminal or a device isn't opened until the end. The
+  report is then saved whole, even if the command has removed the file.
+- If the report couldn't be saved there, the wrapper exits with 125 and doesn't start the command.
+  That's so of a folder, a missing folder, and a file that can't be replaced, as in a read-only
+  folder. Emptying replaces the file as saving does, so another hard link keeps what it had.
 - A script with no `#!` line can't be run (126). Pass it to `sh`.
 - If /proc hides the command from the start, no limit can be kept. The wrapper then tries to kill it
   at once, and exits with 125.

@@ -85,6 +85,10 @@ fn explain(error: StartError, program: Str) -> u8 {
   }
 }
 
+fn explain_lost_report(exit_code: u8, error: io.Error) -> u8 {
+  complain(exit_code, "couldn't write the report: {error.unquoted()}")
+}
+
 spec fn has_lost_report() -> Bool {
   io.save_or_print failed _
     or io.write_stdout failed _
@@ -116,7 +120,7 @@ fn deliver(report: Report, options: Options) -> u8 {
 
   outlet.write(file.path(), text) catch e {
     Stream.error.add(text) catch _ {}  // The report is lost already.
-    return complain(code_if_lost, "couldn't write the report: {e.unquoted()}")
+    return explain_lost_report(code_if_lost, e)
   }
 
   report.exit_code
@@ -145,7 +149,14 @@ fn run(options: Options, command: Command, steps: Ladder, signals: SignalQueue) 
     }
   }
 
-  if not relay.is_copy() { return relay.run(options.foreground, signals) }
+  if not relay.is_copy() {
+    if options.report is some(file) {
+      outlet.clear(file.path()) catch e { return explain_lost_report(wrapper_failed, e) }
+    }
+
+    return relay.run(options.foreground, signals)
+  }
+
   (kernel, family) = linux.start(command, options.foreground, signals)
   outcome = with Host = kernel { supervise.run(family, options.deadline, steps) }
   exit_code = deliver(Report.of(outcome), options)

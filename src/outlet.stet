@@ -63,6 +63,16 @@ pub fn stream_to(path: Path) -> Stream? {
   if Stream.error.stat().is_same_file(file) { :error } else { none }
 }
 
+// Creates or empties a file that's only for the report. It's saved just as the report will be, so
+// this fails wherever that would.
+pub fn clear(path: Path) {
+  // Opening one of these can block, or look to its reader like a whole, empty report.
+  if io.stat(path)?.kind is some(:pipe | :char_device | :block_device) { return }
+  if stream_to(path) is none {
+    io.save_or_print(path, _ => {})
+  }
+}
+
 pub fn write(path: Path, text: Str) {
   if stream_to(path) is some(stream) { return stream.add(text) }
   io.save_or_print(path, add => add(text))

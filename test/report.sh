@@ -13,10 +13,12 @@ expect_match report.txt '^escalate: natural'
 [ ! -e other ] || fail "it took the command's option for its own"
 
 # A report that can't be saved is printed, and the run isn't a success.
-expect_exit 125 "$PROGRAM" --report missing/report 1m true
+mkdir removed
+expect_exit 125 "$PROGRAM" --report removed/report 1m rm -r removed
 expect_match err '^escalate: natural'
 expect_match err "couldn't write the report"
-expect_exit 3 "$PROGRAM" --report missing/report 1m sh -c 'exit 3'
+mkdir removed
+expect_exit 3 "$PROGRAM" --report removed/report 1m sh -c 'rm -r removed; exit 3'
 
 # Nor is it if the report was meant for standard error, and that's full.
 expect_exit 125 sh -c '"$PROGRAM" 1m true 2> /dev/full'
