@@ -1,23 +1,7 @@
 # Notes
 
 ## Open questions about the spec
-- **What if the command exits in time, but leaves processes behind?** The deadline is taken to be
-  for the whole family. They may run until then, and then get the ladder. The command keeps its own
-  status. So a leftover daemon makes the wrapper wait for the full deadline, and a run can exit with
-  0 though its leftovers had to be stopped. The alternative is 124 whenever anything was.
-- **What if processes outlast a ladder that has no KILL?** They're reported as survivors and left
-  running, since the user may have left KILL out on purpose. The default ladder ends with KILL.
-- **Does a process that's born during a grace period get that step's signal?** No, because it may
-  be doing the cleanup. It gets the next step. KILL is the exception, and goes to every newcomer.
-  This includes one that's forked between the last look and the signal, so a command that forks fast
-  can have children that only ever get KILL. The alternative is to signal the whole group at once,
-  which can't check start times.
-- **What if the wrapper itself is killed, as by ABRT or KILL?** That's taken as being told to stop,
-  so the command gets the ladder and doesn't run on. For that, the wrapper is always two processes.
-- **What if the second process is killed, as by `pkill -9 -f escalate`?** The command runs on with
-  no limit and no report. The alternative is to have a cgroup or the first process take over.
-- **Is a signal that the kernel refuses tried again?** Not within its step, even if the cause was a
-  passing lack of memory or descriptors. The process is reported as one that couldn't be signaled.
+None.
 
 ## Rules that must always hold
 1. Nothing is signaled before the deadline, unless the wrapper itself is told to stop. The ladder
@@ -46,7 +30,15 @@
   refused. Options go before the deadline.
 - Only KILL may leave out its grace period. The wrapper waits at least 5 s after it before it calls
   anything a survivor.
-- Survivors are a warning in the report, and don't change the exit code.
+- The deadline is for the whole family. If the command exits in time, what it leaves behind may run
+  until then, and then gets the ladder. The command keeps its own status, even if that's 0.
+- A ladder with no KILL may leave survivors, which are left running. They're a warning in the
+  report, and don't change the exit code.
+- A process that's born during a grace period waits for the next step, since it may be doing the
+  cleanup. So does one that's forked between the last look and the signal. KILL is the exception,
+  and goes to every newcomer.
+- A signal that the kernel refuses isn't tried again within its step, whatever the cause. The
+  process is reported as one that couldn't be signaled.
 - A grace period ends early once nobody remains.
 - Stopped processes get CONT just after each step's signal, and again whenever they stop during its
   grace period. Nothing is woken before the ladder starts. A process that a tracer is holding counts
@@ -74,6 +66,8 @@
   cases, under `nohup`, it keeps to the deadline when the wrapper is killed. If `tostop` is turned
   on during a run, the copy is stopped as it prints the report, until that's undone and it gets
   CONT.
+- Killing the copy, as by `pkill -9 -f escalate`, lifts the limit. The command runs on, and there's
+  no report.
 - Except with `--foreground`, the command starts in a new process group, which it doesn't lead. So it
   can start a session, and `kill -- -$$` doesn't work. If it leaves the group, it's still the
   command. A signal that it sends to that group doesn't start the ladder or suspend the limit.

@@ -114,6 +114,8 @@ process 1 is untested.
 
 ## What it can't do
 - It can't stop a process that it may not signal, as under sudo. That's reported as a survivor.
+- A child that's forked just as a step goes out can miss that step, and waits for the next. So a
+  command that forks fast can have children that only ever get KILL.
 - It doesn't follow work that's handed to a service, such as Docker's daemon.
 - The wrapper is two processes, so that the limit holds whatever signal is sent to the one that you
   started, or to its process group. But the command runs on if the second gets a signal that it
