@@ -32,7 +32,7 @@ The usage is `escalate [options] DEADLINE COMMAND [ARGUMENT...]`. Times are writ
 | Option | What it does |
 |-|-|
 | `-l`, `--ladder STEPS` | `SIGNAL:GRACE` steps, with commas between. The default is `TERM:10s,KILL` |
-| `-r`, `--report FILE` | Writes the report there, and not to standard error |
+| `-r`, `--report FILE` | Writes the report there, and not to standard error. The file is emptied before the command starts. But if standard output or error goes to it, the report is added to that stream |
 | `--json` | Writes the report as JSON, with `exit_code`, `steps`, `processes` and a `timeline` in seconds |
 | `-q`, `--quiet` | Prints no report to standard error if nothing had to be signaled |
 | `-f`, `--foreground` | Keeps the command in the caller's process group, so that it can read the terminal |
@@ -42,8 +42,12 @@ The usage is `escalate [options] DEADLINE COMMAND [ARGUMENT...]`. Times are writ
 | The command's own, or 128 + its signal | It ended by itself, even if its leftovers had to be stopped |
 | 124 | It was still there when the ladder started, at the deadline |
 | 128 + the signal | The wrapper got TERM, INT or the like, and so started the ladder early |
-| 125 | The wrapper was used wrongly or failed, or the command succeeded but the report was lost |
+| 125 | The wrapper was used wrongly or failed, the report file can't be written at the start, or the command succeeded but the report was lost |
 | 126, 127 | The command can't be run, or wasn't found |
+
+As under timeout(1), the command doesn't lead its process group. So it can start a session of its
+own, and is still the command if it does. To signal its group it can use `kill 0`, but not
+`kill -- -$$`.
 
 Each process is `natural`, `forced` or `survived`. "Killed by step 2" means that its status shows
 that it died of that step's signal. "After step 2" means that this was the last step to reach it,
@@ -72,10 +76,12 @@ These hold for any answers that the kernel gives. A *look* is one reading of /pr
 - Except under KILL, CONT is tried on every process that was last seen stopped, after the step's
   signal and after each look in its grace period. Under KILL, newcomers get KILL after each look.
 - The ladder never signals a stranger. Its signals go only to the command, the wrapper's own
-  children, processes that a look showed in the command's group together with one of these, and
-  their descendants.
+  children, processes that a look showed together with one of these in a group that was made for or
+  by the command, and their descendants.
 - They go out by pid and start time together, never by a bare pid. A process whose pid is seen with
   another start time counts as ended, and is sent no more steps.
+- The command is started as a member of a process group, and never as its leader. That's the
+  wrapper's own group only with `--foreground`.
 
 **Results**
 - The command's recorded status is one that the kernel gave for it, and it has one once it's been
@@ -87,6 +93,12 @@ These hold for any answers that the kernel gives. A *look* is one reading of /pr
   into 125. It dies of INT whenever that code is 130, unless the command itself exited with 130.
 - A process's end is put down to a step only if that step's signal is recorded as having reached
   it, and a signal is recorded as that just when the kernel delivered it.
+
+**The report file**
+- The wrapper starts nothing until the file has been saved anew, unless it was found to be standard
+  output's or error's, a pipe or a device.
+- No file is saved over unless it was first found to be missing, a device such as a terminal, or
+  another file than those of standard output and error.
 
 The proofs stop at the system's calls. They don't say how long a look takes, that a sleep ends on
 time, or that a look shows what's really there.
@@ -100,6 +112,11 @@ These are only tested:
   on its pid and on its process group.
 - Handing the arguments and signals on to the wrapper's second process, which keeps inherited
   children from being taken for the command's.
+- That the command keeps its status in a session of its own, and that the limit holds when it
+  signals its own group. All 64 signals are tried. The process that founds that group is gone before
+  the first look.
+- That the first save leaves the report file empty, and that a report on standard output or error
+  comes after all that's in its file.
 - Parsing the ladder, passing the command its arguments, and the report's contents and wording.
 
 The tests run generated families on a simulated kernel, which has trees of descendants, daemons,
@@ -120,4 +137,5 @@ process 1 is untested.
 - The wrapper is two processes, so that the limit holds whatever signal is sent to the one that you
   started, or to its process group. But the command runs on if the second gets a signal that it
   can't catch, such as KILL or ABRT, and STOP, TTIN and TTOU suspend it and the limit with it. With
-  `--foreground` or `stty tostop`, a signal to the group does reach the second process.
+  `--foreground` or `stty tostop`, a signal to the group does reach the second process. So does
+  one from a command that has gone out of its way to join that process's group.
