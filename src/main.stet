@@ -130,10 +130,13 @@ fn run(options: Options, command: Command, steps: Ladder, signals: SignalQueue) 
   // Nothing is started until the report file has been saved anew, unless it's a log, or of a kind
   // that holds no earlier report.
   claim before relay.run(_, _) {
-    options.report is none
-      or io.save_or_print returned _
-      or outlet.stream_to returned some(_)
-      or any io.stat(_) returned some(file) { file.kind is :pipe | :char_device | :block_device }
+    if options.report is some(file) {
+      io.save_or_print(some(file.path())) returned _
+        or outlet.stream_to(file.path()) returned some(_)
+        or any io.stat(path) returned some(found) {
+          identical(path, file.path()) and found.kind is :pipe | :char_device | :block_device
+        }
+    }
   }
 
   // Dying of a signal shows the shell the same code.

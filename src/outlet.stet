@@ -38,9 +38,10 @@ pub fn Stream.add(self, text: Str) {
   }
 }
 
-spec fn Stream.was_seen_apart_from(self, file: io.Stat) -> Bool {
+// Whether the stream was seen to go to this file, or else to another.
+spec fn Stream.was_seen(self, file: io.Stat, is_there: Bool) -> Bool {
   any Stream.stat(stream) returned its {
-    stream == self and (its.device != file.device or its.inode != file.inode)
+    stream == self and is_there == (its.device == file.device and its.inode == file.inode)
   }
 }
 
@@ -48,12 +49,14 @@ spec fn Stream.was_seen_apart_from(self, file: io.Stat) -> Bool {
 // that destroys nothing, and /dev/null takes the place of a stream that's closed.
 pub fn stream_to(path: Path) -> Stream? {
   // It only finds none if there's no file to destroy, or both streams were seen to go elsewhere.
-  claim if succeeds and result is none {
+  claim if succeeds {
     any io.stat(given) returned found {
-      identical(given, path)
-        and if found is some(file) and file.kind is not :char_device {
-          Stream.output.was_seen_apart_from(file) and Stream.error.was_seen_apart_from(file)
-        }
+      identical(given, path) and match (found, result) {
+        (some(file), some(stream)) => stream.was_seen(file, is_there: true)
+        (some(file), none) => file.kind is :char_device
+          or every stream: Stream { stream.was_seen(file, is_there: false) }
+        (none, _) => result is none
+      }
     }
   }
 
