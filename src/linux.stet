@@ -43,7 +43,7 @@ pub fn passing_everything() -> exec.Start {
 
 // Returns the leader of a new process group, for the command to join. It's already dead, so no
 // signal to the group matters to it, but the group can be joined until it's reaped.
-fn found_group() -> exec.Child {
+fn start_group() -> exec.Child {
   command = exec.any_program("/proc/self/exe", ["--help"])  // Any harmless program would do.
   leader = match exec.start(command, exec.Start { group: :new_group }) {
     :started(started) => started
@@ -94,7 +94,7 @@ pub fn start(command: Command, is_foreground: Bool, signals: SignalQueue) -> (Li
   }
 
   // If this function fails, dropping the leader kills its whole group.
-  leader = if is_foreground { none } else { found_group() }
+  leader = if is_foreground { none } else { start_group() }
   group = if leader is some(it) { Exec.pid(it) } else { Process.identity().process_group }
   options = exec.Start {
     ..passing_everything(),
