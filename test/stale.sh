@@ -11,6 +11,9 @@ expect_match err found
 expect_exit 0 "$PROGRAM" -r r.txt 5s true
 expect_exit 0 "$PROGRAM" -r r.txt 5s sh -c 'wc -c < r.txt'
 expect_match out '^0$'
+expect_exit 127 "$PROGRAM" -r r.txt 5s no-such-command
+expect_exit 0 "$PROGRAM" -q 5s sh -c 'wc -c < r.txt'
+expect_match out '^0$'
 
 expect_exit 125 "$PROGRAM" -r missing/r.txt 5s echo ran
 expect_match err report
