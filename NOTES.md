@@ -1,7 +1,10 @@
 # Notes
 
 ## Open questions about the spec
-None.
+- **Is the second process's group the command's own, if the command joins it on purpose?** It's
+  taken not to be. After `setpgid(0, getppid())`, `kill -9 0` kills the second process and lifts the
+  limit, just as `kill -9 $PPID` does. The alternative is a separate session for the command, which
+  would take its terminal away.
 
 ## Rules that must always hold
 1. Nothing is signaled before the deadline, unless the wrapper itself is told to stop. The ladder
@@ -68,8 +71,8 @@ None.
   CONT.
 - Killing the copy, as by `pkill -9 -f escalate`, lifts the limit. The command runs on, and there's
   no report.
-- Except with `--foreground`, the command starts in a new process group, which it doesn't lead. So it
-  can start a session, and `kill -- -$$` doesn't work. If it leaves the group, it's still the
+- Except with `--foreground`, the command starts in a new process group, which it doesn't lead. So
+  it can start a session, and `kill -- -$$` doesn't work. If it leaves the group, it's still the
   command. A signal that it sends to that group doesn't start the ladder or suspend the limit.
 - No process of the wrapper's is listed or counted in the report, delays the run's end, or outlives
   the run.
