@@ -1,24 +1,23 @@
 # Notes
 
 ## Open questions about the spec
-- **Is the second process's group the command's own, if the command joins it on purpose?** It's
-  taken not to be. After `setpgid(0, getppid())`, `kill -9 0` kills the second process and lifts the
-  limit, just as `kill -9 $PPID` does. The alternative is a separate session for the command, which
-  would take its terminal away.
+None.
 
 ## Rules that must always hold
-1. Nothing is signaled before the deadline, unless the wrapper itself is told to stop. The ladder
-   starts as soon as either happens.
+1. Nothing is signaled before the deadline, unless the wrapper itself is told to stop, or the
+   command has ended and the `--linger` time has run out. The ladder starts as soon as any of these
+   happens.
 2. Signals go out in the order of my ladder, and no step is skipped.
-3. No grace period is cut short while a process remains, and the next step comes once it's over.
+3. No grace period is cut short while a process remains, and the next step comes once it's over. In
+   all these rules, a spared process doesn't count as one that remains.
 4. A command that's found to have exited before the first signal keeps its own status, and one that
    had to be stopped never looks like a success.
 5. A process whose start time no longer matches is never signaled, and nor is any other that isn't
    the command's.
 6. No descendant gets away by leaving the process group, by losing its parent or by being stopped.
-   The wrapper only returns when they're all gone, or the ladder is used up. No signal to the
-   wrapper's own pid lifts the limit, and nor does one to its process group, unless the copy has to
-   share that.
+   The wrapper only returns when they're all gone or spared, or the ladder is used up. No signal to
+   the wrapper's own pid lifts the limit, and nor does one to its process group, unless the copy has
+   to share that.
 7. The report blames a step for a process's end only if that step's signal reached it.
 8. A command that fails, or has to be stopped, never looks like a success because it started its own
    session.
@@ -26,6 +25,11 @@
 10. A report never destroys the command's standard output or error.
 11. Once the wrapper tries to start the command, a file that's only for the report holds this run's
     report or nothing.
+12. Neither `--linger` nor `--spare` changes anything for a command that's still running. If it's
+    overdue, all of its family gets the ladder.
+13. A spared process is never signaled.
+14. Sparing one process never lets another get away, or cuts its grace period short, however fast it
+    forks.
 
 ## Other rules that a user would notice
 - A signal is written as `TERM`, `SIGTERM`, `term` or `15`. A ladder may repeat a signal, and a
@@ -34,7 +38,17 @@
 - Only KILL may leave out its grace period. The wrapper waits at least 5 s after it before it calls
   anything a survivor.
 - The deadline is for the whole family. If the command exits in time, what it leaves behind may run
-  until then, and then gets the ladder. The command keeps its own status, even if that's 0.
+  until then, or until the `--linger` time has run out if that's sooner, and then gets the ladder.
+  The command keeps its own status, even if that's 0.
+- The `--linger` time counts from when the wrapper sees the command's end. One that's only stopped
+  hasn't ended. A tie goes to the deadline, and a negative time is refused.
+- From when the wrapper sees the command's end until the ladder starts, each leftover that it sees
+  to match a `--spare` NAME is spared. So is each process that it sees as the child of a spared one,
+  at any time, but not a parent or a sibling. It stays spared if it's renamed or orphaned.
+- NAME has to be exactly a process's name or one of its arguments, counting the program's own. It
+  may start with a dash, and can't be empty.
+- A spared process isn't woken or waited for, and is no survivor. It's listed as `spared` if it's
+  still there at the end, and as natural if it isn't. Sparing never changes the exit code.
 - A ladder with no KILL may leave survivors, which are left running. They're a warning in the
   report, and don't change the exit code.
 - A process that's born during a grace period waits for the next step, since it may be doing the
@@ -71,6 +85,8 @@
   CONT.
 - Killing the copy, as by `pkill -9 -f escalate`, lifts the limit. The command runs on, and there's
   no report.
+- The copy's process group isn't the command's own, even if the command joins it on purpose. After
+  `setpgid(0, getppid())`, `kill -9 0` counts as killing the copy, just as `kill -9 $PPID` does.
 - Except with `--foreground`, the command starts in a new process group, which it doesn't lead. So
   it can start a session, and `kill -- -$$` doesn't work. If it leaves the group, it's still the
   command. A signal that it sends to that group doesn't start the ladder or suspend the limit.
