@@ -39,6 +39,13 @@ pub spec fn Family.is_within(self, kin: Kin) -> Bool {
 
 pub fn Family.command(self) -> read Member { @members[0] }
 
+// Returns none until the command has been reaped, since a live process can look dead for an
+// instant.
+pub fn Family.command_ended_at(self) -> Duration? {
+  end = try @command().end
+  if end.status is none { none } else { end.at }
+}
+
 pub fn Family.remaining_ids(self) -> List<Id> {
   @members.filter_map(member => if member.remains() { member.id } else { none })
 }

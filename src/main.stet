@@ -11,7 +11,7 @@ import ./outlet { Stream }
 import ./relay
 import ./report { Report }
 import ./report_text
-import ./supervise
+import ./supervise { Leftovers, Linger }
 
 // No signal is ever sent to a bare pid, which could have been reused.
 claim never uses ProcessControl except [ProcessControl.signal_exact]
@@ -19,14 +19,17 @@ claim never uses ProcessControl except [ProcessControl.signal_exact]
 // So the claims on supervise.run cover every signal of the ladder.
 claim never uses Host.signal except [supervise.run]
 
-// The run gets the user's deadline and ladder, and the family of the one command that was started.
-claim before supervise.run(family, deadline, steps) {
+// The run gets the user's deadline, ladder and options, and the family of the one command that was
+// started.
+claim before supervise.run(family, deadline, steps, leftovers) {
   supervise.run never called
     and linux.start.calls.size == 1
     and last linux.start returned started
     and identical(family, started.1)
     and any cli.read<Options>(_, _, _, _, _) returned options {
-      deadline == options.deadline and ladder.parse(options.ladder) returned steps
+      deadline == options.deadline
+        and ladder.parse(options.ladder) returned steps
+        and leftovers.linger == options.linger
     }
 }
 
@@ -55,6 +58,7 @@ type Deadline = Duration where it > 0s, "has to be more than zero"
 // 10m, stops them through a ladder of signals.
 data Options {
   ladder: Text = "TERM:10s,KILL",  // the signals to send, each with its grace period
+  linger: Linger?,  // once the command has ended, give what it left behind only this much longer
   foreground: Bool,  // keep the command in this process group, so that it can read the terminal
   report: cli.File?,  // write the report here, and not to standard error
   json: Bool,  // write the report as JSON
@@ -65,6 +69,7 @@ data Options {
 
 Options is cli.Cli {
   ladder as "-l --ladder STEPS"
+  linger as "--linger TIME"
   foreground as "-f --foreground"
   report as "-r --report FILE"
   quiet as "-q --quiet"
@@ -146,7 +151,7 @@ fn run(options: Options, command: Command, steps: Ladder, signals: SignalQueue) 
 
   // A shell only stops its script at Ctrl-C if the program dies of INT. So the wrapper never just
   // exits with that signal's code, unless the command did.
-  claim after supervise.run(_, _, _) returned outcome {
+  claim after supervise.run(_, _, _, _) returned outcome {
     if succeeds and result == 130 and outcome.family.members[0].status() != :exited(130) {
       Signals.exit_with_signal(:int) called
     }
@@ -161,12 +166,13 @@ fn run(options: Options, command: Command, steps: Ladder, signals: SignalQueue) 
   }
 
   (kernel, family) = linux.start(command, options.foreground, signals)
-  outcome = with Host = kernel { supervise.run(family, options.deadline, steps) }
+  leftovers = Leftovers { linger: options.linger }
+  outcome = with Host = kernel { supervise.run(family, options.deadline, steps, leftovers) }
   exit_code = deliver(Report.of(outcome), options)
 
   // In the foreground, Ctrl-C may end the command before the ladder can start.
   died_of_int = outcome.family.command().own_status() == :killed(SignalKind.int.number)
-  interrupt = if died_of_int { SignalKind.int } else { outcome.trigger?.interrupt }
+  interrupt = if died_of_int { SignalKind.int } else { outcome.trigger?.interrupt() }
   prove died_of_int == (outcome.family.members[0].own_status() == :killed(2))
   prove if exit_code == 130 and outcome.family.members[0].status() != :exited(130) {
     interrupt == :int
@@ -180,7 +186,7 @@ fn run(options: Options, command: Command, steps: Ladder, signals: SignalQueue) 
 fn main() -> u8 {
   // A command that was started is supervised, and the exit code is that run's.
   claim linux.start never returned _ or supervise.run called
-  claim every supervise.run(_, _, _) returned outcome {
+  claim every supervise.run(_, _, _, _) returned outcome {
     result == if outcome.exit_code() == 0 and has_lost_report() { 125 } else { outcome.exit_code() }
   }
 

@@ -32,6 +32,7 @@ pub type Happening =
   | started(Subject)
   | left_group(Subject)
   | deadline
+  | linger
   | interrupted(Interrupt)
   | step(Rung)
   | signaled(Sent)
@@ -111,9 +112,10 @@ pub fn Report.of(outcome: Outcome) -> Report {
   command = Subject { pid: family.command().id.pid, name: family.command().name }
   var timeline: List<Event> = [Event(0s, :started(command))], steps = List<Rung>()
   if outcome.trigger is some(trigger) {
-    timeline.push(Event(trigger.at, match trigger.interrupt {
-      some(kind) => :interrupted(Interrupt { signal: signal_name(kind) })
-      none => :deadline
+    timeline.push(Event(trigger.at, match trigger.cause {
+      :deadline => :deadline
+      :linger => :linger
+      :interrupt(kind) => :interrupted(Interrupt { signal: signal_name(kind) })
     }))
   }
 

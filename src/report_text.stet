@@ -17,6 +17,7 @@ fn describe_event(what: Happening) -> Text {
     :started(it) => "started {it.name}[{it.pid}]"
     :left_group(it) => "{it.name}[{it.pid}] left the process group"
     :deadline => "the deadline passed"
+    :linger => "the leftovers' time ran out"
     :interrupted(it) => "the wrapper received {it.signal}"
     :step(rung) if rung.signal == "KILL" => "step {rung.step}: KILL"
     :step(rung) =>

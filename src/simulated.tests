@@ -5,7 +5,7 @@ import ./family { Family, Home }
 import ./host { Host }
 import ./ladder
 import ./process { Id, Look, Sighting, State, Status }
-import ./supervise { Outcome }
+import ./supervise { Leftovers, Outcome }
 
 pub const wrapper = 10
 const home = Home { group: 19, is_callers: false }
@@ -50,6 +50,7 @@ pub data Kernel {
   interrupts_at: List<Duration> = [],  // These are the times, in order, when the wrapper gets INT.
   delivered: List<Call> = [],
   has_hit_stranger: Bool = false,
+  told_of_end_at: Duration? = none,  // This is when a look gave the command's status.
 }
 
 pub fn Kernel.new(plans: [Plan]) -> Kernel {
@@ -159,6 +160,7 @@ fn Kernel.reap(edit self, edit look: Look) {
     actor.is_reaped = true
     if index == 0 {
       look.command_status = actor.status
+      @told_of_end_at = look.at
       actor.is_status_told = true
     } else if edit look.sightings.get(command + index) is some(sighting) {
       sighting.state = :ended(actor.status)
@@ -223,8 +225,15 @@ pub Kernel is Host {
   }
 }
 
-pub fn Kernel.supervise(edit self, deadline: Duration, steps: Str) -> Outcome {
+pub fn Kernel.supervise(
+  edit self,
+  deadline: Duration,
+  steps: Str,
+  leftovers: Leftovers = Leftovers {},
+) -> Outcome {
   first = @sight(0) else panic("a command that's hidden from the start isn't supervised")
   family = Family.new(wrapper, home, command: first)
-  with Host = edit self { supervise.run(family, deadline, ladder.parse(steps)) }
+  with Host = edit self {
+    supervise.run(family, deadline, ladder.parse(steps), leftovers)
+  }
 }

@@ -19,8 +19,19 @@ const least_wait_after_kill = 5s
 
 pub data TakenStep { number: Int, step: Step, at: Duration }
 
-// The ladder starts at the deadline, or sooner if a signal tells the wrapper itself to stop.
-pub data Trigger { at: Duration, interrupt: SignalKind? }
+pub type Linger = Duration where it >= 0s, "can't be negative"
+
+// What becomes of the processes that the command leaves behind when it ends.
+pub data Leftovers { linger: Linger? = none }
+
+// The ladder starts at the deadline, or sooner if the leftovers' time runs out or a signal tells
+// the wrapper itself to stop.
+pub type Cause = deadline | linger | interrupt(SignalKind)
+pub data Trigger { at: Duration, cause: Cause }
+
+pub fn Trigger.interrupt(self) -> SignalKind? {
+  if @cause is :interrupt(kind) { kind } else { none }
+}
 
 pub data Outcome { family: Family, trigger: Trigger?, steps: List<TakenStep>, ended_at: Duration }
 
@@ -49,18 +60,18 @@ pub fn Outcome.exit_code(self) -> u8 {
       or command.received.any(
         signal => signal.kind is not :kill or command.status() == :killed(9)
       ) {
-    result == if @trigger?.interrupt is some(kind) { 128 + kind.number } else { 124 }
+    result == if @trigger?.cause is some(:interrupt(kind)) { 128 + kind.number } else { 124 }
   }
 
   // There are just three ways to get the code of Ctrl-C.
   claim if result == 130 {
     command.status() == :exited(130)
       or command.own_status() == :killed(2)
-      or @trigger?.interrupt == :int
+      or @trigger?.cause == :interrupt(:int)
   }
 
   if @family.command().own_status() is some(status) { return status.exit_code() }
-  if @trigger?.interrupt is some(kind) { kind.exit_code() } else { timed_out_code }
+  if @trigger?.interrupt() is some(kind) { kind.exit_code() } else { timed_out_code }
 }
 
 fn refresh(edit family: Family, is_before_ladder: Bool) {
@@ -92,8 +103,17 @@ fn pause(look_began: Duration, interval: Duration, until: Duration) -> SignalKin
   if Host.pause(length) is :interrupted(kind) { kind } else { none }
 }
 
+// Returns when the ladder is to start, unless the wrapper is told to stop first.
+fn due_time(family: Family, deadline: Duration, linger: Linger?) -> Duration {
+  if family.command_ended_at() is some(ended_at) and linger is some(length) {
+    return min(deadline, ended_at + length)
+  }
+
+  deadline
+}
+
 // Returns the reason to start the ladder, or none if the family was gone in time.
-fn wait_for_trigger(edit family: Family, deadline: Duration) -> Trigger? {
+fn wait_for_trigger(edit family: Family, deadline: Duration, leftovers: Leftovers) -> Trigger? {
   // It only goes round again after a pause. There's none once the clock has shown the deadline, or
   // the wrapper has been told to stop.
   claim before refresh(_, _) { refresh.calls.size == pause.calls.size }
@@ -108,7 +128,7 @@ fn wait_for_trigger(edit family: Family, deadline: Duration) -> Trigger? {
   claim is_true_record(old family, family)
   claim spares_strangers(old family, family)
 
-  var interrupt: SignalKind? = none
+  var interrupt: SignalKind? = none, due = deadline
   loop {
     invariant is_true_record(old family, family)
     invariant spares_strangers(old family, family)
@@ -117,9 +137,16 @@ fn wait_for_trigger(edit family: Family, deadline: Duration) -> Trigger? {
     now = Host.now()
     refresh(edit family, is_before_ladder: true)
     if family.is_gone() { return none }
-    if interrupt is some(kind) { return Trigger { at: now, interrupt: kind } }
-    if now >= deadline { return Trigger { at: deadline, interrupt: none } }
-    interrupt = pause(now, interval_before_deadline, deadline)
+    if interrupt is some(kind) { return Trigger { at: now, cause: :interrupt(kind) } }
+    if now >= due {
+      if due == deadline { return Trigger { at: deadline, cause: :deadline } }
+      return Trigger { at: Host.now(), cause: :linger }
+    }
+
+    // The look that finds the command's end may have begun before it, and missed its last children.
+    // So even a linger of 0s only counts from the next look.
+    due = due_time(family, deadline, leftovers.linger)
+    interrupt = pause(now, interval_before_deadline, due)
   }
 }
 
@@ -277,7 +304,12 @@ fn take_step(edit family: Family, number: Int, step: Step) -> Bool {
   wait_out_grace(edit family, number, step, began)
 }
 
-pub fn run(take family: Family, deadline: Duration, ladder: Ladder) -> Outcome {
+pub fn run(
+  take family: Family,
+  deadline: Duration,
+  ladder: Ladder,
+  leftovers: Leftovers,
+) -> Outcome {
   claim never uses Host.signal except [take_step]
 
   // Nothing is signaled before the deadline, unless the wrapper was told to stop.
@@ -296,7 +328,7 @@ pub fn run(take family: Family, deadline: Duration, ladder: Ladder) -> Outcome {
   claim never uses pause except [wait_for_trigger, wait_out_grace]
   claim never uses refresh except [wait_for_trigger, wait_out_grace]
   claim never uses wait_out_grace except [take_step]
-  claim before wait_for_trigger(_, until) { until == deadline and wait_for_trigger never called }
+  claim before wait_for_trigger(_, until, _) { until == deadline and wait_for_trigger never called }
 
   // The run only ends when the family is gone, or the ladder is used up.
   claim result.family.is_gone() or take_step.calls.size == ladder.size
@@ -305,10 +337,10 @@ pub fn run(take family: Family, deadline: Duration, ladder: Ladder) -> Outcome {
 
   // What the exit code is worked out from is what the kernel said.
   claim is_true_record(old family, result.family)
-  claim if result.trigger?.interrupt is some(kind) { Host.pause returned :interrupted(kind) }
+  claim if result.trigger?.interrupt() is some(kind) { Host.pause returned :interrupted(kind) }
 
   var steps = List<TakenStep>()
-  trigger = wait_for_trigger(edit family, deadline)
+  trigger = wait_for_trigger(edit family, deadline, leftovers)
   if trigger is not none {
     for index, step in ladder {
       invariant is_true_record(old family, family)

@@ -125,6 +125,49 @@ test "an interrupt starts the ladder early, and more of them don't hurry it" {
   expect kernel.delivered[0].at < 1.1s and kernel.delivered[1].at - kernel.delivered[0].at >= 3s
 }
 
+test "leftovers get their time from the command's end, and then the whole ladder" {
+  linger = each(0s, 1.5s)
+  var kernel = Kernel.new([Plan { exits_at: 2s, code: 3 }, Plan { reaction: :ignores }])
+  outcome = kernel.supervise(1m, "TERM:1s,KILL", Leftovers { linger })
+  expect outcome.trigger?.cause == :linger and outcome.exit_code() == 3
+  expect kernel.signals() == [(21, :term), (21, :kill)]
+
+  waited = kernel.delivered[0].at - (outcome.family.command().end?.at else forever)
+  expect linger <= waited <= linger + moment
+  expect kernel.delivered[1].at - kernel.delivered[0].at >= 1s
+}
+
+test "lingering never puts off the deadline, which wins a tie" {
+  plans = [Plan { exits_at: 500ms }, Plan {}]
+  var plain = Kernel.new(plans)
+  end = plain.supervise(1s, "TERM:1s").family.command().end else panic("it has exited")
+  (linger, cause) = each(
+    (1s - end.at - 1us, Cause.linger),
+    (1s - end.at, Cause.deadline),
+    (1m, Cause.deadline),
+    (forever, Cause.deadline),
+  )
+
+  var kernel = Kernel.new(plans)
+  expect kernel.supervise(1s, "TERM:1s", Leftovers { linger }).trigger?.cause == cause
+  expect kernel.delivered[0].at <= 1s + moment
+}
+
+test "a command that's only stopped hasn't ended" {
+  var kernel = Kernel.new([Plan { stops_at: 0s }, Plan {}])
+  expect kernel.supervise(1s, "TERM:1s", Leftovers { linger: 0s }).exit_code() == 124
+  expect kernel.delivered[0].at >= 1s
+}
+
+test "lingering ends as soon as nobody remains, or the wrapper is told to stop" {
+  var kernel = Kernel.new([Plan { exits_at: 1s, code: 3 }, Plan { exits_at: 3s }])
+  is_interrupted = each(true, false)
+  if is_interrupted { kernel.interrupts_at = [2s] }
+  outcome = kernel.supervise(1h, "TERM:1s", Leftovers { linger: 1m })
+  expect outcome.trigger?.cause == if is_interrupted { Cause.interrupt(:int) } else { none }
+  expect outcome.exit_code() == 3 and outcome.ended_at < if is_interrupted { 2.1s } else { 3.2s }
+}
+
 // Generated times lie on a coarse grid, or just off it, so that events often race with a step.
 data Time { quarters: Quarters, is_just_after: Bool }
 type Quarters = Int where 0 <= it <= 12
@@ -154,7 +197,7 @@ type PoliteSignal = int | hup | term
 type Rungs = List<(PoliteSignal, Time)> where 1 <= it.size <= 3
 type Interrupts = List<Time> where it.size <= 3
 
-data World { lives: Lives, rungs: Rungs, kills: Bool, interrupts: Interrupts }
+data World { lives: Lives, rungs: Rungs, kills: Bool, interrupts: Interrupts, linger: Time? }
 
 fn Life.plan(self, index: Int) -> Plan {
   born_at = if index == 0 { 0s } else { @born?.duration() else 0s }
@@ -199,9 +242,11 @@ fn World.run(self) -> Run {
   if @kills { steps.push(Step { signal: :kill, grace: 0s }) }
   var kernel = Kernel.new(List.filled_by(@lives.size, index => @lives[index].plan(index)))
   kernel.interrupts_at = @interrupts.map(time => time.duration()).sorted()
-  due = min(deadline, kernel.interrupts_at.first() else forever)
+  var due = min(deadline, kernel.interrupts_at.first() else forever)
   written = steps.map(step => "{step.signal.name}:{step.grace.micros()}us").join(",")
-  outcome = kernel.supervise(deadline, written)
+  linger = @linger?.duration()
+  outcome = kernel.supervise(deadline, written, Leftovers { linger })
+  if kernel.told_of_end_at is some(at) and linger is some(length) { due = min(due, at + length) }
   Run { kernel, steps, due, outcome }
 }
 
