@@ -22,6 +22,15 @@ pub type State = running | stopped | ended(Status?)
 
 pub data Sighting { id: Id, name: Text, parent: Int, group: Int, state: State }
 
+// What a process goes by. Its arguments begin with the program's own.
+pub data Title { name: Text, arguments: List<Text> }
+
+pub fn Title.matches(self, names: [Text]) -> Bool {
+  claim result == any name in names { name == @name or @arguments.has(name) }
+
+  names.any(name => name == @name or @arguments.has(name))
+}
+
 // One look at the machine's processes.
 pub data Look {
   at: Duration,                   // Like every time in a run, it counts from the command's start.

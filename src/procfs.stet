@@ -1,7 +1,10 @@
 // Reads the process table, and a little about this process, from /proc.
+import cores
 import io
+import system
+import tasks
 import unix { Process }
-import ./process { Id, Pid, Sighting, State, is_by_pid }
+import ./process { Id, Pid, Sighting, State, Title, is_by_pid }
 
 // The fields of /proc/PID/stat that matter here. proc(5) lists them all.
 data Stat {
@@ -92,6 +95,45 @@ pub fn sight(pid: Pid) -> Sighting? {
     group: stat.group,
     state: state_of(pid, stat),
   }
+}
+
+// Returns an empty line if it can't be read.
+fn read_command_line(pid: Pid) -> List<u8> {
+  line = io.read("/proc/{pid}/cmdline") catch _ { return [] }
+  if not line.is_empty() { return line }
+
+  // Once the main thread has exited, only the others show it.
+  for thread in list_threads(pid) else [] {
+    shown = io.read("/proc/{pid}/task/{thread}/cmdline") catch _ { continue }
+    if not shown.is_empty() { return shown }
+  }
+
+  []
+}
+
+// A command line is read from the process's own memory. That blocks for as long as a hung process
+// holds the lock on it, which mustn't keep the ladder from starting.
+const longest_wait_for_arguments = 1s
+
+// They're decoded as the wrapper's own arguments are, so that the two compare byte for byte.
+fn read_arguments(pid: Pid) -> List<Text> {
+  line = tasks.limit_waits(longest_wait_for_arguments, () => {
+    cores.without_blocking(() => read_command_line(pid))
+  }) catch cores.Interrupted(_) {
+    return []
+  }
+
+  if line.is_empty() { return [] }
+  (line.strip_suffix([0]) else line).split(0).map(argument => system.decode_file_name(argument))
+}
+
+// Returns none if the process has gone, or can't be read.
+pub fn title(id: Id) -> Title? {
+  arguments = read_arguments(id.pid)
+
+  // This comes second, so it also shows that the arguments weren't those of the pid's next owner.
+  stat = try read_stat("/proc/{id.pid}/stat")
+  if stat.start_time == id.start_time { Title { name: stat.name, arguments } } else { none }
 }
 
 // Returns false if /proc is missing, or is that of another pid namespace.

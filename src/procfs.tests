@@ -105,3 +105,47 @@ test "a process that can't be read isn't taken to have exited" {
   Fs.files["/proc/70/task/71/stat"] = []
   expect not has_exited(70)
 }
+
+const java = Id { pid: 70, start_time: 999 }
+
+test "a title has the name and each argument, even one that isn't UTF-8" {
+  Fs.files["/proc/70/stat"] = stat_line("java", "S")
+  Fs.files["/proc/70/cmdline"] = concat(["/bin/java", [0, 0], "a b", [0, 0xff, 0]])
+  expect title(java)
+    == Title { name: "java", arguments: ["/bin/java", "", "a b", system.decode_file_name([0xff])] }
+}
+
+test "a command line that its process has rewritten needn't end with a zero" {
+  Fs.files["/proc/70/stat"] = stat_line("java", "S")
+  Fs.files["/proc/70/cmdline"] = concat(["cache: idle"])
+  expect title(java)?.arguments == ["cache: idle"]
+}
+
+test "a process whose main thread has exited still has its arguments" {
+  Fs.files["/proc/70/stat"] = stat_line("java", "Z", threads: 2)
+  Fs.files["/proc/70/cmdline"] = []
+  Fs.files["/proc/70/task/70/cmdline"] = []
+  Fs.files["/proc/70/task/71/cmdline"] = concat(["Daemon", [0]])
+  expect title(java)?.arguments == ["Daemon"]
+}
+
+test "a process whose command line can't be read still has its name" {
+  Fs.files["/proc/70/stat"] = stat_line("java", "D")
+  Fs.files["/proc/70/cmdline"] = concat(["Daemon", [0]])
+  Fs.read.answer_next(each(:failed(:denied), :timed_out))
+  expect title(java) == Title { name: "java", arguments: [] }
+}
+
+test "a process doesn't get the title of its pid's next owner" {
+  expect title(java) is none
+
+  Fs.files["/proc/70/stat"] = stat_line("java", "S")
+  Fs.files["/proc/70/cmdline"] = concat(["Daemon", [0]])
+  expect title(Id { pid: 70, start_time: 998 }) is none
+}
+
+test "only a whole name or a whole argument matches" {
+  daemon = Title { name: "java", arguments: ["/bin/jdk", "-cp", "a b", "org.Daemon"] }
+  expect daemon.matches(["other", each("java", "/bin/jdk", "-cp", "a b", "org.Daemon")])
+  expect not daemon.matches(["jav", "Java", "jdk", "a", "Daemon", "-cp a b", "org.*"])
+}
