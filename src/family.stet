@@ -46,16 +46,20 @@ pub fn Family.command_ended_at(self) -> Duration? {
   if end.status is none { none } else { end.at }
 }
 
-pub fn Family.remaining_ids(self) -> List<Id> {
-  @members.filter_map(member => if member.remains() { member.id } else { none })
+pub fn Family.live_ids(self) -> List<Id> {
+  @members.filter_map(member => if member.is_alive() { member.id } else { none })
 }
 
-pub fn Family.remaining_pids(self) -> List<Int> { @remaining_ids().map(id => Int(id.pid)) }
+pub fn Family.live_pids(self) -> List<Int> { @live_ids().map(id => Int(id.pid)) }
+
+pub fn Family.has_remaining_member(self) -> Bool { @members.any(member => member.remains()) }
 
 pub fn Family.is_gone(self) -> Bool {
-  claim result == (not @has_children and every member in @members { member.end is not none })
+  claim result
+    == (not @has_children
+      and every member in @members { member.end is not none or member.spared_at is not none })
 
-  not @has_children and not @members.any(member => member.remains())
+  not @has_children and not @has_remaining_member()
 }
 
 // Returns those in this group whose parents aren't. Its number can be reused, so the group only
@@ -199,6 +203,31 @@ pub fn Family.add_orphans(edit self, orphans: [Sighting]) {
   }
 }
 
+// Spares each process that this look shows below a spared one.
+pub fn Family.spare_descendants(edit self, look: Look) {
+  proved require is_by_pid(look.sightings)
+
+  // A hidden parent counts too, and so does one that ended during the look.
+  var parents = Map<Int, Id>()
+  for member in @members {
+    if member.is_spared() and (member.is_alive() or member.find_in(look) is not none) {
+      parents[member.id.pid] = member.id
+    }
+  }
+
+  if parents.is_empty() { return }
+  roots = look.sightings.filter_map((_, seen) => {
+    parent = try parents.get(seen.parent)
+    if seen.id.start_time >= parent.start_time { seen.id } else { none }
+  })
+
+  var found = Set<Id>()
+  add_trees(edit found, roots, children_by_parent(look), proof_only(look))
+  for edit member in @members {
+    if found.has(member.id) { member.spare(look.at) }
+  }
+}
+
 // Keeps only a count of the descendants that ended by themselves while the command ran, or that
 // were over before they were first seen, since a long build has millions. A zombie stays until it's
 // reaped, or the next look would take it for a newcomer.
@@ -208,18 +237,22 @@ pub fn Family.forget_finished(edit self, look: Look, is_before_ladder: Bool) {
     if (old self).is_within(kin) { @is_within(kin) }
   }
 
-  // Nobody is forgotten who remains, or whose end may have been forced.
+  // Nobody is forgotten who's alive or spared, or whose end may have been forced.
   claim @has_children == old @has_children
   claim every member in old @members {
-    if member.end is none or not member.received.is_empty() { @members.has(member) }
+    if member.end is none or member.spared_at is not none or not member.received.is_empty() {
+      @members.has(member)
+    }
   }
 
   command = @command().id
   is_at_work = is_before_ladder and @command().remains()
   count = @members.size
   @members.retain(member => {
-    is_in_table = member.remains() or member.find_in(look)?.state == :ended(none)
-    is_listed = not member.received.is_empty() or (member.was_seen_alive and not is_at_work)
+    is_in_table = member.is_alive() or member.find_in(look)?.state == :ended(none)
+    is_listed = not member.received.is_empty()
+      or member.is_spared()
+      or (member.was_seen_alive and not is_at_work)
     member.id == command or is_in_table or is_listed
   })
 

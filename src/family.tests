@@ -28,6 +28,10 @@ fn family_of(sightings: [Sighting]) -> Family {
   family
 }
 
+fn Family.remaining_pids(self) -> List<Int> {
+  @members.filter_map(member => if member.remains() { Int(member.id.pid) } else { none })
+}
+
 test "descendants are found at any depth, with parents first, and strangers aren't" {
   family = family_of([
     seen(5, parent: 30),
@@ -156,4 +160,78 @@ test "a descendant that looked dead at first is still listed once it has been si
   family.observe(look)
   family.forget_finished(look, is_before_ladder: false)
   expect family.unlisted == 0 and family.members[1].fate() == :ended_after(1)
+}
+
+// The command has ended. It left 30, whose children are 31, which is spared, and 32.
+fn family_with_daemon() -> Family {
+  var family = family_of([seen(30, wrapper), seen(31, parent: 30), seen(32, parent: 30)])
+  family.members[2].spare(1s)
+  family
+}
+
+fn Family.follow(edit self, look: Look) {
+  @observe(look)
+  @spare_descendants(look)
+  @forget_finished(look, is_before_ladder: false)
+}
+
+test "a spared process's descendants are spared, but not its parent or its sibling" {
+  var family = family_with_daemon()
+  family.follow(look_at(2s, [
+    seen(5, parent: 40),
+    seen(30, parent: wrapper),
+    seen(31, parent: 30),
+    seen(32, parent: 30),
+    seen(40, parent: 31),
+    seen(41, parent: 32),
+  ]))
+  expect family.remaining_pids() == [30, 32, 41]
+
+  // They stay spared, from the same time, once they've lost their parents.
+  family.follow(look_at(3s, [seen(5, wrapper), seen(31, wrapper)]))
+  expect family.remaining_pids() == []
+  expect family.members.filter_map(member => member.spared_at) == [1s, 2s, 2s]
+  expect family.members.count(member => member.fate() is :spared) == 2
+}
+
+test "a child is spared though its spared parent is hidden, or ended during the look" {
+  var family = family_with_daemon()
+  others = [seen(30, wrapper), seen(40, parent: 31)]
+  family.follow(
+    each(
+      Look { ..look_at(2s, others), hidden: Set.of([31]) },
+      look_at(2s, others + [seen(31, parent: 30, state: :ended(none))]),
+    )
+  )
+  expect family.remaining_pids() == [30] and family.members[4].fate() == :spared
+}
+
+test "the next owner of a spared pid isn't spared, and nor are its children" {
+  var family = family_with_daemon()
+  family.follow(look_at(2s, [seen(31, wrapper, start_time: 200), seen(40, 31, start_time: 200)]))
+  expect family.remaining_pids() == [31, 40]
+}
+
+test "a process that's older than its supposed parent isn't spared with it" {
+  var family = family_with_daemon()
+  family.follow(look_at(2s, [seen(31, wrapper), seen(40, wrapper, start_time: 99)]))
+  family.follow(look_at(3s, [seen(31, wrapper), seen(40, parent: 31, start_time: 99)]))
+  expect family.remaining_pids() == [40]
+}
+
+test "a spared process that looked dead at first is still listed once it has ended" {
+  var family = family_with_daemon()
+  family.follow(look_at(2s, [seen(31, wrapper), seen(40, parent: 31, state: :ended(none))]))
+  family.follow(look_at(3s, [seen(31, wrapper), seen(40, parent: 31)]))
+  family.follow(look_at(4s, [seen(31, wrapper)]))
+  expect family.members[4].spared_at == 3s and family.members[4].fate() == :natural
+}
+
+test "a command that only looks dead hasn't ended" {
+  var family = family_of([seen(command, parent: wrapper, state: :ended(none))])
+  expect family.command_ended_at() is none
+
+  family.observe(look_at(2s, [seen(command, parent: wrapper)]))
+  family.observe(Look { ..look_at(3s, []), command_status: :exited(0) })
+  expect family.command_ended_at() == 3s
 }

@@ -36,7 +36,7 @@ fn remains_after_look() -> Bool {
   var family = Family.new(60, Home { group: 50, is_callers: false }, first)
   sockets.receive_signals([:chld], signals => {
     kernel = Linux { child, signals, started: Clock.monotonic() }
-    answer = with Host = kernel { Host.look(family.remaining_ids()) }
+    answer = with Host = kernel { Host.look(family.live_ids()) }
     :ok(look) = answer else panic("nothing cancels it")
     family.observe(look)
   })

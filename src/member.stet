@@ -11,6 +11,7 @@ pub type Fate =
   | natural                 // It ended, and no signal from the ladder had a part in that.
   | killed_by(step: Int)    // Its status shows that it died of this step's signal.
   | ended_after(step: Int)  // It got this step's signal, and exited or left no status to go by.
+  | spared                  // It was left running on purpose.
   | survived
 
 pub type Member {
@@ -19,6 +20,7 @@ pub type Member {
   pub readonly was_seen_alive: Bool,
   pub readonly is_stopped: Bool = false,
   pub readonly left_group_at: Duration? = none,
+  pub readonly spared_at: Duration? = none,
   pub readonly end: End? = none,
   pub received: List<Signal> = [],
   pub refused: List<Signal> = [],  // The kernel wouldn't deliver these, as to a process under sudo.
@@ -29,7 +31,16 @@ pub fn Member.new(first: Sighting) -> Member {
   Member { id: first.id, name: first.name, was_seen_alive: first.state is not :ended(_) }
 }
 
-pub fn Member.remains(self) -> Bool { @end is none }
+pub fn Member.is_alive(self) -> Bool { @end is none }
+
+pub fn Member.is_spared(self) -> Bool { @spared_at is not none }
+
+// Whether the ladder still has to deal with it.
+pub fn Member.remains(self) -> Bool { @is_alive() and not @is_spared() }
+
+pub fn Member.spare(edit self, at: Duration) {
+  if @remains() { @spared_at = at }
+}
 
 pub fn Member.status(self) -> Status? { @end?.status }
 
@@ -93,7 +104,8 @@ pub fn Member.observe(edit self, look: Look, home_group: Int) {
 }
 
 pub fn Member.fate(self) -> Fate {
-  claim (result is :survived) == (@end is none)
+  claim (result is :survived) == (@end is none and @spared_at is none)
+  claim (result is :spared) == (@end is none and @spared_at is not none)
   claim if @end is not none and @received.is_empty() { result is :natural }
 
   // A step is only blamed if its signal reached the process.
@@ -112,7 +124,7 @@ pub fn Member.fate(self) -> Fate {
     every signal in @received { signal.kind is :kill and @status() != :killed(9) }
   }
 
-  end = @end else return :survived
+  end = @end else return if @is_spared() { :spared } else { :survived }
 
   // A process may block a signal or clean up slowly, and die of it after later steps have come.
   if end.status is some(:killed(number))

@@ -8,7 +8,7 @@ import ./member { Member }
 import ./process { Status }
 import ./supervise { Outcome }
 
-pub type Ending = natural | forced | survived
+pub type Ending = natural | forced | spared | survived
 
 // `status` is none unless the wrapper was the process's parent when it ended.
 pub data Entry {
@@ -31,6 +31,7 @@ pub data Ended { pid: Int, name: Text, status: Status? }
 pub type Happening =
   | started(Subject)
   | left_group(Subject)
+  | spared(Subject)
   | deadline
   | linger
   | interrupted(Interrupt)
@@ -72,6 +73,7 @@ fn entry_of(member: Member) -> Entry {
     ending: match fate {
       :natural => :natural
       :killed_by(_) | :ended_after(_) => :forced
+      :spared => :spared
       :survived => :survived
     },
     step: if fate is :killed_by(step) | :ended_after(step) { step } else { none },
@@ -87,6 +89,7 @@ fn events_of(member: Member) -> List<Event> {
   pid = Int(member.id.pid)
   name = member.name
   if member.left_group_at is some(at) { events.push(Event(at, :left_group(Subject { pid, name }))) }
+  if member.spared_at is some(at) { events.push(Event(at, :spared(Subject { pid, name }))) }
 
   for signal in member.received {
     sent = Sent { pid, name, step: signal.step, signal: signal_name(signal.kind) }
@@ -138,7 +141,7 @@ pub fn Report.of(outcome: Outcome) -> Report {
     steps,
     processes: family.members.map(entry_of),
     unlisted: family.unlisted,
-    has_unseen_survivors: not family.is_gone() and family.remaining_pids().is_empty(),
+    has_unseen_survivors: not family.is_gone() and not family.has_remaining_member(),
     timeline,
   }
 }

@@ -16,6 +16,7 @@ fn describe_event(what: Happening) -> Text {
   match what {
     :started(it) => "started {it.name}[{it.pid}]"
     :left_group(it) => "{it.name}[{it.pid}] left the process group"
+    :spared(it) => "spared {it.name}[{it.pid}]"
     :deadline => "the deadline passed"
     :linger => "the leftovers' time ran out"
     :interrupted(it) => "the wrapper received {it.signal}"
@@ -32,6 +33,7 @@ fn describe_event(what: Happening) -> Text {
 
 fn describe_ending(entry: Entry, report: Report) -> Text {
   refusal = if entry.refused_signal { ", and couldn't be signaled" } else { "" }
+  if entry.ending is :spared { return "was left running" }
   if entry.ending is :survived { return "is still running{refusal}" }
   number = entry.step else return describe_status(entry.status) + refusal
   step = "step {number} ({report.steps[number - 1].signal})"

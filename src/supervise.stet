@@ -80,7 +80,7 @@ fn refresh(edit family: Family, is_before_ladder: Bool) {
   claim is_true_record(old family, family)
   claim spares_strangers(old family, family)
 
-  :ok(look) = Host.look(family.remaining_ids()) else panic("nothing cancels a run")
+  :ok(look) = Host.look(family.live_ids()) else panic("nothing cancels a run")
   family.observe(look)
   family.forget_finished(look, is_before_ladder)
 }
@@ -238,7 +238,7 @@ fn kill_newcomers(edit family: Family, number: Int) {
   claim spares_strangers(old family, family)
 
   signal = Signal { step: number, kind: :kill, at: Host.now() }
-  :ok(orphans) = Host.new_orphans(family.remaining_pids()) else panic("nothing cancels a run")
+  :ok(orphans) = Host.new_orphans(family.live_pids()) else panic("nothing cancels a run")
   family.add_orphans(orphans)
   for edit member in family.members { send(edit member, signal) }
 }

@@ -368,6 +368,7 @@ fn Run.expect_fair_report(self, index: Int) {
       expect got.any(call => @step_at(call.at) == step - 1)
     }
     :ended_after(step) => expect @step_at(got[got.size - 1].at) == step - 1
+    :spared => expect got.is_empty()
     :survived => expect @outcome.steps.size == @steps.size
   }
 }
