@@ -16,7 +16,8 @@ pub type Family {
   pub members: List<Member>,
   // How many descendants ended naturally, and have been forgotten.
   pub readonly unlisted: Int = 0,
-  has_children: Bool = true,
+  // This is the kernel's word, which covers the processes that no look has shown.
+  has_unspared_children: Bool = true,
 }
 
 pub fn Family.new(wrapper: Int, home: Home, command: Sighting) -> Family {
@@ -54,12 +55,14 @@ pub fn Family.live_pids(self) -> List<Int> { @live_ids().map(id => Int(id.pid)) 
 
 pub fn Family.has_remaining_member(self) -> Bool { @members.any(member => member.remains()) }
 
+pub fn Family.note_only_spared_children(edit self) { @has_unspared_children = false }
+
 pub fn Family.is_gone(self) -> Bool {
   claim result
-    == (not @has_children
+    == (not @has_unspared_children
       and every member in @members { member.end is not none or member.spared_at is not none })
 
-  not @has_children and not @has_remaining_member()
+  not @has_unspared_children and not @has_remaining_member()
 }
 
 // Returns those in this group whose parents aren't. Its number can be reused, so the group only
@@ -147,7 +150,7 @@ fn Family.add_relatives(edit self, look: Look) {
 
 pub fn Family.observe(edit self, look: Look) {
   proved require is_by_pid(look.sightings)
-  claim @has_children == look.has_children
+  claim @has_unspared_children == look.has_children
 
   claim @has_all_descendants(look)
 
@@ -187,7 +190,7 @@ pub fn Family.observe(edit self, look: Look) {
   @add_relatives(look)
   for edit member in @members { member.observe(look, @home.group) }
   if look.command_status is some(status) { @members[0].note_end(look.at, status) }
-  @has_children = look.has_children
+  @has_unspared_children = look.has_children
 }
 
 pub fn Family.add_orphans(edit self, orphans: [Sighting]) {
@@ -238,7 +241,7 @@ pub fn Family.forget_finished(edit self, look: Look, is_before_ladder: Bool) {
   }
 
   // Nobody is forgotten who's alive or spared, or whose end may have been forced.
-  claim @has_children == old @has_children
+  claim @has_unspared_children == old @has_unspared_children
   claim every member in old @members {
     if member.end is none or member.spared_at is not none or not member.received.is_empty() {
       @members.has(member)

@@ -1,6 +1,6 @@
 // All that supervising a command needs from the operating system.
 import unix { SignalKind }
-import ./process { Id, Look, Sighting, is_by_pid }
+import ./process { Id, Look, Sighting, Title, is_by_pid }
 
 pub port Host {
   // The time since the command started, on a clock that never goes backward.
@@ -13,6 +13,13 @@ pub port Host {
   // Returns the live orphans that the wrapper has adopted and doesn't track yet. It's far quicker
   // than a look.
   new_orphans(tracked_pids: [Int]) within forever -> List<Sighting>
+
+  // Returns none unless a process that can be read has both this pid and this start time.
+  title(target: Id) within forever -> Title?
+
+  // Whether the kernel says that the wrapper has any child but these, or any that's yet to be
+  // reaped. It's only asked once the command has been reaped.
+  has_other_children(known: [Id]) within forever -> Bool
 
   // Returns :gone, and sends nothing, unless a live process has both this pid and this start time.
   signal(target: Id, kind: SignalKind) within forever -> delivered | gone | refused

@@ -225,6 +225,17 @@ pub Linux is Host {
     :ok(pids.filter_map(pid => if tracked.has(pid) { none } else { procfs.sight(Pid(pid)) }))
   }
 
+  fn title(self, target: Id) -> Host.title { :ok(procfs.title(target)) }
+
+  fn has_other_children(self, known: [Id]) -> Host.has_other_children {
+    :ok(pids) = Exec.adopted() else return :ok(true)
+    by_pid = Map.of(known, id => (Int(id.pid), id))
+    are_all_known = pids.all(pid => by_pid.get(pid) is some(id) and may_be_there(id))
+
+    // One that forked and exited in time to miss that list is still there to be reaped.
+    :ok(not are_all_known or Exec.unreaped() is not :ok([]))
+  }
+
   fn signal(self, target: Id, kind: SignalKind) -> Host.signal {
     claim before ProcessControl.signal_exact(pid, start_time, what) {
       pid == target.pid and start_time == target.start_time and what == kind

@@ -30,6 +30,7 @@ claim before supervise.run(family, deadline, steps, leftovers) {
       deadline == options.deadline
         and ladder.parse(options.ladder) returned steps
         and leftovers.linger == options.linger
+        and leftovers.names_to_spare == options.spare.map(name => name.text())
     }
 }
 
@@ -53,12 +54,14 @@ const not_runnable: u8 = 126
 const not_found: u8 = 127
 
 type Deadline = Duration where it > 0s, "has to be more than zero"
+type Names = List<cli.AnyText> where it.all(name => name.text() != ""), "can't be empty"
 
 // Runs a command. If it or any of its descendants is still there at the deadline, such as 90s or
 // 10m, stops them through a ladder of signals.
 data Options {
   ladder: Text = "TERM:10s,KILL",  // the signals to send, each with its grace period
   linger: Linger?,  // once the command has ended, give what it left behind only this much longer
+  spare: Names,  // once the command has ended, spare what has this name or argument
   foreground: Bool,  // keep the command in this process group, so that it can read the terminal
   report: cli.File?,  // write the report here, and not to standard error
   json: Bool,  // write the report as JSON
@@ -70,6 +73,7 @@ data Options {
 Options is cli.Cli {
   ladder as "-l --ladder STEPS"
   linger as "--linger TIME"
+  spare as "--spare NAME"
   foreground as "-f --foreground"
   report as "-r --report FILE"
   quiet as "-q --quiet"
@@ -166,7 +170,11 @@ fn run(options: Options, command: Command, steps: Ladder, signals: SignalQueue) 
   }
 
   (kernel, family) = linux.start(command, options.foreground, signals)
-  leftovers = Leftovers { linger: options.linger }
+  leftovers = Leftovers {
+    linger: options.linger,
+    names_to_spare: options.spare.map(name => name.text()),
+  }
+
   outcome = with Host = kernel { supervise.run(family, options.deadline, steps, leftovers) }
   exit_code = deliver(Report.of(outcome), options)
 

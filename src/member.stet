@@ -42,6 +42,8 @@ pub fn Member.spare(edit self, at: Duration) {
   if @remains() { @spared_at = at }
 }
 
+pub fn Member.note_name(edit self, name: Str) { @name = name }
+
 pub fn Member.status(self) -> Status? { @end?.status }
 
 pub fn Member.has_had(self, step: Int) -> Bool {

@@ -1,4 +1,5 @@
 import ./simulated { Kernel, Plan }
+import ./supervise { Leftovers }
 
 fn report_on(plans: [Plan], steps: Str) -> Text {
   var kernel = Kernel.new(plans)
@@ -73,4 +74,34 @@ test "a survivor is a warning, and its name can't control the terminal" {
 test "a survivor that can't be seen is a warning too" {
   expect report_on([Plan {}, Plan { hidden_from: 0s }], "KILL")
     .ends_with("warning: something outlasted the ladder, but couldn't be found in /proc\n")
+}
+
+test "a spared process is no survivor, and one that ends is natural" {
+  var kernel = Kernel.new([
+    Plan { exits_at: 500ms },
+    Plan { name: "agent" },
+    Plan { name: "job", parent: 1, exits_at: 700ms },
+    Plan { name: "stray", reaction: :cleans_up(500ms) },
+  ])
+  leftovers = Leftovers { linger: 0s, names_to_spare: ["agent"] }
+  expect render(Report.of(kernel.supervise(1m, "TERM:1s", leftovers))) == """
+    escalate: natural: the command exited with 0
+    timeline:
+      0.000s  started sh[20]
+      0.505s  sh[20] exited with 0
+      0.505s  spared agent[21]
+      0.505s  spared job[22]
+      0.507s  the leftovers' time ran out
+      0.507s  step 1: TERM, with 1s of grace
+      0.507s  sent TERM to stray[23]
+      0.705s  job[22] ended
+      1.013s  stray[23] exited with 0
+      1.014s  finished
+    processes:
+      20  sh     natural  exited with 0
+      21  agent  spared   was left running
+      23  stray  forced   exited with 0 after step 1 (TERM)
+      22  job    natural  ended
+
+    """
 }

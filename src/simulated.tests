@@ -4,7 +4,7 @@ import unix { SignalKind }
 import ./family { Family, Home }
 import ./host { Host }
 import ./ladder
-import ./process { Id, Look, Sighting, State, Status }
+import ./process { Id, Look, Sighting, State, Status, Title }
 import ./supervise { Leftovers, Outcome }
 
 pub const wrapper = 10
@@ -17,6 +17,8 @@ pub type Reaction = dies | ignores | cleans_up(Duration) | is_protected
 // The first plan is the command's, and the others are its descendants', with the pids that follow.
 pub data Plan {
   name: Text = "sh",
+  arguments: List<Text> = [],
+  renamed: (Duration, Text)? = none,  // From this time on, it has this name.
   parent: Int = 0,  // This is the index of an earlier plan. If that has ended, there's no birth.
   is_daemon: Bool = false,  // It's forked twice, and so is an orphan from the start.
   born_at: Duration = 0s,
@@ -64,6 +66,10 @@ pub fn Actor.is_alive(self, at: Duration) -> Bool { @is_born and @plan.born_at <
 
 fn Actor.is_hidden(self, at: Duration) -> Bool {
   @is_born and not @is_reaped and @plan.hidden_from <= at < @plan.hidden_until
+}
+
+pub fn Actor.name(self, at: Duration) -> Text {
+  if @plan.renamed is some((from, name)) and from <= at { name } else { @plan.name }
 }
 
 fn Actor.start_time(self) -> Int { @plan.born_at.micros() }
@@ -144,7 +150,7 @@ fn Kernel.sight(self, index: Int) -> Sighting? {
   if actor.is_stopped(@clock) { state = :stopped }
   Sighting {
     id: Id { pid, start_time: actor.start_time() },
-    name: actor.plan.name,
+    name: actor.name(@clock),
     parent: if @parent_of(index, @clock) is some(parent) { command + parent } else { wrapper },
     group: actor.group,
     state,
@@ -201,6 +207,23 @@ pub Kernel is Host {
     }
 
     :ok(orphans)
+  }
+
+  fn title(edit self, target: Id) -> Host.title {
+    @advance(20us)
+    index = target.pid - command
+    if @sight(index)?.id != target { return :ok(none) }
+    :ok(Title { name: @actors[index].name(@clock), arguments: @actors[index].plan.arguments })
+  }
+
+  fn has_other_children(self, known: [Id]) -> Host.has_other_children {
+    for index, actor in @actors {
+      if not actor.is_born or actor.is_reaped or @parent_of(index, @clock) is not none { continue }
+      id = Id { pid: command + index, start_time: actor.start_time() }
+      if not actor.is_alive(@clock) or not known.has(id) { return :ok(true) }
+    }
+
+    :ok(false)
   }
 
   fn signal(edit self, target: Id, kind: SignalKind) -> Host.signal {

@@ -19,10 +19,10 @@ const least_wait_after_kill = 5s
 
 pub data TakenStep { number: Int, step: Step, at: Duration }
 
-pub type Linger = Duration where it >= 0s, "can't be negative"
+pub type Linger = Duration where it >= 0s
 
 // What becomes of the processes that the command leaves behind when it ends.
-pub data Leftovers { linger: Linger? = none }
+pub data Leftovers { linger: Linger? = none, names_to_spare: List<Text> = [] }
 
 // The ladder starts at the deadline, or sooner if the leftovers' time runs out or a signal tells
 // the wrapper itself to stop.
@@ -74,7 +74,17 @@ pub fn Outcome.exit_code(self) -> u8 {
   if @trigger?.interrupt() is some(kind) { kind.exit_code() } else { timed_out_code }
 }
 
-fn refresh(edit family: Family, is_before_ladder: Bool) {
+fn spare_if_matching(edit member: Member, names: [Text], at: Duration) {
+  if not member.remains() { return }
+  :ok(found) = Host.title(member.id) else panic("nothing cancels a run")
+  if found is some(title) and title.matches(names) {
+    member.note_name(title.name)  // It may have taken that name since the look.
+    member.spare(at)
+  }
+}
+
+// Once the command has ended, this spares each process that matches one of the names.
+fn refresh(edit family: Family, is_before_ladder: Bool, names: [Text]) {
   claim last Host.look returned :ok(look)
     and any Family.observe(_, observed) returned _ { identical(observed, look) }
   claim is_true_record(old family, family)
@@ -82,7 +92,19 @@ fn refresh(edit family: Family, is_before_ladder: Bool) {
 
   :ok(look) = Host.look(family.live_ids()) else panic("nothing cancels a run")
   family.observe(look)
+  if not names.is_empty() and family.command_ended_at() is not none {
+    for edit member in family.members { spare_if_matching(edit member, names, look.at) }
+  }
+
+  family.spare_descendants(look)
   family.forget_finished(look, is_before_ladder)
+
+  // A look can miss a process that keeps forking, so only the kernel can say that none is left.
+  if family.has_remaining_member() { return }
+  spared = family.live_ids()
+  if not spared.is_empty() and Host.has_other_children(spared) is :ok(false) {
+    family.note_only_spared_children()
+  }
 }
 
 // Pauses until the next look is due. A slow look lengthens the interval, so that watching takes
@@ -116,7 +138,7 @@ fn due_time(family: Family, deadline: Duration, linger: Linger?) -> Duration {
 fn wait_for_trigger(edit family: Family, deadline: Duration, leftovers: Leftovers) -> Trigger? {
   // It only goes round again after a pause. There's none once the clock has shown the deadline, or
   // the wrapper has been told to stop.
-  claim before refresh(_, _) { refresh.calls.size == pause.calls.size }
+  claim before refresh(_, _, _) { refresh.calls.size == pause.calls.size }
   claim before pause(_, _, until) {
     until == deadline
       and Host.pause never returned :interrupted(_)
@@ -135,7 +157,7 @@ fn wait_for_trigger(edit family: Family, deadline: Duration, leftovers: Leftover
     invariant if interrupt is some(kind) { Host.pause returned :interrupted(kind) }
 
     now = Host.now()
-    refresh(edit family, is_before_ladder: true)
+    refresh(edit family, is_before_ladder: true, leftovers.names_to_spare)
     if family.is_gone() { return none }
     if interrupt is some(kind) { return Trigger { at: now, cause: :interrupt(kind) } }
     if now >= due {
@@ -193,7 +215,9 @@ fn wake_stopped(edit family: Family, number: Int) {
 
   wake = Signal { step: number, kind: :cont, at: Host.now() }
   for edit member in family.members {
-    if member.is_stopped and Host.signal(member.id, :cont) is :delivered {
+    if member.is_stopped
+        and not member.is_spared()
+        and Host.signal(member.id, :cont) is :delivered {
       if member.wakes.last()?.step != number { member.wakes.push(wake) }
     }
   }
@@ -203,7 +227,7 @@ fn wake_stopped(edit family: Family, number: Int) {
 fn send_step(edit family: Family, number: Int, step: Step) -> Duration {
   // Nobody who remains is left out.
   claim every member in old family.members {
-    if member.end is none and not member.has_had(number) {
+    if member.remains() and not member.has_had(number) {
       Host.signal(member.id, step.signal) called
     }
   }
@@ -231,7 +255,7 @@ fn kill_newcomers(edit family: Family, number: Int) {
   claim last Host.new_orphans returned :ok(orphans)
     and every orphan in orphans { family.has(orphan.id) }
   claim every member in family.members {
-    if member.end is none and not member.has_had(number) { Host.signal(member.id, :kill) called }
+    if member.remains() and not member.has_had(number) { Host.signal(member.id, :kill) called }
   }
 
   claim is_true_record(old family, family)
@@ -247,7 +271,7 @@ fn kill_newcomers(edit family: Family, number: Int) {
 fn wait_out_grace(edit family: Family, number: Int, step: Step, began: Duration) -> Bool {
   // It only goes round again after a pause. Each needs a new reading of the clock that's before the
   // end of the grace period.
-  claim before refresh(_, _) { refresh.calls.size == pause.calls.size }
+  claim before refresh(_, _, _) { refresh.calls.size == pause.calls.size }
   claim before pause(_, _, until) {
     until == began + grace_of(step)
       and has_read_time_before(until)
@@ -268,7 +292,7 @@ fn wait_out_grace(edit family: Family, number: Int, step: Step, began: Duration)
     invariant spares_strangers(old family, family)
 
     now = Host.now()
-    refresh(edit family, is_before_ladder: false)
+    refresh(edit family, is_before_ladder: false, names: [])  // It's too late to match now.
     if family.is_gone() { return false }
 
     // A newcomer may be doing the cleanup, so only KILL is passed on to it.

@@ -168,6 +168,80 @@ test "lingering ends as soon as nobody remains, or the wrapper is told to stop" 
   expect outcome.exit_code() == 3 and outcome.ended_at < if is_interrupted { 2.1s } else { 3.2s }
 }
 
+fn sparing(linger: Linger?) -> Leftovers {
+  Leftovers { linger, names_to_spare: ["other", "agent"] }
+}
+
+test "a daemon is spared by its name or an argument, and isn't waited for" {
+  daemon = each(Plan { name: "agent" }, Plan { arguments: ["java", "agent"] })
+  var kernel = Kernel.new([Plan { exits_at: 1s, code: 2 }, daemon, Plan { parent: 1 }])
+  outcome = kernel.supervise(1m, "TERM:1s,KILL", sparing(each(none, some(0s), some(1h))))
+  expect fates(outcome) == [:natural, :spared, :spared] and outcome.exit_code() == 2
+  expect outcome.steps == [] and outcome.ended_at < 1.2s
+}
+
+test "a daemon that's born during the look that finds the command's end is spared" {
+  var kernel = Kernel.new([
+    Plan { exits_at: 0.5ms },
+    Plan { exits_at: 1h },
+    Plan { name: "agent", parent: 1, born_at: 101.5ms },
+  ])
+  outcome = kernel.supervise(1m, "TERM:1s", sparing(0s))
+  expect kernel.told_of_end_at is some(at) and at < 101.5ms
+  expect fates(outcome) == [:natural, :killed_by(1), :spared]
+}
+
+test "a spared process isn't signaled or woken, and nor is a child that it has later" {
+  var kernel = Kernel.new([
+    Plan { exits_at: 1s },
+    Plan { reaction: :cleans_up(2s) },
+    Plan { name: "agent", parent: 1, renamed: (1.2s, "idle"), stops_at: 2.5s },
+    Plan { parent: 2, born_at: 1.5s },
+  ])
+  outcome = kernel.supervise(1m, "INT:1s,TERM:1h,KILL", sparing(0s))
+  expect fates(outcome) == [:natural, :ended_after(2), :spared, :spared]
+  expect kernel.signals() == [(21, :int), (21, :term)] and outcome.ended_at < 3.2s
+}
+
+test "nobody is spared if the command is overdue, even after it has died" {
+  var kernel = Kernel.new([Plan { name: "agent" }, Plan { name: "agent", reaction: :ignores }])
+  if each(true, false) { kernel.interrupts_at = [500ms] }
+  expect fates(kernel.supervise(1s, "TERM:1s,KILL", sparing(0s))) == [:killed_by(1), :killed_by(2)]
+}
+
+test "a name only counts between the command's end and the ladder" {
+  var kernel = Kernel.new([
+    Plan { exits_at: 1s },
+    Plan { name: "agent", renamed: (900ms, "early") },
+    Plan { renamed: (1.5s, "agent") },
+    Plan { renamed: (2.5s, "agent"), reaction: :ignores },
+  ])
+  expect fates(kernel.supervise(1m, "TERM:1s,KILL", sparing(1s)))
+    == [:natural, :killed_by(1), :spared, :killed_by(2)]
+}
+
+test "a process that no look can catch still has its grace period, and KILL, beside a spared one" {
+  var plans: List<Plan> = [Plan { exits_at: 990ms }]
+  for hop in 0..200 {
+    born_at = 989ms + 900us * hop
+    plans.push(Plan {
+      parent: hop,
+      born_at,
+      exits_at: born_at + 901us,
+      reaction: :ignores,
+      hidden_from: born_at,
+      hidden_until: 1.05s,
+    })
+  }
+
+  plans.push(Plan { name: "agent" })
+  var kernel = Kernel.new(plans)
+  outcome = kernel.supervise(1m, "TERM:100ms,KILL", sparing(0s))
+  expect outcome.steps[1].at - outcome.steps[0].at >= 100ms
+  expect not kernel.actors[200].is_born and kernel.actors[201].is_alive(outcome.ended_at)
+  expect kernel.actors.count(actor => actor.is_alive(outcome.ended_at)) == 1
+}
+
 // Generated times lie on a coarse grid, or just off it, so that events often race with a step.
 data Time { quarters: Quarters, is_just_after: Bool }
 type Quarters = Int where 0 <= it <= 12

@@ -49,7 +49,7 @@ spec fn fits_all_answers(kin: Kin) -> Bool {
 
 spec fn has_woken_all(family: Family) -> Bool {
   every member in family.members {
-    if member.is_stopped { Host.signal(member.id, :cont) called }
+    if member.is_stopped and not member.is_spared() { Host.signal(member.id, :cont) called }
   }
 }
 
@@ -62,7 +62,7 @@ spec fn has_read_time_before(limit: Duration) -> Bool {
 }
 
 spec fn has_acted_on_each_look(step: Step) -> Bool {
-  after refresh(_, _) returned _ {
+  after refresh(_, _, _) returned _ {
     if step.signal is :kill { kill_newcomers called } else { wake_stopped called }
   }
 }

@@ -37,3 +37,9 @@ expect_gone() {
   [ -s "$1" ] || fail "no pid was written to $1"
   if kill -0 "$(cat "$1")" 2> /dev/null; then fail "the process in $1 is still there"; fi
 }
+
+# Checks that the process whose pid is in this file is asleep, or in the given state, and kills it.
+expect_left_running() {
+  grep -qs "^State:.${2-S}" "/proc/$(cat "$1")/status" || fail "the process in $1 wasn't left alone"
+  kill -KILL "$(cat "$1")"
+}
