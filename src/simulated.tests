@@ -102,7 +102,7 @@ fn Actor.receive(edit self, kind: SignalKind, at: Duration) {
 }
 
 // Returns the index of this actor's parent at that time, or none if that's the wrapper.
-fn Kernel.parent_of(self, index: Int, at: Duration) -> Int? {
+pub fn Kernel.parent_of(self, index: Int, at: Duration) -> Int? {
   plan = @actors[index].plan
   if index == 0 or plan.is_daemon or not @actors[plan.parent].is_alive(at) { return none }
   plan.parent

@@ -263,6 +263,8 @@ data Life {
   leaves_group: Bool,
   reaps_children: Bool,
   hidden: (Time, Time?)?,  // This says from when, and for how long.
+  is_agent: Bool,          // It starts with the name that's to be spared.
+  renamed: Time?,          // At this time it loses that name, or takes it.
 }
 
 type Lives = List<Life> where 1 <= it.size <= 5
@@ -271,7 +273,14 @@ type PoliteSignal = int | hup | term
 type Rungs = List<(PoliteSignal, Time)> where 1 <= it.size <= 3
 type Interrupts = List<Time> where it.size <= 3
 
-data World { lives: Lives, rungs: Rungs, kills: Bool, interrupts: Interrupts, linger: Time? }
+data World {
+  lives: Lives,
+  rungs: Rungs,
+  kills: Bool,
+  interrupts: Interrupts,
+  linger: Time?,
+  spares: Bool,
+}
 
 fn Life.plan(self, index: Int) -> Plan {
   born_at = if index == 0 { 0s } else { @born?.duration() else 0s }
@@ -284,7 +293,10 @@ fn Life.plan(self, index: Int) -> Plan {
 
   // The wrapper refuses a command that it can't see at the start.
   hidden_from = max(@hidden?.0.duration() else forever, if index == 0 { 1us } else { 0s })
+  (name, new_name) = if @is_agent { ("agent", "sh") } else { ("sh", "agent") }
   Plan {
+    name,
+    renamed: @renamed.map(time => (time.duration(), copy new_name)),
     parent: Int(@parent) % max(index, 1),
     is_daemon: @is_daemon,
     born_at,
@@ -300,7 +312,7 @@ fn Life.plan(self, index: Int) -> Plan {
 }
 
 // A finished run. `due` is when its ladder ought to start.
-data Run { kernel: Kernel, steps: List<Step>, due: Duration, outcome: Outcome }
+data Run { kernel: Kernel, steps: List<Step>, due: Duration, spares: Bool, outcome: Outcome }
 
 const deadline = 1s
 
@@ -319,9 +331,13 @@ fn World.run(self) -> Run {
   var due = min(deadline, kernel.interrupts_at.first() else forever)
   written = steps.map(step => "{step.signal.name}:{step.grace.micros()}us").join(",")
   linger = @linger?.duration()
-  outcome = kernel.supervise(deadline, written, Leftovers { linger })
+  outcome = kernel.supervise(
+    deadline,
+    written,
+    if @spares { sparing(linger) } else { Leftovers { linger } },
+  )
   if kernel.told_of_end_at is some(at) and linger is some(length) { due = min(due, at + length) }
-  Run { kernel, steps, due, outcome }
+  Run { kernel, steps, due, spares: @spares, outcome }
 }
 
 // Returns the index of the step that was under way at that time. A ladder may repeat a signal, so
@@ -339,8 +355,27 @@ fn Run.signals_to(self, index: Int) -> List<Call> {
   @kernel.delivered.filter(call => call.pid == simulated.command + index and call.kind != :cont)
 }
 
-fn Run.is_anyone_alive(self, at: Duration) -> Bool {
-  @kernel.actors.any(actor => actor.is_alive(at))
+// This is the wrapper's own word, which expect_rightly_spared checks.
+fn Run.spared_at(self, index: Int) -> Duration {
+  pid = simulated.command + index
+  @outcome.family.members.first_where(member => member.id.pid == pid)?.spared_at else forever
+}
+
+// Returns whether this actor is spared, or is below one that is, or only comes of one after the
+// run.
+fn Run.is_excused(self, index: Int, at: Duration) -> Bool {
+  if @spared_at(index) <= at { return true }
+  plan = @kernel.actors[index].plan
+  is_tied = plan.born_at > @outcome.ended_at or @kernel.parent_of(index, at) is not none
+  index > 0 and is_tied and @is_excused(plan.parent, at)
+}
+
+fn Run.does_anyone_remain(self, at: Duration) -> Bool {
+  for index, actor in @kernel.actors {
+    if actor.is_alive(at) and not @is_excused(index, min(at, @outcome.ended_at)) { return true }
+  }
+
+  false
 }
 
 // Returns whether the wrapper could have followed this actor's line of descent all that while.
@@ -351,9 +386,26 @@ fn Run.is_in_sight(self, index: Int, from: Duration, until: Duration) -> Bool {
     and (index == 0 or @is_in_sight(plan.parent, from, until))
 }
 
+// Returns when the wrapper could first know that it needn't wait for this actor.
+fn Run.remains_until(self, index: Int) -> Duration {
+  actor = @kernel.actors[index]
+  if not actor.is_born { return 0s }
+
+  // A hidden zombie can't be told from a live process, and a spared parent may never reap it.
+  var ends_at = actor.ends_at
+  if @kernel.parent_of(index, ends_at) is some(parent)
+      and @spared_at(parent) < forever
+      and not @kernel.actors[parent].plan.reaps_children
+      and actor.plan.hidden_from <= ends_at + 100ms + moment {
+    ends_at = max(ends_at, min(actor.plan.hidden_until, @kernel.actors[parent].ends_at))
+  }
+
+  min(ends_at, @spared_at(index))
+}
+
 fn Run.expect_steps_on_time(self) {
   expect @kernel.delivered.all(call => call.at >= @due)
-  if @is_anyone_alive(@due + moment) { expect @outcome.steps[0].at <= @due + moment }
+  if @does_anyone_remain(@due + moment) { expect @outcome.steps[0].at <= @due + moment }
   expect @outcome.steps.map(taken => taken.step) == @steps.first_items(@outcome.steps.size)
 
   // Each signal comes at least the grace periods between them after any of an earlier step.
@@ -375,14 +427,14 @@ fn Run.expect_steps_on_time(self) {
     grace = if taken.step.signal is :kill { 5s } else { taken.step.grace }
     length = @end_of_step(index) - taken.at
     expect length <= grace + moment
-    if @is_anyone_alive(@end_of_step(index)) { expect length >= grace }
+    if @does_anyone_remain(@end_of_step(index)) { expect length >= grace }
   }
 
-  // The run ends when the ladder is used up, or within two looks of the last process's end.
-  if @is_anyone_alive(@outcome.ended_at) { expect @outcome.steps.size == @steps.size }
-  expect @kernel.actors.any(
-    actor => actor.is_born and actor.ends_at + 200ms + moment > @outcome.ended_at
-  )
+  // The run ends when the ladder is used up, or within two looks of the last process's end, or
+  // of its being spared.
+  if @does_anyone_remain(@outcome.ended_at) { expect @outcome.steps.size == @steps.size }
+  last_ends = List.filled_by(@kernel.actors.size, index => @remains_until(index))
+  expect last_ends.any(at => at + 200ms + moment > @outcome.ended_at)
 }
 
 fn Run.expect_reached(self, index: Int) {
@@ -394,8 +446,12 @@ fn Run.expect_reached(self, index: Int) {
 
     // One that was seen at the start is followed even if it's hidden later.
     was_found = @is_in_sight(index, 0s, moment) or @is_in_sight(index, taken.at - moment, taken.at)
-    if was_found and actor.is_alive(taken.at + moment) { expect count == 1 }
+    if was_found and actor.is_alive(taken.at + moment) and @spared_at(index) > taken.at {
+      expect count == 1
+    }
   }
+
+  if @spared_at(index) <= @outcome.ended_at { return }
 
   if actor.is_alive(@outcome.ended_at) and got.last() is some(last) {
     expect last.kind != :kill and @outcome.ended_at - last.at >= @steps[@step_at(last.at)].grace
@@ -418,7 +474,9 @@ fn Run.expect_woken(self, index: Int) {
     stopped_at = max(max(actor.plan.stops_at, actor.plan.born_at), taken.at - moment)
     if taken.step.signal is :kill or stopped_at > @end_of_step(step) - moment { continue }
     limit = min(stopped_at + 10ms + moment, @end_of_step(step))
-    if actor.is_alive(limit) and @is_in_sight(index, stopped_at, limit) {
+    if actor.is_alive(limit)
+        and @spared_at(index) > limit
+        and @is_in_sight(index, stopped_at, limit) {
       expect wakes.any(wake => wake.at <= limit)
     }
   }
@@ -442,8 +500,50 @@ fn Run.expect_fair_report(self, index: Int) {
       expect got.any(call => @step_at(call.at) == step - 1)
     }
     :ended_after(step) => expect @step_at(got[got.size - 1].at) == step - 1
-    :spared => expect got.is_empty()
+    :spared => expect not actor.is_status_told and @spared_at(index) <= @outcome.ended_at
     :survived => expect @outcome.steps.size == @steps.size
+  }
+}
+
+// Returns whether this actor had the name all that while, or only at some point in it.
+fn Run.is_agent(self, index: Int, from: Duration, until: Duration, throughout: Bool) -> Bool {
+  matches = [from, until].map(at => @spares and @kernel.actors[index].name(at) == "agent")
+  if throughout { not matches.has(false) } else { matches.has(true) }
+}
+
+fn Run.expect_rightly_spared(self, index: Int) {
+  actor = @kernel.actors[index]
+  spared_at = @spared_at(index)
+  ladder_at = @outcome.steps.first()?.at else @outcome.ended_at
+  told_at = @kernel.told_of_end_at else forever
+  if told_at > ladder_at {
+    expect spared_at == forever
+    return
+  }
+
+  // It's only spared for its name, in time, or for its parent. Then nothing is sent to it.
+  if spared_at < forever {
+    is_named = told_at <= spared_at <= ladder_at
+      and @is_agent(index, spared_at, spared_at + moment, throughout: false)
+    is_child =
+      @kernel.parent_of(index, spared_at) is some(parent) and @spared_at(parent) <= spared_at
+    expect is_named or is_child
+    expect @kernel.delivered.all(
+      call => call.pid != simulated.command + index or call.at < spared_at
+    )
+  }
+
+  // The wrapper looks as the command ends, and just before each step and the run's end.
+  for at in [told_at + moment, @outcome.ended_at] + @outcome.steps.map(taken => taken.at) {
+    from = at - moment
+    if not actor.is_alive(at) or not @is_in_sight(index, from, at) { continue }
+    if told_at <= from <= ladder_at - moment and @is_agent(index, from, at, throughout: true) {
+      expect spared_at <= at
+    }
+
+    if @kernel.parent_of(index, at) is some(parent) and @spared_at(parent) <= from {
+      expect spared_at <= at
+    }
   }
 }
 
@@ -457,16 +557,28 @@ fn Run.expect_exit_code(self) {
   }
 }
 
-test "every rule holds, by the kernel's own record" (world: World) {
-  run = world.run()
+fn World.expect_every_rule(self) {
+  run = @run()
   expect not run.kernel.has_hit_stranger
   run.expect_steps_on_time()
   run.expect_exit_code()
   for index, actor in run.kernel.actors {
     run.expect_fair_report(index)
+    run.expect_rightly_spared(index)
     if actor.plan.reaction is not :is_protected {
       run.expect_reached(index)
       run.expect_woken(index)
     }
   }
+}
+
+test "every rule holds, by the kernel's own record" (world: World) { world.expect_every_rule() }
+
+// Few worlds have a command that ends in time and leaves a daemon, so this one is given both.
+test "every rule holds beside a daemon" (world: World, ends: Time, others: Lives) {
+  command = Life { ..world.lives[0], exits: Time { ..ends, quarters: ends.quarters % 4 } }
+  daemon = Life { ..others[0], parent: 0, born: none, is_agent: true }
+  var lives: List<Life> = [command, daemon]
+  lives.extend(world.lives[1..].first_items(3))
+  World { ..world, lives, spares: true }.expect_every_rule()
 }
