@@ -181,7 +181,7 @@ pub fn Family.observe(edit self, look: Look) {
       and now.received == was.received
       and now.refused == was.refused
       and (if look.command_status is not none { now.status() is not none })
-      and (if was.status() is not none { now.status() == was.status() })
+      and (if was.status() is not none { now.end == was.end })
       and if was.status() is none and now.status() is some(status) {
         look.command_status == status or look.shows_status(now.id, status)
       }

@@ -85,7 +85,7 @@ pub fn Member.observe(edit self, look: Look, home_group: Int) {
   claim if old @end is none and look.hidden.has(@id.pid) and not look.shows(@id) { @end is none }
 
   // Its status is the first that a look has shown for it.
-  claim if old @status() is not none { @status() == old @status() }
+  claim if old @status() is not none { @end == old @end }
   claim every status: Status {
     if old @status() is none { (@status() == status) == look.shows_status(@id, status) }
   }

@@ -127,6 +127,15 @@ fn pause(look_began: Duration, interval: Duration, until: Duration) -> SignalKin
 
 // Returns when the ladder is to start, unless the wrapper is told to stop first.
 fn due_time(family: Family, deadline: Duration, linger: Linger?) -> Duration {
+  claim result <= deadline
+  claim if linger is some(length)
+      and family.members[0].end is some(end)
+      and end.status is not none {
+    result == min(deadline, end.at + length)
+  } else {
+    result == deadline
+  }
+
   if family.command_ended_at() is some(ended_at) and linger is some(length) {
     return min(deadline, ended_at + length)
   }
@@ -136,14 +145,39 @@ fn due_time(family: Family, deadline: Duration, linger: Linger?) -> Duration {
 
 // Returns the reason to start the ladder, or none if the family was gone in time.
 fn wait_for_trigger(edit family: Family, deadline: Duration, leftovers: Leftovers) -> Trigger? {
-  // It only goes round again after a pause. There's none once the clock has shown the deadline, or
-  // the wrapper has been told to stop.
+  // It only goes round again after a pause. There's none once the clock has shown the deadline or
+  // the time that the last one was to end at the latest, or the wrapper has been told to stop.
   claim before refresh(_, _, _) { refresh.calls.size == pause.calls.size }
   claim before pause(_, _, until) {
-    until == deadline
+    until <= deadline
       and Host.pause never returned :interrupted(_)
       and last Host.now returned now
       and now < deadline
+  }
+
+  claim before pause(_, _, _) {
+    if pause called {
+      last pause(_, _, until) returned _ and last Host.now returned now and now < until
+    }
+  }
+
+  // The time to end at is worked out anew after each look.
+  claim before due_time(current, _, _) { is_true_record(old family, current) }
+  claim before pause(_, _, until) {
+    last due_time(_, limit, linger) returned due
+      and due == until
+      and limit == deadline
+      and linger == leftovers.linger
+  }
+
+  claim before pause(_, _, _) { due_time.calls.size == pause.calls.size + 1 }
+
+  // The leftovers get all of their time, and a tie goes to the deadline.
+  claim match result?.cause {
+    some(:deadline) => any Host.now() returned now { now >= deadline }
+    some(:linger) => has_lingered(family, leftovers, deadline)
+    some(:interrupt(kind)) => Host.pause returned :interrupted(kind)
+    none => true
   }
 
   claim (result is none) == family.is_gone()
@@ -155,6 +189,10 @@ fn wait_for_trigger(edit family: Family, deadline: Duration, leftovers: Leftover
     invariant is_true_record(old family, family)
     invariant spares_strangers(old family, family)
     invariant if interrupt is some(kind) { Host.pause returned :interrupted(kind) }
+    invariant if interrupt is none { Host.pause never returned :interrupted(_) }
+    invariant due <= deadline
+    invariant if pause called { last pause(_, _, until) returned _ and until == due }
+    invariant due == deadline or due == due_time(family, deadline, leftovers.linger)
 
     now = Host.now()
     refresh(edit family, is_before_ladder: true, leftovers.names_to_spare)
@@ -336,9 +374,12 @@ pub fn run(
 ) -> Outcome {
   claim never uses Host.signal except [take_step]
 
-  // Nothing is signaled before the deadline, unless the wrapper was told to stop.
-  claim before take_step(_, _, _) {
-    Host.pause returned :interrupted(_) or any Host.now() returned now { now >= deadline }
+  // Nothing is signaled before the deadline, unless the wrapper was told to stop, or the command
+  // has ended and its leftovers have had their time.
+  claim before take_step(current, _, _) {
+    Host.pause returned :interrupted(_)
+      or (any Host.now() returned now { now >= deadline })
+      or is_true_record(old family, current) and has_lingered(current, leftovers, deadline)
   }
 
   // The steps are taken in order, and none is skipped or repeated.
@@ -352,7 +393,9 @@ pub fn run(
   claim never uses pause except [wait_for_trigger, wait_out_grace]
   claim never uses refresh except [wait_for_trigger, wait_out_grace]
   claim never uses wait_out_grace except [take_step]
-  claim before wait_for_trigger(_, until, _) { until == deadline and wait_for_trigger never called }
+  claim before wait_for_trigger(_, until, given) {
+    until == deadline and given == leftovers and wait_for_trigger never called
+  }
 
   // The run only ends when the family is gone, or the ladder is used up.
   claim result.family.is_gone() or take_step.calls.size == ladder.size
@@ -369,6 +412,7 @@ pub fn run(
     for index, step in ladder {
       invariant is_true_record(old family, family)
       invariant spares_strangers(old family, family)
+      invariant if trigger?.cause == :linger { has_lingered(family, leftovers, deadline) }
 
       number = index + 1
       steps.push(TakenStep { number, step, at: Host.now() })

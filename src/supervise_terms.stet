@@ -13,13 +13,15 @@ spec fn was_reaped() -> Bool {
 }
 
 // The command's record has changed just as the kernel's answers say. It has a status once it's been
-// reaped, and that's one that the kernel gave. No signal is made up for it, and none is dropped.
+// reaped, and that's one that the kernel gave. Its end then stays as it is. No signal is made up
+// for it, and none is dropped.
 spec fn is_true_record(earlier: Family, later: Family) -> Bool {
   if earlier.members.first() is some(was) {
     later.members.first() is some(now)
       and now.id == was.id
       and (if now.status() is some(status) { was.status() == status or was_told(now.id, status) })
       and (if was.status() is not none or was_reaped() { now.status() is not none })
+      and (if was.status() is not none { now.end == was.end })
       and was.received.is_prefix_of(now.received)
       and was.refused.is_prefix_of(now.refused)
       and (now.received == was.received or Host.signal(now.id, _) returned :delivered)
@@ -59,6 +61,16 @@ spec fn grace_of(step: Step) -> Duration {
 
 spec fn has_read_time_before(limit: Duration) -> Bool {
   any Host.now() returned now { now < limit }
+}
+
+// Whether the command has a status, and the clock has shown that the linger time since its end is
+// over, before the deadline.
+spec fn has_lingered(family: Family, leftovers: Leftovers, deadline: Duration) -> Bool {
+  leftovers.linger is some(length)
+    and family.members.first()?.end is some(end)
+    and end.status is not none
+    and end.at + length < deadline
+    and any Host.now() returned now { now >= end.at + length }
 }
 
 spec fn has_acted_on_each_look(step: Step) -> Bool {
