@@ -24,6 +24,7 @@ pub fn Family.new(wrapper: Int, home: Home, command: Sighting) -> Family {
   claim result.members is [member]
     and member.id == command.id
     and member.end is none
+    and member.spared_at is none
     and member.received.is_empty()
     and member.refused.is_empty()
 
@@ -36,6 +37,31 @@ pub spec fn Family.is_within(self, kin: Kin) -> Bool {
     and kin.groups.has(command.id.pid)
     and (@home.is_callers or kin.groups.has(@home.group))
     and every member in @members { kin.ids.has(member.id) }
+}
+
+pub spec fn Family.has_distinct_ids(self) -> Bool {
+  every i in 0..@members.size {
+    every j in 0..i { @members[i].id != @members[j].id }
+  }
+}
+
+pub spec fn Family.has_spared(self, id: Id) -> Bool {
+  any member in @members { member.id == id and member.spared_at is not none }
+}
+
+// Whether the same processes are spared as before, and none has become a member twice.
+pub spec fn Family.spares_same_as(self, earlier: Family) -> Bool {
+  (if earlier.has_distinct_ids() { @has_distinct_ids() })
+    and every id: Id { @has_spared(id) == earlier.has_spared(id) }
+}
+
+// Whether nothing has changed but that some who remained are spared.
+pub spec fn Family.is_spared_form_of(self, earlier: Family) -> Bool {
+  identical(self, Family { ..earlier, members: @members })
+    and @members.size == earlier.members.size
+    and every index, was in earlier.members {
+      @members[index] == was or was.remains() and @members[index].is_spared_form_of(was)
+    }
 }
 
 pub fn Family.command(self) -> read Member { @members[0] }
@@ -132,7 +158,7 @@ spec fn Family.has_all_descendants(self, look: Look) -> Bool {
 fn Family.add_relatives(edit self, look: Look) {
   proved require is_by_pid(look.sightings)
   claim @wrapper == old @wrapper and (old @members).is_prefix_of(@members)
-  claim @has_all_descendants(look)
+  claim @has_all_descendants(look), @spares_same_as(old self)
   claim every kin: Kin {
     if (old self).is_within(kin) and kin.is_closed_in(look) { @is_within(kin) }
   }
@@ -143,6 +169,8 @@ fn Family.add_relatives(edit self, look: Look) {
     invariant (old @members).is_prefix_of(@members)
     invariant every member in @members { known.has(member.id) or relatives.has(member.id) }
     invariant every relative in relatives { _rest.has(relative) or @has(relative) }
+    invariant every member in @members { known.has(member.id) or not _rest.has(member.id) }
+    invariant @spares_same_as(old self)
 
     if not known.has(id) { @members.push(Member.new(look.sightings[id.pid])) }
   }
@@ -153,6 +181,7 @@ pub fn Family.observe(edit self, look: Look) {
   claim @has_unspared_children == look.has_children
 
   claim @has_all_descendants(look)
+  claim @spares_same_as(old self)
 
   // No stranger becomes a member.
   claim every kin: Kin {
@@ -195,6 +224,7 @@ pub fn Family.observe(edit self, look: Look) {
 
 pub fn Family.add_orphans(edit self, orphans: [Sighting]) {
   claim (old @members).is_prefix_of(@members), every orphan in orphans { @has(orphan.id) }
+  claim @spares_same_as(old self)
   claim every kin: Kin {
     if (old self).is_within(kin) and (every orphan in orphans { kin.ids.has(orphan.id) }) {
       @is_within(kin)
@@ -206,28 +236,95 @@ pub fn Family.add_orphans(edit self, orphans: [Sighting]) {
   }
 }
 
+// Whether the spared members are inside the line, and so are their children in this look.
+spec fn Family.has_spared_within(self, kin: Kin, look: Look) -> Bool {
+  every member in @members {
+    if member.spared_at is not none {
+      kin.ids.has(member.id) and every _, seen in look.sightings {
+        if is_child_of(seen, member.id) { kin.ids.has(seen.id) }
+      }
+    }
+  }
+}
+
+// Returns the spared members in this look, and all that it shows below a spared member.
+fn Family.find_spared_trees(self, look: Look) -> Set<Id> {
+  proved require is_by_pid(look.sightings)
+  claim has_all_children(result, [], look), are_shown(result.keys(), look)
+  claim every member in @members {
+    if member.spared_at is not none and look.shows(member.id) { result.has(member.id) }
+  }
+
+  claim every kin: Kin {
+    if kin.is_closed_in(look) and @has_spared_within(kin, look) { kin.has_all(result.keys()) }
+  }
+
+  shown =
+    @members.filter_map(member => if member.is_spared() { member.find_in(look)?.id } else { none })
+  hidden = @members.filter_map(member => {
+    if member.is_spared() and member.is_alive() and member.find_in(look) is none {
+      member.id
+    } else {
+      none
+    }
+  })
+
+  children_of_hidden = look.sightings.filter_map((_, seen) => {
+    is_child = hidden.any(id => seen.parent == id.pid and seen.id.start_time >= id.start_time)
+    if is_child { seen.id } else { none }
+  })
+
+  var found = Set<Id>()
+  add_trees(edit found, shown + children_of_hidden, children_by_parent(look), proof_only(look))
+  found
+}
+
 // Spares each process that this look shows below a spared one.
 pub fn Family.spare_descendants(edit self, look: Look) {
   proved require is_by_pid(look.sightings)
 
-  // A hidden parent counts too, and so does one that ended during the look.
-  var parents = Map<Int, Id>()
-  for member in @members {
-    if member.is_spared() and (member.is_alive() or member.find_in(look) is not none) {
-      parents[member.id.pid] = member.id
+  claim @is_spared_form_of(old self)
+  claim if (old self).has_distinct_ids() { @has_distinct_ids() }
+  claim every id: Id {
+    if (old self).has_spared(id) { @has_spared(id) }
+  }
+
+  claim every Member.spare(member, _) returned _ { @has_spared(member.id) }
+
+  // No child of a spared process that's in the look is left to the ladder.
+  claim every parent in @members {
+    if parent.spared_at is not none and look.shows(parent.id) {
+      every _, seen in look.sightings {
+        if is_child_of(seen, parent.id) {
+          every member in @members {
+            if member.id == seen.id { not member.remains() }
+          }
+        }
+      }
     }
   }
 
-  if parents.is_empty() { return }
-  roots = look.sightings.filter_map((_, seen) => {
-    parent = try parents.get(seen.parent)
-    if seen.id.start_time >= parent.start_time { seen.id } else { none }
-  })
+  // Nobody is spared but their descendants.
+  claim every kin: Kin {
+    if kin.is_closed_in(look) and (old self).has_spared_within(kin, look) {
+      every index, was in old @members { @members[index] == was or kin.ids.has(was.id) }
+    }
+  }
 
-  var found = Set<Id>()
-  add_trees(edit found, roots, children_by_parent(look), proof_only(look))
+  claim if (every id: Id { not (old self).has_spared(id) }) { @members == old @members }
+
+  if not @members.any(member => member.is_spared()) { return }
+  found = @find_spared_trees(look)
   for edit member in @members {
-    if found.has(member.id) { member.spare(look.at) }
+    if member.remains() and found.has(member.id) { member.spare(look.at) }
+  }
+
+  prove every member in @members {
+    if found.has(member.id) { not member.remains() }
+  }
+
+  prove every member in @members {
+    if member.spared_at is not none and look.shows(member.id) { found.has(member.id) }
   }
 }
 
@@ -236,6 +333,7 @@ pub fn Family.spare_descendants(edit self, look: Look) {
 // reaped, or the next look would take it for a newcomer.
 pub fn Family.forget_finished(edit self, look: Look, is_before_ladder: Bool) {
   claim @members.first() == old @members.first()
+  claim @spares_same_as(old self)
   claim every kin: Kin {
     if (old self).is_within(kin) { @is_within(kin) }
   }

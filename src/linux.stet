@@ -228,6 +228,17 @@ pub Linux is Host {
   fn title(self, target: Id) -> Host.title { :ok(procfs.title(target)) }
 
   fn has_other_children(self, known: [Id]) -> Host.has_other_children {
+    // It only says no if the kernel lists no other live child, and after that none to be reaped.
+    claim result is :ok(has_others)
+      and (has_others
+        or last Exec.adopted returned :ok(pids)
+          and (every pid in pids {
+            any id in known { id.pid == pid and may_be_there(id) returned true }
+          })
+          and Exec.unreaped returned :ok([]))
+    claim before Exec.unreaped() { Exec.adopted called }
+    claim Exec.adopted.calls.size == 1 and Exec.reap never called
+
     :ok(pids) = Exec.adopted() else return :ok(true)
     by_pid = Map.of(known, id => (Int(id.pid), id))
     are_all_known = pids.all(pid => by_pid.get(pid) is some(id) and may_be_there(id))

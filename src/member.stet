@@ -38,8 +38,10 @@ pub fn Member.is_spared(self) -> Bool { @spared_at is not none }
 // Whether the ladder still has to deal with it.
 pub fn Member.remains(self) -> Bool { @is_alive() and not @is_spared() }
 
-pub fn Member.spare(edit self, at: Duration) {
-  if @remains() { @spared_at = at }
+pub fn Member.spare(edit self, at: Duration) { @spared_at = at }
+
+pub spec fn Member.is_spared_form_of(self, earlier: Member) -> Bool {
+  @spared_at is not none and self == Member { ..earlier, spared_at: @spared_at, name: @name }
 }
 
 pub fn Member.note_name(edit self, name: Str) { @name = name }
@@ -70,6 +72,7 @@ pub fn Member.find_in(self, look: Look) -> read Sighting? {
 
 pub fn Member.observe(edit self, look: Look, home_group: Int) {
   claim @id == old @id and @received == old @received and @refused == old @refused
+  claim @spared_at == old @spared_at
 
   // A member has ended if another process has its pid, and remains if it's there itself.
   claim if look.sightings.get(@id.pid) is some(seen) and not look.hidden.has(@id.pid) {

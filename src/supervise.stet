@@ -75,6 +75,19 @@ pub fn Outcome.exit_code(self) -> u8 {
 }
 
 fn spare_if_matching(edit member: Member, names: [Text], at: Duration) {
+  spec was = old member
+  claim if was.remains() { Host.title(was.id) called }
+
+  // It's spared just if it remains, and the kernel gives it a title that matches.
+  claim if was.remains()
+      and (any Host.title(id) returned :ok(some(title)) { id == was.id and title.matches(names) }) {
+    member.is_spared_form_of(was)
+  } else {
+    member == was
+  }
+
+  claim every Member.spare(spared, _) returned _ { spared.id == was.id and member.is_spared() }
+
   if not member.remains() { return }
   :ok(found) = Host.title(member.id) else panic("nothing cancels a run")
   if found is some(title) and title.matches(names) {
@@ -83,17 +96,60 @@ fn spare_if_matching(edit member: Member, names: [Text], at: Duration) {
   }
 }
 
+fn spare_matches(edit family: Family, names: [Text], at: Duration) {
+  claim family.is_spared_form_of(old family)
+  claim every member in family.members {
+    if member.remains() { Host.title(member.id) called }
+  }
+
+  claim every Host.title(id) returned answer {
+    if answer is :ok(some(title)) and title.matches(names) { family.has_spared(id) }
+  }
+
+  claim needs_a_match(old family, family, names)
+  claim honors_sparing(old family, family)
+
+  for edit member in family.members { spare_if_matching(edit member, names, at) }
+}
+
 // Once the command has ended, this spares each process that matches one of the names.
 fn refresh(edit family: Family, is_before_ladder: Bool, names: [Text]) {
   claim last Host.look returned :ok(look)
     and any Family.observe(_, observed) returned _ { identical(observed, look) }
+
+  // Names are matched just when the command has ended, and then against everyone who remains.
+  claim before Host.title(_) { not names.is_empty() and has_command_ended(old family) }
+  claim if not names.is_empty() and family.command_ended_at() is not none {
+    every member in family.members {
+      if member.remains() { Host.title(member.id) called }
+    }
+  }
+
+  claim every Host.title(id) returned answer {
+    if answer is :ok(some(title)) and title.matches(names) { family.has_spared(id) }
+  }
+
+  claim needs_a_match(old family, family, names)
+  claim last Host.look returned :ok(look)
+    and last Family.spare_descendants(_, given) returned _
+    and identical(given, look)
+  claim before spare_matches(_, _, _) { Family.spare_descendants never called }
+
+  // The family is only gone if the kernel says that the wrapper has no child that isn't spared.
+  claim if family.is_gone() {
+    (last Host.look returned :ok(look) and not look.has_children)
+      or last Host.has_other_children(known) returned :ok(false)
+        and every id in known { family.has_spared(id) }
+  }
+
   claim is_true_record(old family, family)
   claim spares_strangers(old family, family)
+  claim honors_sparing(old family, family)
 
   :ok(look) = Host.look(family.live_ids()) else panic("nothing cancels a run")
   family.observe(look)
   if not names.is_empty() and family.command_ended_at() is not none {
-    for edit member in family.members { spare_if_matching(edit member, names, look.at) }
+    spare_matches(edit family, names, look.at)
   }
 
   family.spare_descendants(look)
@@ -180,16 +236,23 @@ fn wait_for_trigger(edit family: Family, deadline: Duration, leftovers: Leftover
     none => true
   }
 
+  claim before refresh(_, _, names) { names == leftovers.names_to_spare }
+  claim before Host.title(_) { has_command_ended(old family) }
+  claim needs_a_match(old family, family, leftovers.names_to_spare)
+
   claim (result is none) == family.is_gone()
   claim is_true_record(old family, family)
   claim spares_strangers(old family, family)
+  claim honors_sparing(old family, family)
 
   var interrupt: SignalKind? = none, due = deadline
   loop {
     invariant is_true_record(old family, family)
     invariant spares_strangers(old family, family)
+    invariant honors_sparing(old family, family)
     invariant if interrupt is some(kind) { Host.pause returned :interrupted(kind) }
     invariant if interrupt is none { Host.pause never returned :interrupted(_) }
+    invariant needs_a_match(old family, family, leftovers.names_to_spare)
     invariant due <= deadline
     invariant if pause called { last pause(_, _, until) returned _ and until == due }
     invariant due == deadline or due == due_time(family, deadline, leftovers.linger)
@@ -212,11 +275,12 @@ fn wait_for_trigger(edit family: Family, deadline: Duration, leftovers: Leftover
 
 // Gives the signal to a member that remains, unless it has had this step already.
 fn send(edit member: Member, signal: Signal) {
-  claim before Host.signal(target, _) { target == (old member).id and (old member).end is none }
+  claim before Host.signal(target, _) { target == (old member).id and (old member).remains() }
 
   // A signal is recorded as received just when the kernel has delivered it, and likewise refused.
   spec was = old member
   claim member.id == was.id and member.end == was.end and member.is_stopped == was.is_stopped
+  claim member.spared_at == was.spared_at
   claim member.received
     == if Host.signal(was.id, signal.kind) returned :delivered {
       was.received + [signal]
@@ -250,6 +314,7 @@ fn wake_stopped(edit family: Family, number: Int) {
 
   claim is_true_record(old family, family)
   claim spares_strangers(old family, family)
+  claim never_signals_spared(old family), family.spares_same_as(old family)
 
   wake = Signal { step: number, kind: :cont, at: Host.now() }
   for edit member in family.members {
@@ -276,6 +341,7 @@ fn send_step(edit family: Family, number: Int, step: Step) -> Duration {
 
   claim is_true_record(old family, family)
   claim spares_strangers(old family, family)
+  claim never_signals_spared(old family), family.spares_same_as(old family)
   claim last Host.now returned result
   claim after Host.signal(_, _) returned _ { Host.now called }
 
@@ -298,6 +364,7 @@ fn kill_newcomers(edit family: Family, number: Int) {
 
   claim is_true_record(old family, family)
   claim spares_strangers(old family, family)
+  claim never_signals_spared(old family), family.spares_same_as(old family)
 
   signal = Signal { step: number, kind: :kill, at: Host.now() }
   :ok(orphans) = Host.new_orphans(family.live_pids()) else panic("nothing cancels a run")
@@ -320,14 +387,20 @@ fn wait_out_grace(edit family: Family, number: Int, step: Step, began: Duration)
   claim before pause(_, _, _) { has_acted_on_each_look(step) }
   claim if result { has_acted_on_each_look(step) }
 
+  claim Host.title never called
+  claim if has_spared_nobody(old family) { has_spared_nobody(family) }
+
   claim is_true_record(old family, family)
   claim spares_strangers(old family, family)
+  claim honors_sparing(old family, family)
 
   is_kill = step.signal is :kill
   until = began + if is_kill { max(step.grace, least_wait_after_kill) } else { step.grace }
   loop {
     invariant is_true_record(old family, family)
     invariant spares_strangers(old family, family)
+    invariant honors_sparing(old family, family)
+    invariant if has_spared_nobody(old family) { has_spared_nobody(family) }
 
     now = Host.now()
     refresh(edit family, is_before_ladder: false, names: [])  // It's too late to match now.
@@ -352,8 +425,11 @@ fn take_step(edit family: Family, number: Int, step: Step) -> Bool {
   }
 
   claim result == not family.is_gone()
+  claim Host.title never called
+  claim if has_spared_nobody(old family) { has_spared_nobody(family) }
   claim is_true_record(old family, family)
   claim spares_strangers(old family, family)
+  claim honors_sparing(old family, family)
 
   // While anything remains, the step lasts until the clock has shown the end of its grace period.
   claim if result {
@@ -400,7 +476,13 @@ pub fn run(
   // The run only ends when the family is gone, or the ladder is used up.
   claim result.family.is_gone() or take_step.calls.size == ladder.size
 
+  // Nobody is spared unless a process matched, after the command's end and before the ladder.
+  claim never uses Member.spare except [spare_if_matching, Family.spare_descendants]
+  claim before Host.title(_) { take_step never called and has_command_ended(old family) }
+  claim needs_a_match(old family, result.family, leftovers.names_to_spare)
+
   claim spares_strangers(old family, result.family)
+  claim honors_sparing(old family, result.family)
 
   // What the exit code is worked out from is what the kernel said.
   claim is_true_record(old family, result.family)
@@ -412,6 +494,8 @@ pub fn run(
     for index, step in ladder {
       invariant is_true_record(old family, family)
       invariant spares_strangers(old family, family)
+      invariant honors_sparing(old family, family)
+      invariant needs_a_match(old family, family, leftovers.names_to_spare)
       invariant if trigger?.cause == :linger { has_lingered(family, leftovers, deadline) }
 
       number = index + 1

@@ -12,6 +12,13 @@ spec fn was_reaped() -> Bool {
   any Host.look(_) returned :ok(look) { look.command_status is not none }
 }
 
+// Whether the command had a status already, or a look has given one.
+spec fn has_command_ended(earlier: Family) -> Bool {
+  if earlier.members.first() is some(command) and command.status() is none {
+    any status: Status { was_told(command.id, status) }
+  }
+}
+
 // The command's record has changed just as the kernel's answers say. It has a status once it's been
 // reaped, and that's one that the kernel gave. Its end then stays as it is. No signal is made up
 // for it, and none is dropped.
@@ -47,6 +54,39 @@ spec fn fits_all_answers(kin: Kin) -> Bool {
         every orphan in orphans { kin.ids.has(orphan.id) }
       }
     }
+}
+
+spec fn never_signals_spared(family: Family) -> Bool {
+  if family.has_distinct_ids() {
+    every id: Id {
+      if family.has_spared(id) { Host.signal(id, _) never called }
+    }
+  }
+}
+
+// Those who were spared stay so, and are sent nothing. Nor is anyone who's spared meanwhile, from
+// then on.
+spec fn honors_sparing(earlier: Family, later: Family) -> Bool {
+  never_signals_spared(earlier)
+    and if earlier.has_distinct_ids() {
+      later.has_distinct_ids()
+        and (every id: Id {
+          if earlier.has_spared(id) { later.has_spared(id) }
+        })
+        and (every Member.spare(member, _) returned _ { later.has_spared(member.id) })
+        and after Member.spare(member, _) returned _ { Host.signal(member.id, _) never called }
+    }
+}
+
+spec fn has_spared_nobody(family: Family) -> Bool {
+  every id: Id { not family.has_spared(id) }
+}
+
+// Sparing only ever begins with a process whose title matches one of these names.
+spec fn needs_a_match(earlier: Family, later: Family, names: [Text]) -> Bool {
+  if has_spared_nobody(earlier) and not has_spared_nobody(later) {
+    any Host.title(_) returned :ok(some(title)) { title.matches(names) }
+  }
 }
 
 spec fn has_woken_all(family: Family) -> Bool {
