@@ -23,3 +23,19 @@ killed=$(grep -c ' forced  *was killed by step 2 (KILL)' report)
   done
   wait' | cat > out
 [ ! -s out ] || fail "some got away: $(tail -n 3 report)"
+
+# A large family can be spared, and so can one that's still growing.
+expect_exit 0 "$PROGRAM" --spare sleep --linger 20s --report report 50s sh -c '
+  for _ in $(seq 1000); do sleep 50 & echo $! >> daemons; done'
+kill $(cat daemons) || fail "some weren't left running: $(tail -n 3 report)"
+spared=$(grep -c ' spared  *was left running' report)
+[ "$spared" = 1000 ] || fail "$spared processes were reported as spared, and not 1000"
+
+expect_exit 0 "$PROGRAM" --spare busy --linger 0s --ladder TERM:500ms,KILL 50s sh -c '
+  sh -c "for _ in \$(seq 20000); do /bin/true || echo harmed; done" busy & echo $! > daemon
+  (trap "" TERM; exec sleep 50) & echo $! > stray
+  sleep 0.3'
+expect_left_running daemon '[RSD]'
+expect_gone stray
+[ ! -s out ] || fail "a spared process's child was signaled: $(tail -n 3 err)"
+[ "$took_ms" -ge 800 ] || fail "the other's grace period was cut short: $took_ms ms"
