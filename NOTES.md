@@ -1,7 +1,11 @@
 # Notes
 
 ## Open questions about the spec
-None.
+- **Does a signal from Linux itself count against "a spared process is never signaled"?** It's taken
+  not to. If a spared process is stopped when the wrapper exits, and is still in the wrapper's
+  session, Linux sends HUP and CONT to its orphaned group, which usually ends it. A daemon with its
+  own session is safe. The alternative is a separate session for the command, which would take its
+  terminal away.
 
 ## Rules that must always hold
 1. Nothing is signaled before the deadline, unless the wrapper itself is told to stop, or the
@@ -27,7 +31,7 @@ None.
     report or nothing.
 12. Neither `--linger` nor `--spare` changes anything for a command that's still running. If it's
     overdue, all of its family gets the ladder.
-13. A spared process is never signaled.
+13. A spared process is never signaled by the wrapper.
 14. Sparing one process never lets another get away, or cuts its grace period short, however fast it
     forks.
 
@@ -46,7 +50,12 @@ None.
   to match a `--spare` NAME is spared. So is each process that it sees as the child of a spared one,
   at any time, but not a parent or a sibling. It stays spared if it's renamed or orphaned.
 - NAME has to be exactly a process's name or one of its arguments, counting the program's own. It
-  may start with a dash, and can't be empty.
+  may start with a dash, and can't be empty. The name is the kernel's, of at most 15 bytes, as the
+  JSON report shows it.
+- If a process's arguments can't be read, it can only match by its name. A read that hangs is given
+  up after 1 s, so each such leftover makes a look, and so the ladder, that much later.
+- A process that's first seen as a spared one's child after a step has reached it, as when it was
+  hidden, is spared from then on. If it ends, it's still reported as forced.
 - A spared process isn't woken or waited for, and is no survivor. It's listed as `spared` if it's
   still there at the end, and as natural if it isn't. Sparing never changes the exit code.
 - A ladder with no KILL may leave survivors, which are left running. They're a warning in the

@@ -32,6 +32,8 @@ The usage is `escalate [options] DEADLINE COMMAND [ARGUMENT...]`. Times are writ
 | Option | What it does |
 |-|-|
 | `-l`, `--ladder STEPS` | `SIGNAL:GRACE` steps, with commas between. The default is `TERM:10s,KILL` |
+| `--linger TIME` | Once the command has ended, starts the ladder for what it left behind after this long, unless the deadline comes first. `0s` is allowed |
+| `--spare NAME` | Once the command has ended, leaves running each process that has exactly this name or argument, and its descendants. It can be repeated |
 | `-r`, `--report FILE` | Writes the report there, and not to standard error. The file is emptied before the command starts. But if standard output or error goes to it, the report is added to that stream |
 | `--json` | Writes the report as JSON, with `exit_code`, `steps`, `processes` and a `timeline` in seconds |
 | `-q`, `--quiet` | Prints no report to standard error if nothing had to be signaled |
@@ -49,21 +51,61 @@ As under timeout(1), the command doesn't lead its process group. So it can start
 own, and is still the command if it does. To signal its group it can use `kill 0`, but not
 `kill -- -$$`.
 
-Each process is `natural`, `forced` or `survived`. "Killed by step 2" means that its status shows
-that it died of that step's signal. "After step 2" means that this was the last step to reach it,
-and that it then exited, died of something else, or had its status collected by its own parent.
+Each process is `natural`, `forced`, `spared` or `survived`. "Killed by step 2" means that its
+status shows that it died of that step's signal. "After step 2" means that this was the last step to
+reach it, and that it then exited, died of something else, or had its status collected by its own
+parent.
+
+## A build with a daemon
+This build is over at once, but leaves an agent that the next one wants, and a stray `sleep`.
+Without the two options, the wrapper would wait ten minutes and then stop both.
+
+    $ out/escalate --spare ssh-agent --linger 2s 10m sh -c 'ssh-agent > agent.env; sleep 60 &'
+    escalate: natural: the command exited with 0
+    timeline:
+      0.000s  started sh[912]
+      0.020s  sh[912] exited with 0
+      0.020s  ssh-agent[914] left the process group
+      0.020s  spared ssh-agent[914]
+      2.028s  the leftovers' time ran out
+      2.028s  step 1: TERM, with 10s of grace
+      2.028s  sent TERM to sleep[915]
+      2.034s  sleep[915] was killed by TERM
+      2.034s  finished
+    processes:
+      912  sh         natural  exited with 0
+      914  ssh-agent  spared   was left running
+      915  sleep      forced   was killed by step 1 (TERM)
+
+Gradle's daemon is just `java` by name, so spare it by the argument that names its class, with
+`--spare org.gradle.launcher.daemon.bootstrap.GradleDaemon`. In JSON, the two events are `spared`
+and `linger`.
+
+A name only counts between the command's end and the start of the ladder. So if the command is
+overdue nobody is spared, since the daemon may be what hung. There are some limits:
+- With `--linger 0s`, a daemon that hasn't yet taken its name isn't spared.
+- Nor is a daemon's child that's orphaned before it's seen, unless it matches in time itself.
+- A spared process that holds the caller's pipe keeps it open, so `escalate … | tee log` goes on
+  waiting. Send the daemon's output elsewhere.
+- If a spared process is stopped when the wrapper exits, and has no session of its own, Linux itself
+  sends HUP and CONT to its process group, as it does to any that's orphaned.
 
 ## What's proved
-These hold for any answers that the kernel gives. A *look* is one reading of /proc.
+These hold for any answers that the kernel gives. A *look* is one reading of /proc. A spared process
+doesn't count as one that *remains*.
 
 **Time**
-- The run gets the deadline from the command line, and the ladder that `--ladder` was parsed to.
-- No step is taken before the deadline, unless the wrapper was told to stop.
-- The ladder does start. The wrapper never asks to sleep past the deadline. Once it has seen that
-  the deadline has passed, or been told to stop, it takes the first step with no more sleep and at
-  most one more look, unless everything is gone.
-- While a known process remains, or the kernel says that the wrapper has a child, a step lasts for
-  its whole grace period, counted from after it went out. The run doesn't end before the last step.
+- The run gets the deadline, the linger time and the names to spare from the command line, and the
+  ladder that `--ladder` was parsed to.
+- No step is taken before the deadline, unless the wrapper was told to stop, or the kernel has given
+  the command's status and the linger time has passed since its recorded end. That only counts if
+  it runs out before the deadline.
+- The ladder does start. The wrapper never asks to sleep past the deadline, or the end of the linger
+  time. Once it has seen that either has passed, or been told to stop, it takes the first step with
+  no more sleep and at most one more look, unless nobody remains.
+- While a known process remains, or the kernel says that the wrapper has a child that isn't spared,
+  a step lasts for its whole grace period, counted from after it went out. The run doesn't end
+  before the last step.
 - The next step does come. The wrapper never asks to sleep past a grace period's end, and only goes
   on waiting while each new reading of the clock is before it.
 
@@ -71,10 +113,11 @@ These hold for any answers that the kernel gives. A *look* is one reading of /pr
 - The steps are taken in order, and none is skipped. A step sends only its own signal and CONT, and
   tries its signal on every process that's known to remain and isn't recorded as having had it.
 - Every child that a look shows of the wrapper, or of a known process that it also shows, becomes
-  known, at any depth and in any group. None is forgotten while it remains, or once a step has
-  reached it.
-- Except under KILL, CONT is tried on every process that was last seen stopped, after the step's
-  signal and after each look in its grace period. Under KILL, newcomers get KILL after each look.
+  known, at any depth and in any group. None is forgotten while it's alive, or once it's been spared
+  or a step has reached it.
+- Except under KILL, CONT is tried on every process that was last seen stopped and isn't spared,
+  after the step's signal and after each look in its grace period. Under KILL, newcomers that aren't
+  spared get KILL after each look.
 - The ladder never signals a stranger. Its signals go only to the command, the wrapper's own
   children, processes that a look showed together with one of these in a group that was made for or
   by the command, and their descendants.
@@ -82,6 +125,14 @@ These hold for any answers that the kernel gives. A *look* is one reading of /pr
   another start time counts as ended, and is sent no more steps.
 - The command is started as a member of a process group, and never as its leader. That's the
   wrapper's own group only with `--foreground`.
+
+**Sparing**
+- Once a process is spared it stays so, and the wrapper sends it nothing, not even CONT.
+- Nobody is spared unless some process was found to match after the kernel gave the command's
+  status, and before the first step. At each look in that time, every known process that remains is
+  tried against the names, and is spared if its name or an argument is exactly one of them.
+- After any look, no known process remains that it showed as the child of a spared one that it also
+  showed. Nobody is spared but by matching, or as a descendant of a spared one.
 
 **Results**
 - The command's recorded status is one that the kernel gave for it, and it has one once it's been
@@ -105,8 +156,11 @@ time, or that a look shows what's really there.
 
 ## What's only tested
 These are only tested:
-- Reading /proc, which includes telling that a process is stopped, hidden or has exited. A process
-  that /proc shows to have exited is sent nothing but KILL.
+- Reading /proc, which includes a process's name and arguments, and telling that it's stopped,
+  hidden or has exited. A process that /proc shows to have exited is sent nothing but KILL.
+- That the command's end is recorded at the time that it's first seen, and that even `--linger 0s`
+  leaves time for a look that begins after it.
+- Sparing the child of a spared process that's hidden.
 - Finding a process that joins the command's group from outside.
 - Which signals the wrapper catches, and that the limit holds when one ends it. All 64 are tried,
   on its pid and on its process group.
@@ -120,14 +174,14 @@ These are only tested:
 - Parsing the ladder, passing the command its arguments, and the report's contents and wording.
 
 The tests run generated families on a simulated kernel, which has trees of descendants, daemons,
-zombies, unknown statuses, hidden processes and reused pids. Their ladders repeat signals, and the
-wrapper is interrupted. Scripts run the built program on real families: daemons, a thousand
-sessions, a fork storm, a traced process, a large one that's slow to exit, and one that keeps
-changing its pid.
+zombies, unknown statuses, hidden and renamed processes and reused pids. Their ladders repeat
+signals, they linger and spare, and the wrapper is interrupted. Scripts run the built program on
+real families: daemons, a thousand sessions, a fork storm, a traced process, a large one that's slow
+to exit, and one that keeps changing its pid, with and without a spared one beside it.
 
 The start time is checked on every signal, by the runtime, which holds a pidfd for that from Linux
-5.3. Processes of another user and hidden ones are only simulated, and running as a container's
-process 1 is untested.
+5.3. Processes of another user, hidden ones and a command line that hangs as it's read are only
+simulated, and running as a container's process 1 is untested.
 
 ## What it can't do
 - It can't stop a process that it may not signal, as under sudo. That's reported as a survivor.
