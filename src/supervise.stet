@@ -130,9 +130,15 @@ fn refresh(edit family: Family, is_before_ladder: Bool, names: [Text]) {
   }
 
   claim needs_a_match(old family, family, names)
+
+  // Then the descendants of all who are spared are spared too.
   claim last Host.look returned :ok(look)
     and last Family.spare_descendants(_, given) returned _
     and identical(given, look)
+  claim before Family.observe(_, _) {
+    spare_matches never called and Family.spare_descendants never called
+  }
+
   claim before spare_matches(_, _, _) { Family.spare_descendants never called }
 
   // The family is only gone if the kernel says that the wrapper has no child that isn't spared.
