@@ -1,11 +1,11 @@
 # Notes
 
 ## Open questions about the spec
-- **Does a signal from Linux itself count against "a spared process is never signaled"?** It's taken
-  not to. If a spared process is stopped when the wrapper exits, and is still in the wrapper's
-  session, Linux sends HUP and CONT to its orphaned group, which usually ends it. A daemon with its
-  own session is safe. The alternative is a separate session for the command, which would take its
-  terminal away.
+- **Should `--preserve-status` pass on an overdue command's exit code of 0?** It's taken not to, and
+  the code stays 124. The ticket makes no exception for 0, but nor does it lift rule 4, that a
+  command that had to be stopped never looks like a success. With 0, `escalate … && deploy` would go
+  on after a run that was cut short. The cost is that only the report tells such a command from one
+  that outlasted the ladder.
 
 ## Rules that must always hold
 1. Nothing is signaled before the deadline, unless the wrapper itself is told to stop, or the
@@ -31,9 +31,11 @@
     report or nothing.
 12. Neither `--linger` nor `--spare` changes anything for a command that's still running. If it's
     overdue, all of its family gets the ladder.
-13. A spared process is never signaled by the wrapper.
+13. A spared process is never signaled by the wrapper. What Linux itself sends doesn't count.
 14. Sparing one process never lets another get away, or cuts its grace period short, however fast it
     forks.
+15. `--preserve-status` never changes which signals go out, to whom, or when.
+16. Without `--preserve-status`, an overdue command's status has no part in how the wrapper ends.
 
 ## Other rules that a user would notice
 - A signal is written as `TERM`, `SIGTERM`, `term` or `15`. A ladder may repeat a signal, and a
@@ -58,6 +60,9 @@
   hidden, is spared from then on. If it ends, it's still reported as forced.
 - A spared process isn't woken or waited for, and is no survivor. It's listed as `spared` if it's
   still there at the end, and as natural if it isn't. Sparing never changes the exit code.
+- If a spared process is stopped when the wrapper exits, and is still in the wrapper's session,
+  Linux sends HUP and CONT to its orphaned group, which usually ends it. The wrapper doesn't prevent
+  that, since a separate session would take the command's terminal away.
 - A ladder with no KILL may leave survivors, which are left running. They're a warning in the
   report, and don't change the exit code.
 - A process that's born during a grace period waits for the next step, since it may be doing the
@@ -75,11 +80,17 @@
   both the wrapper and the command.
 - If the wrapper's exit code stands for a signal that it received, or for the command's death by
   INT, it dies of that signal. So Ctrl-C also stops the script that runs it, unless the command had
-  already ended or the ladder had started.
+  already ended or the ladder had started. A status that `--preserve-status` passes on is always a
+  plain exit, even if it's 130.
 - "Natural" means that no signal from the ladder had a part in it. A process that its own parent
   killed first is natural, and so is one that had exited, but was still being cleared away, when a
   step came.
-- An overdue command that couldn't be signaled gives 124, even if it later exits with 0.
+- An overdue command that couldn't be signaled counts as one that had to be stopped. So it gives
+  124, even if it later exits with 0.
+- With `--preserve-status`, an overdue command gives its own exit code, or 128 + the signal that
+  killed it, in place of 124. The JSON report's `exit_code` is that code too. It stays 124 if the
+  command exited with 0, or has no status when the ladder is used up. The option changes nothing if
+  the command ended in time, or the ladder started because the wrapper was told to stop.
 - The timeline says when the wrapper noticed something. It looks about every 100 ms before the
   deadline and every 10 ms after it, and less often if looking is slow. A process is shown under the
   last name that it was seen with, and one that comes and goes between looks may not be seen.

@@ -85,6 +85,8 @@ A name only counts between the command's end and the start of the ladder. So if 
 overdue nobody is spared, since the daemon may be what hung. There are some limits:
 - With `--linger 0s`, a daemon that hasn't yet taken its name isn't spared.
 - Nor is a daemon's child that's orphaned before it's seen, unless it matches in time itself.
+- Reading a leftover's arguments is given up after 1 s, and it can then only match by its name. Each
+  leftover whose read hangs can make the ladder that much later.
 - A spared process that holds the caller's pipe keeps it open, so `escalate … | tee log` goes on
   waiting. Send the daemon's output elsewhere.
 - If a spared process is stopped when the wrapper exits, and has no session of its own, Linux itself
