@@ -63,6 +63,7 @@ data Options {
   linger: Linger?,  // once the command has ended, give what it left behind only this much longer
   spare: Names,  // once the command has ended, spare what has this name or argument
   foreground: Bool,  // keep the command in this process group, so that it can read the terminal
+  preserve_status: Bool,  // exit with an overdue command's own status, unless that's 0
   report: cli.File?,  // write the report here, and not to standard error
   json: Bool,  // write the report as JSON
   quiet: Bool,  // print no report to standard error if nothing had to be signaled
@@ -154,10 +155,11 @@ fn run(options: Options, command: Command, steps: Ladder, signals: SignalQueue) 
   }
 
   // A shell only stops its script at Ctrl-C if the program dies of INT. So the wrapper never just
-  // exits with that signal's code, unless the command did.
+  // exits with that signal's code, unless the command did, or it's an overdue command's status.
   claim after supervise.run(_, _, _, _) returned outcome {
     if succeeds and result == 130 and outcome.family.members[0].status() != :exited(130) {
       Signals.exit_with_signal(:int) called
+        or options.preserve_status and outcome.is_overdue_death_by_int()
     }
   }
 
@@ -176,14 +178,14 @@ fn run(options: Options, command: Command, steps: Ladder, signals: SignalQueue) 
   }
 
   outcome = with Host = kernel { supervise.run(family, options.deadline, steps, leftovers) }
-  exit_code = deliver(Report.of(outcome), options)
+  exit_code = deliver(Report.of(outcome, options.preserve_status), options)
 
   // In the foreground, Ctrl-C may end the command before the ladder can start.
   died_of_int = outcome.family.command().own_status() == :killed(SignalKind.int.number)
   interrupt = if died_of_int { SignalKind.int } else { outcome.trigger?.interrupt() }
   prove died_of_int == (outcome.family.members[0].own_status() == :killed(2))
   prove if exit_code == 130 and outcome.family.members[0].status() != :exited(130) {
-    interrupt == :int
+    interrupt == :int or options.preserve_status and outcome.is_overdue_death_by_int()
   }
 
   if interrupt is some(kind) and exit_code == kind.exit_code() { Signals.exit_with_signal(kind) }
@@ -194,8 +196,12 @@ fn run(options: Options, command: Command, steps: Ladder, signals: SignalQueue) 
 fn main() -> u8 {
   // A command that was started is supervised, and the exit code is that run's.
   claim linux.start never returned _ or supervise.run called
+  claim before supervise.run(_, _, _, _) { cli.read<Options> returned _ }
   claim every supervise.run(_, _, _, _) returned outcome {
-    result == if outcome.exit_code() == 0 and has_lost_report() { 125 } else { outcome.exit_code() }
+    every cli.read<Options>(_, _, _, _, _) returned options {
+      code = outcome.exit_code(options.preserve_status)
+      result == if code == 0 and has_lost_report() { 125 } else { code }
+    }
   }
 
   // The stand-in ends as its copy did. Nothing else is a success but a request for help.

@@ -110,7 +110,7 @@ fn events_of(member: Member) -> List<Event> {
   events
 }
 
-pub fn Report.of(outcome: Outcome) -> Report {
+pub fn Report.of(outcome: Outcome, preserve_status: Bool = false) -> Report {
   family = outcome.family
   command = Subject { pid: family.command().id.pid, name: family.command().name }
   var timeline: List<Event> = [Event(0s, :started(command))], steps = List<Rung>()
@@ -137,7 +137,7 @@ pub fn Report.of(outcome: Outcome) -> Report {
   timeline.push(Event(outcome.ended_at, :finished))
   timeline.sort_by_int(event => event.at.micros())
   Report {
-    exit_code: outcome.exit_code(),
+    exit_code: outcome.exit_code(preserve_status),
     steps,
     processes: family.members.map(entry_of),
     unlisted: family.unlisted,

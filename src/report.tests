@@ -16,3 +16,9 @@ test "the report as JSON" {
       `{"event":"finished","at":1.002107}]}`,
     ].join("")
 }
+
+test "preserving the status changes nothing in the report but its exit code" {
+  var kernel = Kernel.new([Plan { reaction: :cleans_up(500ms), code: 3 }, Plan {}])
+  outcome = kernel.supervise(1s, "TERM:1s,KILL")
+  expect Report.of(outcome, preserve_status: true) == Report { ..Report.of(outcome), exit_code: 3 }
+}

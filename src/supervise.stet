@@ -35,7 +35,16 @@ pub fn Trigger.interrupt(self) -> SignalKind? {
 
 pub data Outcome { family: Family, trigger: Trigger?, steps: List<TakenStep>, ended_at: Duration }
 
-pub fn Outcome.exit_code(self) -> u8 {
+// Whether the command died of INT under a ladder that no signal to the wrapper had started.
+pub spec fn Outcome.is_overdue_death_by_int(self) -> Bool {
+  @family.members.first() is some(command)
+    and command.status() == :killed(2)
+    and command.own_status() is none
+    and @trigger?.interrupt() is none
+}
+
+// With `preserve_status`, an overdue command's own status takes the place of 124, unless it's 0.
+pub fn Outcome.exit_code(self, preserve_status: Bool = false) -> u8 {
   spec command = @family.members[0]
 
   // A command that no signal reached keeps its own status.
@@ -54,24 +63,36 @@ pub fn Outcome.exit_code(self) -> u8 {
       and every signal in command.received { signal.kind is :kill }
   }
 
-  // Its exit code is then 124, or that of the signal that told the wrapper to stop.
+  // Its exit code is then that of the signal that told the wrapper to stop, or else 124, unless it
+  // has a failing status that's to be preserved.
   claim if command.end is none
       or not command.refused.is_empty()
       or command.received.any(
         signal => signal.kind is not :kill or command.status() == :killed(9)
       ) {
-    result == if @trigger?.cause is some(:interrupt(kind)) { 128 + kind.number } else { 124 }
+    match (@trigger?.cause, command.status()) {
+      (some(:interrupt(kind)), _) => result == 128 + kind.number
+      (_, some(:exited(code))) if preserve_status and code != 0 => result == code
+      (_, some(:killed(number))) if preserve_status => result == 128 + number
+      else => result == 124
+    }
   }
 
-  // There are just three ways to get the code of Ctrl-C.
+  // There are just four ways to get the code of Ctrl-C.
   claim if result == 130 {
     command.status() == :exited(130)
       or command.own_status() == :killed(2)
       or @trigger?.cause == :interrupt(:int)
+      or preserve_status and @is_overdue_death_by_int()
   }
 
   if @family.command().own_status() is some(status) { return status.exit_code() }
-  if @trigger?.interrupt() is some(kind) { kind.exit_code() } else { timed_out_code }
+  if @trigger?.interrupt() is some(kind) { return kind.exit_code() }
+  if preserve_status and @family.command().status() is some(status) and status != :exited(0) {
+    return status.exit_code()
+  }
+
+  timed_out_code
 }
 
 fn spare_if_matching(edit member: Member, names: [Text], at: Duration) {

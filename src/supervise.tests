@@ -125,6 +125,30 @@ test "an interrupt starts the ladder early, and more of them don't hurry it" {
   expect kernel.delivered[0].at < 1.1s and kernel.delivered[1].at - kernel.delivered[0].at >= 3s
 }
 
+test "an overdue command's own status can be preserved, unless it's a success or there's none" {
+  (command, code) = each(
+    (Plan {}, 130),
+    (Plan { reaction: :cleans_up(500ms), code: 3 }, 3),
+    (Plan { reaction: :cleans_up(500ms), code: 0 }, 124),
+    (Plan { reaction: :ignores }, 137),
+    (Plan { reaction: :is_protected, exits_at: 1.5s, code: 3 }, 3),
+    (Plan { reaction: :is_protected, exits_at: 1.5s, code: 0 }, 124),
+    (Plan { reaction: :is_protected }, 124),
+  )
+
+  daemon = Plan { is_daemon: true, reaction: :cleans_up(each(100ms, 900ms)), code: 9 }
+  var kernel = Kernel.new([command, daemon])
+  outcome = kernel.supervise(1s, "INT:1s,KILL")
+  expect outcome.exit_code(preserve_status: true) == code and outcome.exit_code() == 124
+}
+
+test "an interrupt only outranks a preserved status if it started the ladder" {
+  (at, code) = each((500ms, 130), (1.2s, 3))
+  var kernel = Kernel.new([Plan { reaction: :cleans_up(500ms), code: 3 }])
+  kernel.interrupts_at = [at]
+  expect kernel.supervise(1s, "TERM:1s,KILL").exit_code(preserve_status: true) == code
+}
+
 test "leftovers get their time from the command's end, and then the whole ladder" {
   linger = each(0s, 1.5s)
   var kernel = Kernel.new([Plan { exits_at: 2s, code: 3 }, Plan { reaction: :ignores }])
@@ -557,11 +581,27 @@ fn Run.expect_exit_code(self) {
   }
 }
 
+fn Run.expect_preserved_status(self) {
+  command = @kernel.actors[0]
+  code = @outcome.exit_code(preserve_status: true)
+  if @outcome.exit_code() != 124 or not command.is_status_told {
+    expect code == @outcome.exit_code()
+    return
+  }
+
+  match command.status {
+    :exited(0) => expect code == 124
+    :exited(own) => expect code == own
+    :killed(number) => expect code == 128 + number
+  }
+}
+
 fn World.expect_every_rule(self) {
   run = @run()
   expect not run.kernel.has_hit_stranger
   run.expect_steps_on_time()
   run.expect_exit_code()
+  run.expect_preserved_status()
   for index, actor in run.kernel.actors {
     run.expect_fair_report(index)
     run.expect_rightly_spared(index)

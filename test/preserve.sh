@@ -1,0 +1,46 @@
+#!/bin/sh
+# With --preserve-status, an overdue command's own status takes the place of 124.
+set -eu
+. "$(dirname "$0")/helpers.sh"
+
+runner='trap "echo saved; exit 3" TERM; sleep 5 & wait'
+expect_exit 3 "$PROGRAM" --preserve-status -q 500ms sh -c "$runner"
+echo saved | diff - out
+expect_match err '^escalate: forced'
+
+expect_exit 124 "$PROGRAM" 500ms sh -c "$runner"
+echo saved | diff - out
+expect_match err '^escalate: forced'
+
+expect_exit 143 "$PROGRAM" --preserve-status --json -r r.json 300ms sleep 5
+expect_match r.json '"ending": "forced"'
+expect_exit 0 "$PROGRAM" --preserve-status -q 5s grep -o '"exit_code": [0-9]*' r.json
+echo '"exit_code": 143' | diff - out
+
+# A descendant's status doesn't count, whether it ends before the command or after it.
+expect_exit 137 "$PROGRAM" --preserve-status -l TERM:300ms,KILL 500ms \
+  sh -c 'sleep 5 & trap "" TERM; exec sleep 5'
+expect_match err KILL
+
+expect_exit 4 "$PROGRAM" --preserve-status -l TERM:1s,KILL 500ms \
+  sh -c '(trap "" TERM; exec sleep 5) & trap "exit 4" TERM; wait'
+expect_match err KILL
+
+# A command that outlasts the ladder has no status.
+expect_exit 124 "$PROGRAM" --preserve-status -l TERM:200ms 500ms \
+  sh -c 'trap "" TERM; echo $$ > command; exec sleep 30 > /dev/null 2>&1'
+expect_left_running command
+expect_match err outlasted
+
+# One that had to be stopped never looks like a success.
+expect_exit 124 "$PROGRAM" --preserve-status 500ms sh -c 'trap "exit 0" TERM; sleep 5 & wait'
+expect_match err 'forced: the command exited with 0'
+
+expect_exit 130 "$PROGRAM" --preserve-status -l INT:2s,KILL 300ms sleep 5
+expect_match err '^escalate: forced'
+
+expect_exit 0 "$PROGRAM" --help
+expect_match out '^ +--preserve-status  '
+
+expect_exit 125 "$PROGRAM" --preserve-status=true 5s touch started
+[ ! -e started ] || fail "it ran the command though the option had a value"
