@@ -163,6 +163,15 @@ fn run(options: Options, command: Command, steps: Ladder, signals: SignalQueue) 
     }
   }
 
+  // The copy only dies of a signal that told it to stop, or of an INT that ended the command with
+  // no help from the ladder. So an overdue command's status is always passed on by a plain exit.
+  claim before Signals.exit_with_signal(kind) {
+    relay.is_copy returned false
+      or last supervise.run returned outcome
+        and (outcome.trigger?.cause == :interrupt(kind)
+          or kind is :int and outcome.family.members[0].own_status() == :killed(2))
+  }
+
   if not relay.is_copy() {
     if options.report is some(file) {
       outlet.clear(file.path()) catch e { return explain_lost_report(wrapper_failed, e) }

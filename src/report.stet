@@ -111,6 +111,8 @@ fn events_of(member: Member) -> List<Event> {
 }
 
 pub fn Report.of(outcome: Outcome, preserve_status: Bool = false) -> Report {
+  claim result.exit_code == outcome.exit_code(preserve_status)
+
   family = outcome.family
   command = Subject { pid: family.command().id.pid, name: family.command().name }
   var timeline: List<Event> = [Event(0s, :started(command))], steps = List<Rung>()

@@ -39,6 +39,33 @@ expect_match err 'forced: the command exited with 0'
 expect_exit 130 "$PROGRAM" --preserve-status -l INT:2s,KILL 300ms sleep 5
 expect_match err '^escalate: forced'
 
+# A shell can't tell an exit with 130 from death by INT, but an outer wrapper's report can.
+expect_ending() {
+  ending=$1
+  shift
+  "$PROGRAM" --report outer 50s "$PROGRAM" --preserve-status "$@" 2> err || true
+  expect_match outer "^escalate: natural: the command $ending\$"
+}
+
+expect_ending 'exited with 130' -l INT:20s,KILL 300ms sleep 30
+expect_ending 'exited with 130' 500ms sh -c 'trap "kill -INT $$" TERM; sleep 30 & wait'
+expect_ending 'exited with 143' 300ms sleep 30
+expect_ending 'exited with 143' --foreground 300ms sleep 30
+expect_ending 'exited with 137' -l KILL 300ms sleep 30
+
+# Nothing changes if the command ended in time, or the wrapper was told to stop.
+expect_ending 'was killed by INT' 30s sh -c 'kill -INT $$'
+expect_ending 'exited with 0' 1s sh -c 'sleep 30 &'
+expect_ending 'was killed by USR1' 30s sh -c 'trap "exit 3" TERM; sleep 30 & kill -USR1 $PPID; wait'
+
+# Once the deadline has started the ladder, it's too late to tell the wrapper to stop.
+expect_ending 'exited with 3' 500ms \
+  sh -c 'trap "kill -INT $PPID; sleep 0.2; exit 3" TERM; sleep 30 & wait'
+
+# A lost report doesn't hide the status.
+expect_ending 'exited with 3' --report /dev/full 500ms sh -c 'trap "exit 3" TERM; sleep 30 & wait'
+expect_match err "couldn't write the report"
+
 expect_exit 0 "$PROGRAM" --help
 expect_match out '^ +--preserve-status  '
 
