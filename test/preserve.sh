@@ -66,6 +66,15 @@ expect_ending 'exited with 3' 500ms \
 expect_ending 'exited with 3' --report /dev/full 500ms sh -c 'trap "exit 3" TERM; sleep 30 & wait'
 expect_match err "couldn't write the report"
 
+# The same signals go out with the option as without, and the command's status doesn't hurry them.
+for pair in :124 --preserve-status:143; do
+  expect_exit "${pair#*:}" "$PROGRAM" ${pair%:*} -l TERM:300ms,HUP:300ms,KILL 500ms \
+    sh -c '(trap "" TERM HUP; exec sleep 30) & wait'
+  grep -o 'sent [A-Z]* to [a-z]*' err > sent
+  printf 'sent %s to %s\n' TERM sh TERM sleep HUP sleep KILL sleep | diff - sent
+  [ "$took_ms" -ge 1100 ] || fail "a grace period was cut short: $took_ms ms"
+done
+
 expect_exit 0 "$PROGRAM" --help
 expect_match out '^ +--preserve-status  '
 
