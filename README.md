@@ -34,6 +34,7 @@ The usage is `escalate [options] DEADLINE COMMAND [ARGUMENT...]`. Times are writ
 | `-l`, `--ladder STEPS` | `SIGNAL:GRACE` steps, with commas between. The default is `TERM:10s,KILL` |
 | `--linger TIME` | Once the command has ended, starts the ladder for what it left behind after this long, unless the deadline comes first. `0s` is allowed |
 | `--spare NAME` | Once the command has ended, leaves running each process that has exactly this name or argument, and its descendants. It can be repeated |
+| `--preserve-status` | Exits with an overdue command's own status in place of 124, unless that's 0 |
 | `-r`, `--report FILE` | Writes the report there, and not to standard error. The file is emptied before the command starts. But if standard output or error goes to it, the report is added to that stream |
 | `--json` | Writes the report as JSON, with `exit_code`, `steps`, `processes` and a `timeline` in seconds |
 | `-q`, `--quiet` | Prints no report to standard error if nothing had to be signaled |
@@ -43,9 +44,14 @@ The usage is `escalate [options] DEADLINE COMMAND [ARGUMENT...]`. Times are writ
 |-|-|
 | The command's own, or 128 + its signal | It ended by itself, even if its leftovers had to be stopped |
 | 124 | It was still there when the ladder started, at the deadline |
+| The command's own, or 128 + its signal, in place of 124 | With `--preserve-status`, so death by TERM gives 143, and by KILL 137. It stays 124 if the command outlasted the ladder, or exited with 0 |
 | 128 + the signal | The wrapper got TERM, INT or the like, and so started the ladder early |
 | 125 | The wrapper was used wrongly or failed, the report file can't be written at the start, or the command succeeded but the report was lost |
 | 126, 127 | The command can't be run, or wasn't found |
+
+A command that had to be stopped never looks like a success, even with `--preserve-status`. So a
+runner that catches TERM should say how far it got with a code other than 0. The report still calls
+it `forced`, and its `exit_code` in JSON is the preserved one.
 
 As under timeout(1), the command doesn't lead its process group. So it can start a session of its
 own, and is still the command if it does. To signal its group it can use `kill 0`, but not
@@ -141,9 +147,13 @@ doesn't count as one that *remains*.
   reaped. If no signal reached it or was refused, that status is the run's exit code.
 - The run's exit code is 0 only if the command exited with 0, and no signal that it could act on is
   recorded for it. If the ladder had to deal with it, the code is 124, or 128 + the signal that told
-  the wrapper to stop.
+  the wrapper to stop. With `--preserve-status`, and only then, the command's recorded status takes
+  the place of that 124, if it has one and it isn't 0.
 - The wrapper exits with the run's exit code, except that a report that can't be written turns 0
-  into 125. It dies of INT whenever that code is 130, unless the command itself exited with 130.
+  into 125. It dies of INT whenever that code is 130, unless the command itself exited with 130, or
+  that's an overdue command's preserved status.
+- The wrapper only makes itself die of a signal that told it to stop, of an INT that ended the
+  command with no help from the ladder, or of one that killed its second process.
 - A process's end is put down to a step only if that step's signal is recorded as having reached
   it, and a signal is recorded as that just when the kernel delivered it.
 
@@ -173,6 +183,8 @@ These are only tested:
   the first look.
 - That the first save leaves the report file empty, and that a report on standard output or error
   comes after all that's in its file.
+- That the same signals go out with `--preserve-status` as without. The code that sends them is
+  never given the option.
 - Parsing the ladder, passing the command its arguments, and the report's contents and wording.
 
 The tests run generated families on a simulated kernel, which has trees of descendants, daemons,
