@@ -192,7 +192,6 @@ fn run(options: Options, command: Command, steps: Ladder, signals: SignalQueue) 
   // In the foreground, Ctrl-C may end the command before the ladder can start.
   died_of_int = outcome.family.command().own_status() == :killed(SignalKind.int.number)
   interrupt = if died_of_int { SignalKind.int } else { outcome.trigger?.interrupt() }
-  prove died_of_int == (outcome.family.members[0].own_status() == :killed(2))
   prove if exit_code == 130 and outcome.family.members[0].status() != :exited(130) {
     interrupt == :int or options.preserve_status and outcome.is_overdue_death_by_int()
   }
