@@ -99,38 +99,44 @@ overdue nobody is spared, since the daemon may be what hung. There are some limi
   sends HUP and CONT to its process group, as it does to any that's orphaned.
 
 ## What's proved
-These hold for any answers that the kernel gives. A *look* is one reading of /proc. A spared process
-doesn't count as one that *remains*.
+These rules say what the wrapper does with the system's answers, whatever those are. They don't say
+that an answer is true, or that a call returns on time or at all. So it isn't proved that every
+process is really stopped, or that the wrapper ends. REVIEWS.md has cases where each fails.
+
+A *look* is one reading of /proc. A process *remains* until it's spared, or the wrapper is told that
+it has ended.
 
 **Time**
 - The run gets the deadline, the linger time and the names to spare from the command line, and the
   ladder that `--ladder` was parsed to.
-- No step is taken before the deadline, unless the wrapper was told to stop, or the kernel has given
-  the command's status and the linger time has passed since its recorded end. That only counts if
-  it runs out before the deadline.
+- No step is taken before the deadline, unless the wrapper was told to stop, or the command has
+  ended and the linger time has passed since then. That the clock starts with the command is only
+  tested.
 - The ladder does start. The wrapper never asks to sleep past the deadline, or the end of the linger
   time. Once it has seen that either has passed, or been told to stop, it takes the first step with
   no more sleep and at most one more look, unless nobody remains.
-- While a known process remains, or the kernel says that the wrapper has a child that isn't spared,
-  a step lasts for its whole grace period, counted from after it went out. The run doesn't end
-  before the last step.
+- No grace period is cut short, and nor is the ladder, while a known process remains or the kernel
+  says that the wrapper has a child that isn't spared. A grace period counts from after its signal
+  went out, and KILL's is at least 5 s.
 - The next step does come. The wrapper never asks to sleep past a grace period's end, and only goes
   on waiting while each new reading of the clock is before it.
 
 **Signals**
-- The steps are taken in order, and none is skipped. A step sends only its own signal and CONT, and
-  tries its signal on every process that's known to remain and isn't recorded as having had it.
+- The steps are taken in order, and none is skipped. A step sends only its own signal and CONT.
+- A step tries its signal on every process that's known to remain. That's proved for one that hasn't
+  been signaled yet. That it gets the later steps too, including KILL, is only tested.
 - Every child that a look shows of the wrapper, or of a known process that it also shows, becomes
   known, at any depth and in any group. None is forgotten while it's alive, or once it's been spared
   or a step has reached it.
 - Except under KILL, CONT is tried on every process that was last seen stopped and isn't spared,
-  after the step's signal and after each look in its grace period. Under KILL, newcomers that aren't
-  spared get KILL after each look.
+  after the step's signal and after each look in its grace period. That may be too late for it to
+  clean up (see REVIEWS.md).
+- Under KILL, newcomers that aren't spared get KILL after each look.
 - The ladder never signals a stranger. Its signals go only to the command, the wrapper's own
   children, processes that a look showed together with one of these in a group that was made for or
   by the command, and their descendants.
-- They go out by pid and start time together, never by a bare pid. A process whose pid is seen with
-  another start time counts as ended, and is sent no more steps.
+- Its signals go out by pid and start time together, never by a bare pid. A process whose pid is
+  seen with another start time counts as ended, and is sent no more steps.
 - The command is started as a member of a process group, and never as its leader. That's the
   wrapper's own group only with `--foreground`.
 
@@ -146,28 +152,26 @@ doesn't count as one that *remains*.
 - The command's recorded status is one that the kernel gave for it, and it has one once it's been
   reaped. If no signal reached it or was refused, that status is the run's exit code.
 - The run's exit code is 0 only if the command exited with 0, and no signal that it could act on is
-  recorded for it. If the ladder had to deal with it, the code is 124, or 128 + the signal that told
-  the wrapper to stop. With `--preserve-status`, and only then, the command's recorded status takes
-  the place of that 124, if it has one and it isn't 0.
+  recorded for it.
+- If the command had to be stopped, the code is 124, or 128 + a signal that told the wrapper to
+  stop. That it's the latter whenever such a signal started the ladder is only tested.
+- With `--preserve-status`, and only then, the command's recorded status takes the place of that
+  124, if it has one and it isn't 0.
 - The wrapper exits with the run's exit code, except that a report that can't be written turns 0
   into 125. It dies of INT whenever that code is 130, unless the command itself exited with 130, or
   that's an overdue command's preserved status.
 - The wrapper only makes itself die of a signal that told it to stop, of an INT that ended the
   command with no help from the ladder, or of one that killed its second process.
-- A process's end is put down to a step only if that step's signal is recorded as having reached
-  it, and a signal is recorded as that just when the kernel delivered it.
+- A process's end is put down to a signal only if the kernel accepted that signal for it. That the
+  report names the right step is only tested.
 
 **The report file**
-- The wrapper starts nothing until the file has been saved anew, unless it was found to be standard
-  output's or error's, a pipe or a device.
-- No file is saved over unless it was first found to be missing, a device such as a terminal, or
-  another file than those of standard output and error.
-
-The proofs stop at the system's calls. They don't say how long a look takes, that a sleep ends on
-time, or that a look shows what's really there.
+- The wrapper starts nothing until the file has been saved anew, unless it's a pipe, a device, or
+  where standard output or error goes.
+- Before it replaces a file, the wrapper has checked that neither of those streams goes to it.
 
 ## What's only tested
-These are only tested:
+Besides the parts that are named above, these are only tested:
 - Reading /proc, which includes a process's name and arguments, and telling that it's stopped,
   hidden or has exited. A process that /proc shows to have exited is sent nothing but KILL.
 - That the command's end is recorded at the time that it's first seen, and that even `--linger 0s`
