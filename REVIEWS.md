@@ -81,3 +81,94 @@ I saw each of these. All but the first two follow from what README.md or NOTES.m
 - Reports through links, to descriptors, and of 300 KB to slow, non-blocking pipes and sockets.
 - `--linger` and `--spare` with 6,000 stubborn leftovers (4.9 s in all), and a match in a process's
   100,000th argument.
+
+## 2027-01-07, at f4c144e
+I ran the built program on Linux, with four cores, and looked where the review above didn't. I found
+three more bugs. The code is as it was then, and I didn't try that review's three again.
+
+### Bugs, worst first
+**4. The ladder can make a pipeline finish with half its data, and the report calls that natural.**
+`backup.sh` only replaces `saved` once it has read all of its input:
+
+    for i in $(seq 200); do sh -c 'sleep 30; :' & done
+    (echo half; exec sleep 30) | sh -c '(cat > new && mv new saved); :'
+
+Run `echo whole > saved; escalate 1s sh backup.sh`. Every process is there long before the deadline,
+and none catches TERM. So step 1 should end them all, leave `saved` as it was, and report `cat` as
+`forced`. Under timeout(1), `saved` was intact in 30 of 30 runs.
+
+Under `escalate` it held `half` in 30 of 30, so the good copy was lost. `cat` saw the end of its
+input when TERM killed the writer, and `mv` ran after step 1 had begun. In the report that I read,
+`cat` was `natural`, which NOTES.md keeps for an end that no signal from the ladder had a part in,
+and `mv` wasn't listed. The exit code was 124. With `-l KILL`, the file was lost in 22 of 30 runs.
+
+It depends on timing, but doesn't need a large family. With `sh -c 'gzip > dump.gz; :'` as the
+reader and a deadline of 300 ms, half the data was left in an archive that passes `gzip -t`:
+
+| Other jobs | Machine | `escalate` | timeout(1) |
+|-|-|-|-|
+| 32 | Idle | 42 of 50 runs | 0 of 50 |
+| 8 | Idle | 34 of 50 | Not tried |
+| None | Idle | 0 of 50 | Not tried |
+| None | All four cores busy | 31 of 50 | 0 of 50 |
+
+**5. A killed run's report can replace the next run's, and turn a timeout into a success.** This is
+a job that's killed and then retried:
+
+    escalate -r rep 60s sh -c 'trap "" TERM; sleep 30 &' &
+    sleep 0.3; kill -9 $!; wait $!
+    escalate -r rep 300ms sleep 5
+    sleep 11; head -1 rep
+
+The first wrapper has been waited for before the second starts. So `rep` should hold the second
+run's report or nothing (rule 11), and that report is `forced`, with an exit code of 124. It did at
+first, but 11 s later it said `natural: the command exited with 0`, with no warning. That was the
+first run's report, and the second's was gone. The reverse happens too: a successful retry was left
+with `forced: the command was killed by step 2 (KILL)` in 4 of 4 runs.
+
+**6. A command that crashes in time is reported as a timeout, if it's still dumping core.**
+`crash.py` aborts after 5 s:
+
+    import os, time
+    began = time.time(); data = b"x" * (2 << 30)
+    time.sleep(5 - (time.time() - began)); os.abort()
+
+Run `ulimit -c unlimited; escalate 5500ms python3 crash.py`. It should give 134 and `natural`, as it
+does under `ulimit -c 0`. The command crashed before the deadline, and NOTES.md calls a process
+natural if no signal had a part in its end, even one that's "still being cleared away" when a step
+comes. In 3 of 3 runs it gave 124 and `forced: the command was killed by ABRT after step 1 (TERM)`.
+So a script that retries timeouts would retry a crash. The window is as long as the dump, which was
+about 2 s here for 2 GB. A C program that died of SEGV was reported in the same way.
+
+### For the owner to decide
+I saw each of these.
+- **A debugger that's attached from outside hides the command's end.** With `gdb -p` waiting at its
+  prompt, KILL ended the command, but the wrapper waited 5 s more and then warned that "something
+  outlasted the ladder", though nothing had. `--preserve-status` gave 124 and not 137.
+- **With `--foreground`, Ctrl-C cuts short the command's own cleanup.** The command gets INT from
+  the terminal and TERM from the ladder at once, so `trap 'sleep .3; echo cleaned' INT` never
+  printed. This follows from NOTES.md.
+- **With `--foreground`, a grace period runs on under Ctrl-Z,** though the command is suspended. One
+  that needed 1 s of its 2 s to clean up got KILL as soon as `fg` resumed it.
+- **`--spare` silently misses a long name.** `--spare build-cache-daemon` didn't spare
+  `./build-cache-daemon`, since the kernel keeps 15 bytes of a name. NOTES.md says so, but README.md
+  and `--help` don't.
+- **A caller that ignores TERM passes that on to the command,** so the default ladder's first step
+  does nothing to it. timeout(1) doesn't pass it on.
+- **`-r /dev/fd/3` only works while that file is empty.** With `3>>log`, a second run fails with 125
+  and "access is denied". Nothing is lost.
+- **A leftover that keeps making orphans costs the wrapper a whole core,** against 30% when the
+  command itself makes them. It still answered TERM within 10 ms.
+
+### What else I tried, and found nothing in
+- The command's limits, descriptors and variables against timeout(1)'s, odd variable names, make's
+  jobserver, and a PATH with relative, empty and unusable entries.
+- The command's arguments that look like options, `--` in each place, and ladders of real-time
+  signals, WINCH, CHLD and CONT.
+- A real terminal: reading it, `stty`, Ctrl-Z and then `fg` or `kill %1`, and a hangup with and
+  without `nohup`. QUIT to the wrapper leaves no core of its own over the command's.
+- A leftover that gets the finished command's pid, with and without a session of its own.
+- Stopping and sparing a process whose main thread has exited, 5,000 threads, a chain of 600
+  sessions, `make -j`, and `strace -f` or `gdb` as the command.
+- Report names of 255 bytes or that aren't UTF-8, a private file's mode, `ulimit -f 0`, and 40
+  wrappers that share one report file, which stayed valid JSON.
