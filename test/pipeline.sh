@@ -1,0 +1,34 @@
+#!/bin/sh
+# No process gets to act on a step's ending another before it has had the signal itself.
+set -eu
+. "$(dirname "$0")/helpers.sh"
+
+# The reader replaces the saved copy once its input ends.
+cat > backup.sh <<'END'
+for i in $(seq 200); do sh -c 'sleep 30; :' & done
+(echo half; exec sleep 30) | sh -c '(cat > new && echo replaced && mv new saved); :'
+END
+
+# The readers have sessions of their own. One starts before its writer, and one after.
+cat > apart.sh <<'END'
+rm -f pipe other
+mkfifo pipe other
+setsid sh -c 'cat pipe > /dev/null && echo early reader finished' &
+for i in $(seq 100); do sh -c 'sleep 30; :' & done
+(echo half; exec sleep 30) > pipe &
+(echo half; exec sleep 30) > other &
+for i in $(seq 200); do sh -c 'sleep 30; :' & done
+setsid sh -c 'cat other > /dev/null && echo late reader finished' &
+wait
+END
+
+echo whole > saved
+for ladder in TERM:10s,KILL USR1:10s,KILL KILL; do
+  for script in backup.sh apart.sh; do
+    expect_exit 124 "$PROGRAM" --ladder "$ladder" 2s sh "$script"
+    [ ! -s out ] || fail "under $ladder, $script printed: $(cat out)"
+    [ "$(cat saved)" = whole ] || fail "under $ladder, the saved copy was replaced"
+    expect_match err '^escalate: forced'
+    if grep -E 'woke|STOP|CONT' err; then fail "the report shows a pause"; fi
+  done
+done
