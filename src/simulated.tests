@@ -11,7 +11,7 @@ pub const wrapper = 10
 const home = Home { group: 19, is_callers: false }
 pub const command = 20
 
-// What a process does about any signal but KILL and CONT.
+// What a process does about any signal but KILL, STOP and CONT.
 pub type Reaction = dies | ignores | cleans_up(Duration) | is_protected
 
 // The first plan is the command's, and the others are its descendants', with the pids that follow.
@@ -27,6 +27,8 @@ pub data Plan {
   code: u8 = 0,
   reaction: Reaction = :dies,
   leaves_group: Bool = false,
+  starts_session: Bool = false,     // That also starts a group.
+  stop_takes: Duration = 0s,        // It can still run for this long after STOP.
   reaps_children: Bool = true,      // If not, they stay as zombies until it ends.
   hidden_from: Duration = forever,  // Between these times /proc can't be read for it.
   hidden_until: Duration = forever,
@@ -34,14 +36,20 @@ pub data Plan {
 
 pub data Call { at: Duration, pid: Int, kind: SignalKind }
 
+// A time for which STOP kept a process from running.
+pub data Hold { from: Duration, until: Duration = forever }
+
 pub data Actor {
   plan: Plan,
   ends_at: Duration,
   status: Status,
   group: Int = home.group,
+  session: Int = wrapper,
   pending: SignalKind? = none,
+  holds: List<Hold> = [],
+  woken_at: Duration = forever,   // This ends the stop that's in its plan.
+  doomed_at: Duration = forever,  // This is when it acted on the signal that ends it.
   is_born: Bool = false,
-  is_woken: Bool = false,
   is_reaped: Bool = false,
   is_status_told: Bool = false,  // The wrapper has been given its status.
 }
@@ -74,20 +82,24 @@ pub fn Actor.name(self, at: Duration) -> Text {
 
 fn Actor.start_time(self) -> Int { @plan.born_at.micros() }
 
-fn Actor.end(edit self, at: Duration, status: Status) {
+fn Actor.end(edit self, now: Duration, at: Duration, status: Status) {
   if at < @ends_at {
+    @doomed_at = now
     @ends_at = at
     @status = status
   }
 }
 
 pub fn Actor.is_stopped(self, at: Duration) -> Bool {
-  @is_alive(at) and at >= @plan.stops_at and not @is_woken
+  @is_alive(at)
+    and (@plan.stops_at <= at < @woken_at or @holds.any(hold => hold.from <= at < hold.until))
 }
 
 fn Actor.receive(edit self, kind: SignalKind, at: Duration) {
+  if kind is :stop { return @holds.push(Hold { from: at + @plan.stop_takes }) }
   if kind is :cont {
-    @is_woken = true
+    if at >= @plan.stops_at { @woken_at = min(@woken_at, at) }
+    for edit hold in @holds { hold.until = min(hold.until, at) }
     if @pending.take() is some(pending) { @receive(pending, at) }
     return
   }
@@ -97,8 +109,8 @@ fn Actor.receive(edit self, kind: SignalKind, at: Duration) {
     return
   }
 
-  if kind is :kill or @plan.reaction is :dies { return @end(at, :killed(kind.number)) }
-  if @plan.reaction is :cleans_up(time) { @end(at + time, :exited(@plan.code)) }
+  if kind is :kill or @plan.reaction is :dies { return @end(at, at, :killed(kind.number)) }
+  if @plan.reaction is :cleans_up(time) { @end(at, at + time, :exited(@plan.code)) }
 }
 
 // Returns the index of this actor's parent at that time, or none if that's the wrapper.
@@ -106,6 +118,23 @@ pub fn Kernel.parent_of(self, index: Int, at: Duration) -> Int? {
   plan = @actors[index].plan
   if index == 0 or plan.is_daemon or not @actors[plan.parent].is_alive(at) { return none }
   plan.parent
+}
+
+// Linux sends HUP to a group that becomes orphaned while any of it is stopped. It's orphaned unless
+// one of it has a parent in another group of the same session.
+pub fn Kernel.is_orphaned(self, group: Int, at: Duration) -> Bool {
+  for index, actor in @actors {
+    if actor.group != group or not actor.is_alive(at) { continue }
+    match @parent_of(index, at) {
+      some(parent) => if @actors[parent].group != group
+          and @actors[parent].session == actor.session {
+        return false
+      }
+      none => if actor.session == wrapper { return false }
+    }
+  }
+
+  true
 }
 
 // Lets time pass, in which processes are born, and are reaped by parents other than the wrapper.
@@ -117,11 +146,15 @@ fn Kernel.advance(edit self, time: Duration) {
       if plan.born_at > @clock { continue }
       if index > 0 and not @actors[plan.parent].is_alive(plan.born_at) { continue }
       @actors[index].is_born = true
-      @actors[index].group = if plan.leaves_group {
-        command + index
+      pid = command + index
+      parent = @actors[plan.parent]
+      @actors[index].group = if plan.leaves_group or plan.starts_session {
+        pid
       } else {
-        @actors[plan.parent].group
+        parent.group
       }
+
+      @actors[index].session = if plan.starts_session { pid } else { parent.session }
     }
 
     ends_at = @actors[index].ends_at

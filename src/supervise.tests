@@ -285,6 +285,8 @@ data Life {
   temper: Temper,
   code: u8,
   leaves_group: Bool,
+  starts_session: Bool,
+  is_slow_to_stop: Bool,
   reaps_children: Bool,
   hidden: (Time, Time?)?,  // This says from when, and for how long.
   is_agent: Bool,          // It starts with the name that's to be spared.
@@ -329,6 +331,8 @@ fn Life.plan(self, index: Int) -> Plan {
     code: @code,
     reaction,
     leaves_group: @leaves_group,
+    starts_session: @starts_session,
+    stop_takes: if @is_slow_to_stop { 200us } else { 0s },
     reaps_children: @reaps_children,
     hidden_from,
     hidden_until: hidden_from + (@hidden?.1?.duration() else forever),
@@ -506,6 +510,45 @@ fn Run.expect_woken(self, index: Int) {
   }
 }
 
+// Whether the wrapper had this actor in sight and within reach as that step began.
+fn Run.is_within_reach(self, index: Int, step: Int) -> Bool {
+  at = @outcome.steps[step].at
+  @kernel.actors[index].plan.reaction is not :is_protected
+    and @spared_at(index) == forever
+    and @is_in_sight(index, at - moment, at + moment)
+}
+
+// Any process may be reading from any other. So from when a step ends one until the others have had
+// its signal, none of them may run.
+fn Run.expect_no_head_start(self, index: Int) {
+  for call in @signals_to(index) {
+    step = @step_at(call.at)
+    if not @is_within_reach(index, step) { continue }
+    for other in @kernel.actors {
+      if @outcome.steps[step].at <= other.doomed_at <= other.ends_at < call.at {
+        expect [other.ends_at, call.at - 1us].all(at => @kernel.actors[index].is_stopped(at))
+      }
+    }
+  }
+}
+
+// No end that the ladder brings about orphans the group of a process that's still stopped, unless
+// that has stopped itself since the step began.
+fn Run.expect_no_hangup(self, index: Int) {
+  actor = @kernel.actors[index]
+  for other in @kernel.actors {
+    at = other.ends_at
+    if other.doomed_at == forever or not actor.is_stopped(at) { continue }
+    step = @step_at(at)
+    if not @is_within_reach(index, step)
+        or actor.plan.stops_at >= @outcome.steps[step].at - moment and actor.plan.stops_at <= at {
+      continue
+    }
+
+    expect @kernel.is_orphaned(actor.group, at - 1us) or not @kernel.is_orphaned(actor.group, at)
+  }
+}
+
 fn Run.expect_fair_report(self, index: Int) {
   actor = @kernel.actors[index]
   got = @signals_to(index)
@@ -605,6 +648,8 @@ fn World.expect_every_rule(self) {
   for index, actor in run.kernel.actors {
     run.expect_fair_report(index)
     run.expect_rightly_spared(index)
+    run.expect_no_head_start(index)
+    run.expect_no_hangup(index)
     if actor.plan.reaction is not :is_protected {
       run.expect_reached(index)
       run.expect_woken(index)
@@ -621,4 +666,16 @@ test "every rule holds beside a daemon" (world: World, ends: Time, others: Lives
   var lives: List<Life> = [command, daemon]
   lives.extend(world.lives[1..].first_items(3))
   World { ..world, lives, spares: true }.expect_every_rule()
+}
+
+// Few worlds have stopped jobs in another session, so this one starts with a shell and such a job.
+test "every rule holds under a shell with job control" (world: World, job: Life) {
+  shell = Life { ..world.lives[0], starts_session: true, exits: none, hidden: none }
+  stops = Time { quarters: 0, is_just_after: false }
+  var lives: List<Life> = [
+    shell,
+    Life { ..job, born: none, stops, is_daemon: false, leaves_group: true, starts_session: false },
+  ]
+  lives.extend(world.lives[1..].first_items(3))
+  World { ..world, lives }.expect_every_rule()
 }
