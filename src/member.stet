@@ -17,6 +17,7 @@ pub type Fate =
 pub type Member {
   pub readonly id: Id,
   pub readonly name: Text,
+  pub readonly parent: Int,
   pub readonly was_seen_alive: Bool,
   pub readonly is_stopped: Bool = false,
   pub readonly left_group_at: Duration? = none,
@@ -28,7 +29,12 @@ pub type Member {
 }
 
 pub fn Member.new(first: Sighting) -> Member {
-  Member { id: first.id, name: first.name, was_seen_alive: first.state is not :ended(_) }
+  Member {
+    id: first.id,
+    name: first.name,
+    parent: first.parent,
+    was_seen_alive: first.state is not :ended(_),
+  }
 }
 
 pub fn Member.is_alive(self) -> Bool { @end is none }
@@ -104,6 +110,7 @@ pub fn Member.observe(edit self, look: Look, home_group: Int) {
   // A process can look dead for an instant, while one of its other threads calls exec.
   @end = none
   @name = sighting.name
+  @parent = sighting.parent
   @is_stopped = sighting.state is :stopped
   if sighting.group != home_group and @left_group_at is none { @left_group_at = look.at }
 }

@@ -1,6 +1,12 @@
 // A process that got these signals as steps 1, 2 and so on, and then ended.
 fn ended_with(kinds: [SignalKind], status: Status?) -> Member {
-  var member = Member { id: Id { pid: 20, start_time: 100 }, name: "make", was_seen_alive: true }
+  var member = Member {
+    id: Id { pid: 20, start_time: 100 },
+    name: "make",
+    parent: 10,
+    was_seen_alive: true,
+  }
+
   for index, kind in kinds {
     member.received.push(Signal { step: index + 1, kind, at: 1s })
   }
