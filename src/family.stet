@@ -11,8 +11,7 @@ pub data Home { group: Int, is_callers: Bool }
 pub type Family {
   wrapper: Int,
   home: Home,
-  // The command comes first, and a parent before its children. Signals go out in this order, so
-  // that a shell is signaled before it can see its child die and start the next one.
+  // The command comes first, and a parent before its children.
   pub members: List<Member>,
   // How many descendants ended naturally, and have been forgotten.
   pub readonly unlisted: Int = 0,
@@ -222,17 +221,38 @@ pub fn Family.observe(edit self, look: Look) {
   @has_unspared_children = look.has_children
 }
 
-pub fn Family.add_orphans(edit self, orphans: [Sighting]) {
-  claim (old @members).is_prefix_of(@members), every orphan in orphans { @has(orphan.id) }
+// Returns the live processes in this look that aren't members yet, and are children of the wrapper
+// or of a member that remains.
+pub fn Family.find_newborn(self, look: Look) -> List<Sighting> {
+  proved require is_by_pid(look.sightings)
+  claim every kin: Kin {
+    if @is_within(kin) and kin.is_closed_in(look) {
+      every seen in result { kin.ids.has(seen.id) }
+    }
+  }
+
+  known = Set.of(@members.map(member => member.id))
+  remaining = Set.of(@members.filter_map(member => if member.remains() { member.id } else { none }))
+  look.sightings.filter_map((_, seen) => {
+    is_ours = seen.parent == @wrapper
+      or look.sightings.get(seen.parent) is some(parent)
+        and remaining.has(parent.id)
+        and seen.id.start_time >= parent.id.start_time
+    if is_ours and seen.state is not :ended(_) and not known.has(seen.id) { seen } else { none }
+  })
+}
+
+pub fn Family.add_newcomers(edit self, newcomers: [Sighting]) {
+  claim (old @members).is_prefix_of(@members), every seen in newcomers { @has(seen.id) }
   claim @spares_same_as(old self)
   claim every kin: Kin {
-    if (old self).is_within(kin) and (every orphan in orphans { kin.ids.has(orphan.id) }) {
+    if (old self).is_within(kin) and (every seen in newcomers { kin.ids.has(seen.id) }) {
       @is_within(kin)
     }
   }
 
-  for orphan in orphans {
-    if not @members.any(member => member.id == orphan.id) { @members.push(Member.new(orphan)) }
+  for seen in newcomers {
+    if not @members.any(member => member.id == seen.id) { @members.push(Member.new(seen)) }
   }
 }
 

@@ -10,6 +10,10 @@ pub port Host {
   look(tracked: [Id]) within forever -> Look
     claim if result is :ok(look) { is_by_pid(look.sightings) }
 
+  // Reads the process table as a look does, but reaps nothing, and so gives no status.
+  survey() within forever -> Look
+    claim if result is :ok(look) { is_by_pid(look.sightings) }
+
   // Returns the live orphans that the wrapper has adopted and doesn't track yet. It's far quicker
   // than a look.
   new_orphans(tracked_pids: [Int]) within forever -> List<Sighting>
@@ -23,6 +27,9 @@ pub port Host {
 
   // Returns :gone, and sends nothing, unless a live process has both this pid and this start time.
   signal(target: Id, kind: SignalKind) within forever -> delivered | gone | refused
+
+  // Returns once a process that was sent STOP can do nothing more, or else at that time.
+  wait_for_stop(target: Id, until: Duration) within forever -> done
 
   // It may return early, as it does when the command ends or the wrapper is told to stop.
   pause(longest: Duration) within forever -> woke | interrupted(SignalKind)

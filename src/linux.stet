@@ -2,6 +2,7 @@
 import exec { ChildId, Exec }
 import sockets { SignalQueue }
 import system { FsError }
+import tasks
 import unix { Process, ProcessControl, SignalKind }
 import ./family { Family, Home }
 import ./host { Host }
@@ -12,6 +13,8 @@ pub type StartError = not_found | not_runnable | cannot_start(FsError) | cannot_
 
 // Orphans may end as fast as they're reaped, and that mustn't hold up the ladder.
 const most_reaped_unseen = 1000
+
+const interval_while_stopping = 100us
 
 pub type Linux { child: ChildId, signals: read SignalQueue, started: MonotonicTime }
 
@@ -213,6 +216,11 @@ pub Linux is Host {
     :ok(look)
   }
 
+  fn survey(self) -> Host.survey {
+    sightings = procfs.scan() catch _ { Map() }  // The next look finds what this can't.
+    :ok(Look { at: Clock.monotonic() - @started, sightings, has_children: true })
+  }
+
   fn new_orphans(self, tracked_pids: [Int]) -> Host.new_orphans {
     // Each is one that the kernel lists as the wrapper's own child.
     claim result is :ok(orphans)
@@ -265,6 +273,14 @@ pub Linux is Host {
       :failed(:missing) => :gone
       :failed(_) => :refused
     }
+  }
+
+  fn wait_for_stop(self, target: Id, until: Duration) -> Host.wait_for_stop {
+    while Clock.monotonic() - @started < until and procfs.is_active(target) {
+      _ = tasks.sleep(interval_while_stopping)
+    }
+
+    :done
   }
 
   fn pause(self, longest: Duration) -> Host.pause {

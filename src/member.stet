@@ -34,6 +34,7 @@ pub fn Member.new(first: Sighting) -> Member {
     name: first.name,
     parent: first.parent,
     was_seen_alive: first.state is not :ended(_),
+    is_stopped: first.state is :stopped,
   }
 }
 
@@ -61,6 +62,8 @@ pub fn Member.has_had(self, step: Int) -> Bool {
 
   @received.last()?.step == step or @refused.last()?.step == step
 }
+
+pub fn Member.is_due(self, step: Int) -> Bool { @remains() and not @has_had(step) }
 
 // A status can come later than the end, when a zombie is orphaned and the wrapper reaps it.
 pub fn Member.note_end(edit self, at: Duration, status: Status?) {

@@ -97,6 +97,14 @@ pub fn sight(pid: Pid) -> Sighting? {
   }
 }
 
+// Whether a process that was sent STOP may yet do something before it stops. A thread that waits on
+// a disk can't, but until it has taken the STOP, the others can.
+pub fn is_active(id: Id) -> Bool {
+  stat = read_stat("/proc/{id.pid}/stat") else return false
+  is_waiting_alone = stat.state == 'D' and stat.threads == 1
+  stat.start_time == id.start_time and state_of(id.pid, stat) is :running and not is_waiting_alone
+}
+
 // Returns an empty line if it can't be read.
 fn read_command_line(pid: Pid) -> List<u8> {
   line = io.read("/proc/{pid}/cmdline") catch _ { return [] }

@@ -149,3 +149,20 @@ test "only a whole name or a whole argument matches" {
   expect daemon.matches(["other", each("java", "/bin/jdk", "-cp", "a b", "org.Daemon")])
   expect not daemon.matches(["jav", "Java", "jdk", "a", "Daemon", "-cp a b", "org.*"])
 }
+
+test "a process is waited for until it has stopped, or can't run before it does" {
+  (state, threads, is_waited_for) = each(
+    ("R", 1, true),
+    ("S", 1, true),
+    ("D", 2, true),
+    ("D", 1, false),
+    ("T", 2, false),
+    ("t", 1, false),
+    ("Z", 1, false),
+  )
+
+  expect not is_active(Id { pid: 70, start_time: 999 })
+  Fs.files["/proc/70/stat"] = stat_line("java", state, threads)
+  expect is_active(Id { pid: 70, start_time: 999 }) == is_waited_for
+  expect not is_active(Id { pid: 70, start_time: 998 })
+}

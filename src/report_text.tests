@@ -34,18 +34,18 @@ test "each process is listed with the step that ended it" {
       0.000s  daemon[22] left the process group
       1.000s  the deadline passed
       1.001s  step 1: TERM, with 1s of grace
-      1.001s  sent TERM to make[20]
-      1.001s  sent TERM to db[21]
-      1.001s  sent TERM to daemon[22]
-      1.001s  woke db[21], which was stopped
-      1.001s  make[20] was killed by TERM
-      1.111s  db[21] exited with 1
-      1.210s  rm[23] left the process group
-      1.409s  rm[23] exited with 0
-      2.002s  step 2: KILL
-      2.002s  sent KILL to daemon[22]
-      2.003s  daemon[22] was killed by KILL
-      2.004s  finished
+      1.002s  sent TERM to make[20]
+      1.002s  sent TERM to db[21]
+      1.002s  sent TERM to daemon[22]
+      1.003s  woke db[21], which was stopped
+      1.003s  make[20] was killed by TERM
+      1.113s  db[21] exited with 1
+      1.201s  rm[23] left the process group
+      1.410s  rm[23] exited with 0
+      2.004s  step 2: KILL
+      2.005s  sent KILL to daemon[22]
+      2.005s  daemon[22] was killed by KILL
+      2.006s  finished
     processes:
       20  make    forced   was killed by step 1 (TERM)
       21  db      forced   exited with 1 after step 1 (TERM)

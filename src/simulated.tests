@@ -34,10 +34,11 @@ pub data Plan {
   hidden_until: Duration = forever,
 }
 
-pub data Call { at: Duration, pid: Int, kind: SignalKind }
+// `is_for_hold` marks a STOP, and a CONT that only undoes one.
+pub data Call { at: Duration, pid: Int, kind: SignalKind, is_for_hold: Bool }
 
-// A time for which STOP kept a process from running.
-pub data Hold { from: Duration, until: Duration = forever }
+// A time for which STOP kept a process from running, and so put off its end, if that was due.
+pub data Hold { from: Duration, until: Duration = forever, end_due_at: Duration }
 
 pub data Actor {
   plan: Plan,
@@ -90,16 +91,32 @@ fn Actor.end(edit self, now: Duration, at: Duration, status: Status) {
   }
 }
 
+fn Actor.is_held_at(self, at: Duration) -> Bool { @holds.any(hold => hold.from <= at < hold.until) }
+
 pub fn Actor.is_stopped(self, at: Duration) -> Bool {
-  @is_alive(at)
-    and (@plan.stops_at <= at < @woken_at or @holds.any(hold => hold.from <= at < hold.until))
+  @is_alive(at) and (@plan.stops_at <= at < @woken_at or @is_held_at(at))
 }
 
+// Whether it has had STOP, and no CONT since.
+pub fn Actor.is_held(self) -> Bool { @holds.last()?.until == forever }
+
 fn Actor.receive(edit self, kind: SignalKind, at: Duration) {
-  if kind is :stop { return @holds.push(Hold { from: at + @plan.stop_takes }) }
+  if kind is :stop {
+    if @is_held() { return }
+    from = at + @plan.stop_takes
+    @holds.push(Hold { from, end_due_at: @ends_at })
+    if @ends_at > from { @ends_at = forever }
+    return
+  }
+
   if kind is :cont {
     if at >= @plan.stops_at { @woken_at = min(@woken_at, at) }
-    for edit hold in @holds { hold.until = min(hold.until, at) }
+    if @is_held() {
+      edit hold = @holds[@holds.size - 1]
+      hold.until = at
+      @ends_at = max(hold.end_due_at, at + 1us)
+    }
+
     if @pending.take() is some(pending) { @receive(pending, at) }
     return
   }
@@ -145,6 +162,11 @@ fn Kernel.advance(edit self, time: Duration) {
     if not @actors[index].is_born {
       if plan.born_at > @clock { continue }
       if index > 0 and not @actors[plan.parent].is_alive(plan.born_at) { continue }
+      if @actors[plan.parent].is_held_at(plan.born_at) {
+        @actors[index].plan.born_at = @clock + 1us
+        continue
+      }
+
       @actors[index].is_born = true
       pid = command + index
       parent = @actors[plan.parent]
@@ -190,6 +212,15 @@ fn Kernel.sight(self, index: Int) -> Sighting? {
   }
 }
 
+fn Kernel.scan(self) -> Map<Int, Sighting> {
+  var sightings = Map<Int, Sighting>()
+  for index in 0..@actors.size {
+    if @sight(index) is some(sighting) { sightings[command + index] = sighting }
+  }
+
+  sightings
+}
+
 // Reaps the wrapper's own children that have ended. Each status is told just once.
 fn Kernel.reap(edit self, edit look: Look) {
   for index in 0..@actors.size {
@@ -218,17 +249,19 @@ pub Kernel is Host {
     tracked_pids = tracked.map(id => Int(id.pid))
     var look = Look {
       at: @clock,
-      sightings: Map(),
+      sightings: @scan(),
       hidden: Set.of(tracked_pids.filter(pid => @actors[pid - command].is_hidden(@clock))),
       has_children: @actors.any(actor => actor.is_alive(@clock)),
     }
 
-    for index in 0..@actors.size {
-      if @sight(index) is some(sighting) { look.sightings[command + index] = sighting }
-    }
-
     @reap(edit look)
     @advance(1ms)  // So a look is out of date by the time that it's used.
+    :ok(look)
+  }
+
+  fn survey(edit self) -> Host.survey {
+    look = Look { at: @clock, sightings: @scan(), has_children: true }
+    @advance(1ms)
     :ok(look)
   }
 
@@ -265,9 +298,21 @@ pub Kernel is Host {
     if target.start_time != actor.start_time() { @has_hit_stranger = true }
     if not actor.is_alive(@clock) { return :gone }
     if actor.plan.reaction is :is_protected { return :refused }
+    is_for_hold = kind is :stop
+      or kind is :cont and actor.is_held() and not (actor.plan.stops_at <= @clock < actor.woken_at)
     actor.receive(kind, @clock)
-    @delivered.push(Call { at: @clock, pid: target.pid, kind })
+    @delivered.push(Call { at: @clock, pid: target.pid, kind, is_for_hold })
     :delivered
+  }
+
+  fn wait_for_stop(edit self, target: Id, until: Duration) -> Host.wait_for_stop {
+    actor = @actors[target.pid - command]
+    held = actor.holds.last() else panic("it would wait for a process that has had no STOP")
+    if not actor.is_stopped(@clock) {
+      @advance(max(min(min(held.from, actor.ends_at), until) - @clock, 0s))
+    }
+
+    :done
   }
 
   fn pause(edit self, longest: Duration) -> Host.pause {

@@ -4,10 +4,11 @@ import ./family { Family }
 import ./host { Host }
 import ./kin { Kin }
 import ./ladder { Ladder, Step }
+import ./lineage
 import ./member { Member, Signal }
 import ./process { Id, Status }
 
-part supervise_terms
+part supervise_hold, supervise_terms
 
 const timed_out_code: u8 = 124  // This is what timeout(1) uses.
 
@@ -322,7 +323,7 @@ fn send(edit member: Member, signal: Signal) {
       was.refused
     }
 
-  if not member.remains() or member.has_had(signal.step) { return }
+  if not member.is_due(signal.step) { return }
   match Host.signal(member.id, signal.kind) {
     :delivered => member.received.push(signal)
     :refused => member.refused.push(signal)
@@ -333,10 +334,12 @@ fn send(edit member: Member, signal: Signal) {
 
 // A stopped process can't act on any signal but KILL. One that keeps stopping, as it does if it
 // reads the terminal from the background, is woken each time, but that's noted once for each step.
-fn wake_stopped(edit family: Family, number: Int) {
+// Those in `held` are let go too, which isn't noted.
+fn wake_stopped(edit family: Family, number: Int, held: Set<Id>) {
   claim has_woken_all(old family)
   claim before Host.signal(target, _) {
     (old family).members.any(member => member.id == target and member.is_stopped)
+      or held.has(target)
   }
 
   claim is_true_record(old family, family)
@@ -344,12 +347,28 @@ fn wake_stopped(edit family: Family, number: Int) {
   claim never_signals_spared(old family), family.spares_same_as(old family)
 
   wake = Signal { step: number, kind: :cont, at: Host.now() }
-  for edit member in family.members {
-    if member.is_stopped
-        and not member.is_spared()
-        and Host.signal(member.id, :cont) is :delivered {
-      if member.wakes.last()?.step != number { member.wakes.push(wake) }
+  for index in lineage.children_first(family.members) {
+    edit member = family.members[index]
+    if member.is_spared() or not (member.is_stopped or held.has(member.id)) { continue }
+    if Host.signal(member.id, :cont) is :delivered
+        and member.is_stopped
+        and member.wakes.last()?.step != number {
+      member.wakes.push(wake)
     }
+  }
+}
+
+// Gives the signal to all who are due it, in such a way that none can act on another's end first.
+fn send_to_all(edit family: Family, number: Int, kind: SignalKind) {
+  held = hold(edit family, number, kind)
+  signal = Signal { step: number, kind, at: Host.now() }
+  for index in lineage.children_first(family.members) { send(edit family.members[index], signal) }
+
+  match kind {
+    // This only reaches one for which the kernel allowed STOP, but refused KILL.
+    :kill => for id in held { _ = Host.signal(id, :cont) }
+    :cont => wake_stopped(edit family, number, held: Set())  // The step has let them go.
+    else => wake_stopped(edit family, number, held)
   }
 }
 
@@ -372,11 +391,7 @@ fn send_step(edit family: Family, number: Int, step: Step) -> Duration {
   claim last Host.now returned result
   claim after Host.signal(_, _) returned _ { Host.now called }
 
-  signal = Signal { step: number, kind: step.signal, at: Host.now() }
-  for edit member in family.members { send(edit member, signal) }
-
-  // The signal goes first, so that a woken process finds it before it does any more work.
-  if step.signal is not :kill { wake_stopped(edit family, number) }
+  send_to_all(edit family, number, step.signal)
   Host.now()
 }
 
@@ -393,10 +408,9 @@ fn kill_newcomers(edit family: Family, number: Int) {
   claim spares_strangers(old family, family)
   claim never_signals_spared(old family), family.spares_same_as(old family)
 
-  signal = Signal { step: number, kind: :kill, at: Host.now() }
   :ok(orphans) = Host.new_orphans(family.live_pids()) else panic("nothing cancels a run")
-  family.add_orphans(orphans)
-  for edit member in family.members { send(edit member, signal) }
+  family.add_newcomers(orphans)
+  send_to_all(edit family, number, :kill)
 }
 
 // Returns false if the family was gone before the grace period ran out.
@@ -434,7 +448,11 @@ fn wait_out_grace(edit family: Family, number: Int, step: Step, began: Duration)
     if family.is_gone() { return false }
 
     // A newcomer may be doing the cleanup, so only KILL is passed on to it.
-    if is_kill { kill_newcomers(edit family, number) } else { wake_stopped(edit family, number) }
+    if is_kill {
+      kill_newcomers(edit family, number)
+    } else {
+      wake_stopped(edit family, number, held: Set())
+    }
 
     if now >= until { return true }
 

@@ -4,7 +4,9 @@ import ./simulated { Call, Kernel, Plan, Reaction }
 
 fn fates(outcome: Outcome) -> List<Fate> { outcome.family.members.map(member => member.fate()) }
 
-fn Kernel.signals(self) -> List<(Int, SignalKind)> { @delivered.map(call => (call.pid, call.kind)) }
+fn Kernel.signals(self) -> List<(Int, SignalKind)> {
+  @delivered.filter(call => not call.is_for_hold).map(call => (call.pid, call.kind))
+}
 
 test "a command that finishes in time is left alone" {
   var kernel = Kernel.new([Plan { exits_at: 1s, code: 3 }])
@@ -22,7 +24,7 @@ test "the ladder is climbed only for those that remain" {
   outcome = kernel.supervise(1s, "INT:1s,TERM:1s,KILL")
   expect fates(outcome) == [:killed_by(1), :ended_after(2), :killed_by(3)]
   expect kernel.signals()
-    == [(20, :int), (21, :int), (22, :int), (21, :term), (22, :term), (22, :kill)]
+    == [(22, :int), (21, :int), (20, :int), (22, :term), (21, :term), (22, :kill)]
 }
 
 test "a grandchild in a group of its own is followed after its parent has gone" {
@@ -34,7 +36,7 @@ test "a grandchild in a group of its own is followed after its parent has gone" 
   ])
   expect fates(kernel.supervise(1s, "TERM:1s,KILL"))
     == [:killed_by(1), :killed_by(1), :killed_by(2)]
-  expect kernel.signals() == [(20, :term), (22, :term), (23, :term), (23, :kill)]
+  expect kernel.signals() == [(23, :term), (22, :term), (20, :term), (23, :kill)]
 }
 
 test "a child's status is unknown if its own parent reaps it, and known if it's left a zombie" {
@@ -42,7 +44,7 @@ test "a child's status is unknown if its own parent reaps it, and known if it's 
   var kernel = Kernel.new([Plan { reaction: :ignores, reaps_children }, Plan {}])
   expect fates(kernel.supervise(1s, "TERM:1s,KILL"))
     == [Fate.killed_by(2), if reaps_children { :ended_after(1) } else { :killed_by(1) }]
-  expect kernel.signals() == [(20, :term), (21, :term), (20, :kill)]
+  expect kernel.signals() == [(21, :term), (20, :term), (20, :kill)]
 }
 
 test "a grace period ends as soon as nobody remains" {
@@ -84,14 +86,14 @@ test "KILL catches a process that has a new pid before any look is over" {
 
   var kernel = Kernel.new(plans)
   outcome = kernel.supervise(1s, "KILL")
-  expect kernel.delivered.size == 1 and not kernel.actors[100].is_born
+  expect kernel.signals().size == 1 and not kernel.actors[100].is_born
   expect fates(outcome).count(fate => fate is :killed_by(1)) == 1
 }
 
 test "a process that goes out of sight still gets every step" {
   var kernel = Kernel.new([Plan {}, Plan { hidden_from: 500ms, reaction: :ignores }])
   expect fates(kernel.supervise(1s, "TERM:1s,KILL")) == [:killed_by(1), :ended_after(2)]
-  expect kernel.signals() == [(20, :term), (21, :term), (21, :kill)]
+  expect kernel.signals() == [(21, :term), (20, :term), (21, :kill)]
 }
 
 test "a process that was never in sight is waited for, and gets the steps after it appears" {
@@ -115,6 +117,34 @@ test "KILL wakes nobody" {
   var kernel = Kernel.new([Plan { stops_at: 0s }])
   expect fates(kernel.supervise(1s, "KILL")) == [:killed_by(1)]
   expect kernel.signals() == [(20, :kill)]
+}
+
+test "a step waits for a process that's slow to stop, but only for a second" {
+  (stop_takes, wait) = each((50ms, 50ms), (forever, 1s))
+  var kernel = Kernel.new([Plan { stop_takes, reaction: :ignores }, Plan {}])
+  _ = kernel.supervise(1s, "TERM:1s")
+  sent = kernel.delivered.filter(call => call.kind is :term)
+  expect sent.size == 2 and sent.all(call => 1s + wait <= call.at <= 1s + wait + moment)
+  expect not kernel.actors[0].is_held()
+}
+
+test "a child that's forked after the look before a step gets it with the rest" {
+  kind = each(SignalKind.term, SignalKind.kill)
+  var kernel = Kernel.new([Plan {}, Plan {}, Plan { parent: 1, born_at: 1s + 500us }])
+  _ = kernel.supervise(1s, "{kind.name}:1s")
+  expect kernel.signals() == [(22, kind), (21, kind), (20, kind)]
+}
+
+test "a process that's alone isn't held" {
+  var kernel = Kernel.new([Plan {}])
+  _ = kernel.supervise(1s, "TERM:1s")
+  expect kernel.delivered.map(call => call.kind) == [:term]
+}
+
+test "a step of CONT lets each process go with no second one" {
+  var kernel = Kernel.new([Plan {}, Plan {}])
+  _ = kernel.supervise(1s, "CONT:1s")
+  expect kernel.delivered.map(call => call.kind) == [:stop, :stop, :cont, :cont]
 }
 
 test "an interrupt starts the ladder early, and more of them don't hurry it" {
@@ -347,6 +377,9 @@ const deadline = 1s
 // This is time enough for a look, and for a signal to each process.
 const moment = 5ms
 
+// This is time enough to hold the family, with a survey for each generation of newcomers.
+const time_to_hold = 5ms
+
 fn World.run(self) -> Run {
   var steps = @rungs.map(((signal, grace)) => Step {
     signal: SignalKind.from_name(signal.name) else panic("each is a signal's name"),
@@ -378,9 +411,12 @@ fn Run.end_of_step(self, step: Int) -> Duration {
   @outcome.steps.get(step + 1)?.at else @outcome.ended_at
 }
 
-// Returns the ladder's signals that reached this actor, without the CONTs that woke it.
+// Returns the ladder's signals that reached this actor, without the STOPs and CONTs that held and
+// woke it.
 fn Run.signals_to(self, index: Int) -> List<Call> {
-  @kernel.delivered.filter(call => call.pid == simulated.command + index and call.kind != :cont)
+  @kernel.delivered.filter(
+    call => call.pid == simulated.command + index and call.kind is not :stop | :cont
+  )
 }
 
 // This is the wrapper's own word, which expect_rightly_spared checks.
@@ -437,7 +473,7 @@ fn Run.expect_steps_on_time(self) {
   expect @outcome.steps.map(taken => taken.step) == @steps.first_items(@outcome.steps.size)
 
   // Each signal comes at least the grace periods between them after any of an earlier step.
-  sent = @kernel.delivered.filter(call => call.kind != :cont)
+  sent = @kernel.delivered.filter(call => call.kind is not :stop | :cont)
   for call in sent {
     earlier = @step_at(call.at)
     expect call.kind == @steps[earlier].signal
@@ -454,7 +490,7 @@ fn Run.expect_steps_on_time(self) {
   for index, taken in @outcome.steps {
     grace = if taken.step.signal is :kill { 5s } else { taken.step.grace }
     length = @end_of_step(index) - taken.at
-    expect length <= grace + moment
+    expect length <= time_to_hold + grace + moment
     if @does_anyone_remain(@end_of_step(index)) { expect length >= grace }
   }
 
@@ -494,8 +530,9 @@ fn Run.expect_reached(self, index: Int) {
 
 fn Run.expect_woken(self, index: Int) {
   actor = @kernel.actors[index]
-  wakes =
-    @kernel.delivered.filter(call => call.pid == simulated.command + index and call.kind == :cont)
+  wakes = @kernel.delivered.filter(
+    call => call.pid == simulated.command + index and call.kind == :cont and not call.is_for_hold
+  )
   expect wakes.all(wake => wake.at >= actor.plan.stops_at)
   for step, taken in @outcome.steps {
     // The wrapper looks just before a step, and every 10 ms during its grace period.
@@ -546,6 +583,22 @@ fn Run.expect_no_hangup(self, index: Int) {
     }
 
     expect @kernel.is_orphaned(actor.group, at - 1us) or not @kernel.is_orphaned(actor.group, at)
+  }
+}
+
+// Nobody is left stopped, and no parent within reach runs while its child is held.
+fn Run.expect_unseen_hold(self, index: Int) {
+  actor = @kernel.actors[index]
+  expect not actor.is_held() or not actor.is_alive(@outcome.ended_at)
+  for held in actor.holds {
+    last = min(held.until, actor.ends_at) - 1us
+    if held.from > last { continue }
+    expect last - held.from < moment
+    for at in [held.from, last] {
+      if @kernel.parent_of(index, at) is some(parent) and @is_within_reach(parent, @step_at(at)) {
+        expect @kernel.actors[parent].is_stopped(at)
+      }
+    }
   }
 }
 
@@ -650,6 +703,7 @@ fn World.expect_every_rule(self) {
     run.expect_rightly_spared(index)
     run.expect_no_head_start(index)
     run.expect_no_hangup(index)
+    run.expect_unseen_hold(index)
     if actor.plan.reaction is not :is_protected {
       run.expect_reached(index)
       run.expect_woken(index)

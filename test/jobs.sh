@@ -26,7 +26,7 @@ if grep HUP err; then fail "something got HUP"; fi
 # This worker has lost its parent, so only the rest of its job keeps their group from being orphaned.
 cat > orphan.sh <<'END'
 set -m
-(sh worker.sh &) | sleep 30 &
+(sh worker.sh >> out &) | sleep 30 &
 for i in $(seq 100); do sleep 30 & done
 wait
 END

@@ -32,3 +32,31 @@ for ladder in TERM:10s,KILL USR1:10s,KILL KILL; do
     if grep -E 'woke|STOP|CONT' err; then fail "the report shows a pause"; fi
   done
 done
+
+# KILL also holds the readers that were forked after the last look.
+cat > forking.sh <<'END'
+for i in $(seq 1000); do
+  (echo half; exec sleep 30) | sh -c 'cat > /dev/null && echo finished' &
+done
+wait
+END
+
+for deadline in 100ms 150ms 200ms; do
+  expect_exit 124 "$PROGRAM" --ladder KILL "$deadline" sh forking.sh
+  [ ! -s out ] || fail "a new reader $(cat out)"
+done
+
+# A shell with job control doesn't take the pause for its job's being stopped.
+expect_exit 124 "$PROGRAM" --ladder TERM:20s 1s bash -c '
+  set -m
+  trap : TERM
+  sh -c "trap \"sleep 0.3; exit 7\" TERM; sleep 30 & wait"
+  echo $?'
+[ "$(cat out)" = 7 ] || fail "the shell saw a status of $(cat out)"
+
+# Nobody is left stopped by a step that they outlast.
+expect_exit 124 "$PROGRAM" --ladder TERM:200ms 1s sh -c '
+  trap "" TERM
+  sleep 30 & echo $! > child; echo $$ > parent; wait'
+expect_left_running parent '[RS]'
+expect_left_running child '[RS]'
