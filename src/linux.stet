@@ -127,13 +127,15 @@ pub fn start(command: Command, is_foreground: Bool, signals: SignalQueue) -> (Li
   (Linux { child, signals, started }, Family.new(Process.pid(), home, first))
 }
 
+// Whether each status is one that reaping gave, for a process that was then found to be gone.
 spec fn has_only_reaped_statuses(look: Look) -> Bool {
   every pid, seen in look.sightings {
-    match seen.state {
-      :ended(some(:exited(code))) => Exec.reap returned :exited(pid, Int(code))
-      :ended(some(:killed(number))) => Exec.reap returned :killed(pid, number)
-      else => true
-    }
+    (if seen.state is :ended(some(_)) { may_be_there(seen.id) returned false })
+      and match seen.state {
+        :ended(some(:exited(code))) => Exec.reap returned :exited(pid, Int(code))
+        :ended(some(:killed(number))) => Exec.reap returned :killed(pid, number)
+        else => true
+      }
   }
 }
 

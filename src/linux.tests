@@ -10,8 +10,8 @@ with Process, ProcessControl = FakeProcess.new(), Signals = FakeSignals.new()
 const pid = 70
 const start_time = 999
 
-fn put_in_proc(started: Int) {
-  line = "{pid} (cc) S 60 50 40 0 -1 0 83 0 0 0 0 0 0 0 20 0 1 0 {started} 1\n"
+fn put_in_proc(started: Int, state: Str = "S") {
+  line = "{pid} (cc) {state} 60 50 40 0 -1 0 83 0 0 0 0 0 0 0 20 0 1 0 {started} 1\n"
   Fs.files["/proc/{pid}/stat"] = line.into_bytes()
 }
 
@@ -61,4 +61,12 @@ test "a process remains unless its pid is free, or can be seen to be another's" 
   names: List<Text> = if owner is :itself | :other_process { ["{pid}"] } else { [] }
   list_proc_as(if can_list { :ok(names) } else { :failed(:denied) })
   expect remains_after_look() == (owner is :itself or owner is not :nobody and not can_read)
+}
+
+test "a live process remains, whatever a wait has said of it" (number: process.SignalNumber) {
+  Process.live_pids.push(pid)
+  put_in_proc(start_time, each("R", "S", "D", "T", "t"))
+  list_proc_as(:ok(["{pid}"]))
+  Exec.reap.answer_next(:killed(pid, number))
+  expect remains_after_look()
 }
