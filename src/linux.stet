@@ -153,7 +153,11 @@ fn reap_orphans(edit look: Look) {
       :none_exited | :busy | :failed(_) => return  // The next look tries again.
     }
 
-    if edit look.sightings.get(pid) is some(sighting) { sighting.state = :ended(status) }
+    // The wrapper is the tracer of a child that has asked for one. Each stop of that child's is
+    // then reported as if its signal had killed it.
+    if edit look.sightings.get(pid) is some(sighting) and not may_be_there(sighting.id) {
+      sighting.state = :ended(status)
+    }
   }
 }
 
@@ -167,22 +171,30 @@ fn may_be_there(id: Id) -> Bool {
   if procfs.sight(id.pid) is some(seen) { seen.id == id } else { Process.is_alive(id.pid) }
 }
 
+fn is_seen_alive(child: ChildId) -> Bool {
+  Pid.of(Exec.pid(child)) is some(pid) and procfs.sight(pid)?.state is some(:running | :stopped)
+}
+
 // Returns a child's status just once, after it has ended.
 pub fn reap(child: ChildId) -> Status? {
-  claim before exec.wait_for_end(waited) { waited == child }
-  claim exec.wait_for_end called or Exec.has_ended(child) returned false
+  claim before Exec.wait(waited) { waited == child and is_seen_alive(child) returned false }
+  claim Exec.wait called
+    or Exec.has_ended(child) returned false
+    or is_seen_alive(child) returned true
   claim match result {
-    some(:exited(code)) => exec.wait_for_end returned :exited(Int(code))
-    some(:killed(number)) => exec.wait_for_end returned :killed(number)
-    none => exec.wait_for_end never returned :exited(_) | :killed(_)
+    some(:exited(code)) => Exec.wait returned :exited(Int(code))
+    some(:killed(number)) => Exec.wait returned :killed(number)
+    none => Exec.wait never returned :exited(_) | :killed(_)
   }
 
-  if not Exec.has_ended(child) { return none }
-  match exec.wait_for_end(child) {
+  // `has_ended` is also true from when a child first stops for its tracer, and a wait would hang.
+  if not Exec.has_ended(child) or is_seen_alive(child) { return none }
+  match Exec.wait(child) {
     :exited(code) => :exited(u8(code))
     :killed(number) => :killed(number)
-    :gone => none
-    :timed_out => panic("the wait for a child that has ended is instant")
+    :stopped(_) => none  // `reap_orphans` has met such a stop, and gets the status too.
+    :closed => none
+    :timed_out | :canceled | :malformed => panic("the wait for a child that has ended is instant")
   }
 }
 
