@@ -48,6 +48,26 @@ claim before io.save_or_print(out, _) {
   out is some(path) and last outlet.stream_to(path) returned none
 }
 
+// Each of these writes waits for as long as a reader likes, so only a plain file gets them, or else
+// the answer to a request for help.
+claim never uses Log except [cli.report, Stderr.write]
+claim never uses Console except [cli.read, cli.report, io.write_stdout, io.save_or_print]
+claim never uses Stdout except [cli.report, io.write_stdout, io.save_or_print]
+claim before cli.report(error) { error.reason is :help }
+claim before Stderr.write(_) {
+  last Stream.stat(stream) returned its and stream is :error and its.kind is :file
+}
+
+claim before io.write_stdout(_) {
+  last Stream.stat(stream) returned its and stream is :output and its.kind is :file
+}
+
+claim before io.save_or_print(out, _) {
+  out is some(path) and any io.stat(given) returned found {
+    identical(given, path) and found?.kind != :pipe
+  }
+}
+
 // These are the codes of timeout(1) and the shell.
 const wrapper_failed: u8 = 125
 const not_runnable: u8 = 126

@@ -17,7 +17,7 @@ fn Stream.path(self) -> Path {
 }
 
 // Describes the file that the stream goes to, even if that has lost its name.
-fn Stream.stat(self) -> io.Stat { io.stat(@path()) else fail io.error(@path(), :missing) }
+pub fn Stream.stat(self) -> io.Stat { io.stat(@path()) else fail io.error(@path(), :missing) }
 
 // A stream is left behind when its file is opened again and written, as by `echo > /dev/stderr`.
 fn Stream.is_left_behind(self) -> Bool {
