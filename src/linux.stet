@@ -18,6 +18,8 @@ const interval_while_stopping = 100us
 
 pub type Linux { child: ChildId, signals: read SignalQueue, started: MonotonicTime }
 
+pub fn is_request_to_stop(kind: SignalKind) -> Bool { kind is not :chld | :tstp }
+
 // Returns the signals that the queue for `start` has to catch. Most would otherwise end the
 // wrapper, and leave the command with no limit.
 pub fn signals_to_catch(is_foreground: Bool) -> List<SignalKind> {
@@ -318,7 +320,7 @@ pub Linux is Host {
 
     // While the command runs, its orphans can wait for the next regular look.
     while @signals.next(wait: until - Clock.monotonic()) is some(kind) {
-      if kind is not :chld | :tstp { return :interrupted(kind) }
+      if is_request_to_stop(kind) { return :interrupted(kind) }
       if Exec.has_ended(@child) or Clock.monotonic() >= until { break }
     }
 

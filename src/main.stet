@@ -7,7 +7,8 @@ import unix { FileControl, ProcessControl, SignalKind, Stderr }
 import ./host { Host }
 import ./ladder { Ladder }
 import ./linux { StartError }
-import ./outlet { Stream }
+import ./outlet { Outlet, Stream }
+import ./patience { Patience }
 import ./relay
 import ./report { Report }
 import ./report_text
@@ -52,8 +53,9 @@ claim before io.save_or_print(out, _) {
 // the answer to a request for help.
 claim never uses Log except [cli.report, Stderr.write]
 claim never uses Console except [cli.read, cli.report, io.write_stdout, io.save_or_print]
-claim never uses Stdout except [cli.report, io.write_stdout, io.save_or_print]
+claim never uses Stdout except [cli.read, cli.report, io.write_stdout, io.save_or_print]
 claim before cli.report(error) { error.reason is :help }
+
 claim before Stderr.write(_) {
   last Stream.stat(stream) returned its and stream is :error and its.kind is :file
 }
@@ -63,9 +65,8 @@ claim before io.write_stdout(_) {
 }
 
 claim before io.save_or_print(out, _) {
-  out is some(path) and any io.stat(given) returned found {
-    identical(given, path) and found?.kind != :pipe
-  }
+  out is some(path)
+    and any io.stat(given) returned found { identical(given, path) and found?.kind != :pipe }
 }
 
 // These are the codes of timeout(1) and the shell.
@@ -102,40 +103,45 @@ Options is cli.Cli {
   command as "COMMAND"
 }
 
-fn complain(exit_code: u8, message: Str) -> u8 {
-  io.report(exit_code, "escalate: {system.unquoted_line(message)}")
+fn complain(edit out: Outlet, exit_code: u8, message: Str) -> u8 {
+  // There's nowhere left to say that this failed.
+  out.add(:error, "escalate: {system.unquoted_line(message).unquoted()}\n") catch _ {}
+  exit_code
 }
 
-fn explain(error: StartError, program: Str) -> u8 {
-  match error {
-    :not_found => complain(not_found, "{program}: command not found")
-    :not_runnable => complain(not_runnable, "{program}: can't be run")
-    :cannot_start(cause) => complain(wrapper_failed, "{program}: couldn't start: {cause}")
-    :cannot_watch => complain(wrapper_failed, "{program}: can't be watched through /proc")
+// With no deadline to go by, this gives up on a reader as an overdue run does.
+fn refuse(error: cli.Error) -> u8 {
+  sockets.receive_signals([], signals => {
+    var out = Outlet.new(Patience.new(signals, time_left: 0s))
+    complain(edit out, wrapper_failed, "{error.text().unquoted()} (see --help)")
+  })
+}
+
+fn explain(edit out: Outlet, error: StartError, program: Str) -> u8 {
+  (exit_code, problem) = match error {
+    :not_found => (not_found, "command not found")
+    :not_runnable => (not_runnable, "can't be run")
+    :cannot_start(cause) => (wrapper_failed, "couldn't start: {cause}")
+    :cannot_watch => (wrapper_failed, "can't be watched through /proc")
   }
+
+  complain(edit out, exit_code, "{program}: {problem}")
 }
 
-fn explain_lost_report(exit_code: u8, error: io.Error) -> u8 {
-  complain(exit_code, "couldn't write the report: {error.unquoted()}")
+fn explain_lost_report(edit out: Outlet, exit_code: u8, error: io.Error) -> u8 {
+  complain(edit out, exit_code, "couldn't write the report: {error.unquoted()}")
 }
 
-spec fn has_lost_report() -> Bool {
-  io.save_or_print failed _
-    or io.write_stdout failed _
-    or Stderr.write returned :failed(_)
-    or outlet.stream_to failed _
-    or FileControl.open_append returned :failed(_)
-}
+spec fn has_lost_report() -> Bool { Outlet.write failed _ or Outlet.add failed _ }
 
 // Writes the report, and returns the wrapper's exit code.
-fn deliver(report: Report, options: Options) -> u8 {
+fn deliver(take out: Outlet, report: Report, options: Options) -> u8 {
   claim result == if report.exit_code == 0 and has_lost_report() { 125 } else { report.exit_code }
 
   // It's only a success if the report went out, or none was wanted.
   claim result != 0
-    or io.save_or_print returned _
-    or io.write_stdout returned _
-    or Stderr.write returned :done
+    or Outlet.write returned _
+    or Outlet.add returned _
     or options.quiet and options.report is none and report.steps.is_empty()
 
   text = if options.json { report.json() } else { report_text.render(report) }
@@ -144,19 +150,25 @@ fn deliver(report: Report, options: Options) -> u8 {
   code_if_lost = if report.exit_code == 0 { wrapper_failed } else { report.exit_code }
   file = options.report else {
     if options.quiet and report.steps.is_empty() { return report.exit_code }
-    Stream.error.add(text) catch _ { return code_if_lost }
+    out.add(:error, text) catch _ { return code_if_lost }
     return report.exit_code
   }
 
-  outlet.write(file.path(), text) catch e {
-    Stream.error.add(text) catch _ {}  // The report is lost already.
-    return explain_lost_report(code_if_lost, e)
+  out.write(file.path(), text) catch e {
+    out.add(:error, text) catch _ {}  // The report is lost already.
+    return explain_lost_report(edit out, code_if_lost, e)
   }
 
   report.exit_code
 }
 
-fn run(options: Options, command: Command, steps: Ladder, signals: SignalQueue) -> u8 {
+fn run(
+  edit out: Outlet,
+  options: Options,
+  command: Command,
+  steps: Ladder,
+  signals: SignalQueue,
+) -> u8 {
   // Nothing is started until the report file has been saved anew, unless it's a log, or of a kind
   // that holds no earlier report.
   claim before relay.run(_, _) {
@@ -194,7 +206,7 @@ fn run(options: Options, command: Command, steps: Ladder, signals: SignalQueue) 
 
   if not relay.is_copy() {
     if options.report is some(file) {
-      outlet.clear(file.path()) catch e { return explain_lost_report(wrapper_failed, e) }
+      outlet.clear(file.path()) catch e { return explain_lost_report(edit out, wrapper_failed, e) }
     }
 
     return relay.run(options.foreground, signals)
@@ -207,7 +219,8 @@ fn run(options: Options, command: Command, steps: Ladder, signals: SignalQueue) 
   }
 
   outcome = with Host = kernel { supervise.run(family, options.deadline, steps, leftovers) }
-  exit_code = deliver(Report.of(outcome, options.preserve_status), options)
+  patience = Patience.new(signals, options.deadline - outcome.ended_at, outcome.was_told_to_stop)
+  exit_code = deliver(Outlet.new(patience), Report.of(outcome, options.preserve_status), options)
 
   // In the foreground, Ctrl-C may end the command before the ladder can start.
   died_of_int = outcome.family.command().own_status() == :killed(SignalKind.int.number)
@@ -237,18 +250,21 @@ fn main() -> u8 {
   claim result != 0 or supervise.run called or relay.run returned 0 or cli.report returned 0
 
   options = cli.read<Options>("escalate") catch e {
+    if e.reason is not :help { return refuse(e) }
     return if cli.report(e) == 0 { 0 } else { wrapper_failed }
   }
 
-  steps = ladder.parse(options.ladder) catch e {
-    return complain(wrapper_failed, "--ladder: {e.message()}")
-  }
-
-  words = options.command.texts()
-  program_at = if words.first() == "--" { 1 } else { 0 }
-  program = words.get(program_at) else return complain(wrapper_failed, "a command is needed")
-  command = exec.any_program(program, words[program_at + 1..])
   sockets.receive_signals(linux.signals_to_catch(options.foreground), signals => {
-    run(options, command, steps, signals) catch e { explain(e, program) }
+    var out = Outlet.new(Patience.new(signals, time_left: options.deadline))
+    steps = ladder.parse(options.ladder) catch e {
+      return complain(edit out, wrapper_failed, "--ladder: {e.message()}")
+    }
+
+    words = options.command.texts()
+    program_at = if words.first() == "--" { 1 } else { 0 }
+    program =
+      words.get(program_at) else return complain(edit out, wrapper_failed, "a command is needed")
+    command = exec.any_program(program, words[program_at + 1..])
+    run(edit out, options, command, steps, signals) catch e { explain(edit out, e, program) }
   })
 }

@@ -1,7 +1,26 @@
-// Writes the report where it's wanted, without destroying what the command has printed.
+// Writes the report and the wrapper's messages where they're wanted, without destroying what the
+// command has printed, or waiting for ever for a reader.
+import exec { Exec }
 import io
-import unix { FileControl, Stderr }
+import net { Conn }
+import tasks
+import unix { FileControl, Stderr, Terminal }
+import ./patience { Patience }
 import ./procfs
+
+const interval_while_stalled = 50ms
+
+// A socket only makes room once a whole piece has been read, so a larger one would hide a slow
+// reader's progress.
+const piece_size = 4096
+
+pub type Outlet {
+  patience: Patience,
+  // These have been given up on, and aren't waited for again under another name.
+  stalled: List<io.Stat> = [],
+}
+
+pub fn Outlet.new(take patience: Patience) -> Outlet { Outlet { patience } }
 
 // The command shares these with the wrapper.
 pub table Stream | descriptor: Int {
@@ -19,22 +38,57 @@ fn Stream.path(self) -> Path {
 // Describes the file that the stream goes to, even if that has lost its name.
 pub fn Stream.stat(self) -> io.Stat { io.stat(@path()) else fail io.error(@path(), :missing) }
 
-// A stream is left behind when its file is opened again and written, as by `echo > /dev/stderr`.
-fn Stream.is_left_behind(self) -> Bool {
-  file = @stat() catch _ { return false }  // Nothing shows that it is, and the report is wanted.
-  file.kind is :file and procfs.position_of(@descriptor) != file.size
+fn Stream.is_terminal(self) -> Bool {
+  Terminal.is_terminal(if self is :output { :output } else { :error })
+}
+
+fn Outlet.fail_if_given_up(edit self, path: Path, stalled_since: MonotonicTime) {
+  file = io.stat(path) catch _ { none }  // That only loses the means to know it again.
+  if file is some(it) and @stalled.any(other => other.is_same_file(it)) {
+    fail io.error(path, :busy)
+  }
+
+  if not @patience.has_run_out(stalled_since) { return }
+  if file is some(it) { @stalled.push(it) }
+  fail io.error(path, :busy)
+}
+
+// Sends the text to a pipe, a socket or a device, for as long as that keeps taking it.
+fn Outlet.send(edit self, path: Path, to: Conn, text: Str, take stalled_since: MonotonicTime) {
+  var rest = text.bytes
+  while not rest.is_empty() {
+    (end, count) = net.write_counted(to, rest.first_items(piece_size), idle: interval_while_stalled)
+    if end is :closed { fail io.error(path, :closed) }
+    rest = rest[count..]
+    if count > 0 {
+      stalled_since = Clock.monotonic()
+    } else {
+      @fail_if_given_up(path, stalled_since)
+    }
+  }
 }
 
 // Adds the text after all that has been written there.
-pub fn Stream.add(self, text: Str) {
-  // This switches the stream itself to appending.
-  if @is_left_behind() and FileControl.open_append(:path(@path()), 0o666) is :failed(cause) {
-    fail io.error(@path(), cause)
+pub fn Outlet.add(edit self, stream: Stream, text: Str) {
+  path = stream.path()
+  file = some(stream.stat()) catch _ { none }  // The message may be that /proc is missing.
+  if file?.kind != :file {
+    return match Exec.standard_stream(if stream is :output { :output } else { :error }) {
+      :ok(connection) => @send(path, connection, text, Clock.monotonic())
+      :failed(cause) => fail io.error(path, cause)
+    }
   }
 
-  match self {
+  // A stream is left behind when its file is opened again and written, as by `echo > /dev/stderr`.
+  // This switches the stream itself to appending.
+  if procfs.position_of(stream.descriptor) != file?.size
+      and FileControl.open_append(:path(path), 0o666) is :failed(cause) {
+    fail io.error(path, cause)
+  }
+
+  match stream {
     :output => io.write_stdout(text)
-    :error => if Stderr.write(text) is :failed(cause) { fail io.error(@path(), cause) }
+    :error => if Stderr.write(text) is :failed(cause) { fail io.error(path, cause) }
   }
 }
 
@@ -45,8 +99,13 @@ spec fn Stream.was_seen(self, file: io.Stat, is_there: Bool) -> Bool {
   }
 }
 
-// Returns the stream that goes to this file, by whatever name. A device is written by its name, as
-// that destroys nothing, and /dev/null takes the place of a stream that's closed.
+fn Stream.goes_to(self, file: io.Stat) -> Bool {
+  (file.kind is not :char_device or @is_terminal()) and @stat().is_same_file(file)
+}
+
+// Returns the stream that goes to this file, by whatever name. A device other than a terminal is
+// written by its name, as that destroys nothing, and /dev/null takes the place of a stream that's
+// closed.
 pub fn stream_to(path: Path) -> Stream? {
   // It only finds none if there's no file to destroy, or both streams were seen to go elsewhere.
   claim if succeeds {
@@ -61,9 +120,8 @@ pub fn stream_to(path: Path) -> Stream? {
   }
 
   file = try io.stat(path)
-  if file.kind is :char_device { return none }
-  if Stream.output.stat().is_same_file(file) { return :output }
-  if Stream.error.stat().is_same_file(file) { :error } else { none }
+  if Stream.output.goes_to(file) { return :output }
+  if Stream.error.goes_to(file) { :error } else { none }
 }
 
 // Creates or empties a file that's only for the report. It's saved just as the report will be, so
@@ -76,7 +134,21 @@ pub fn clear(path: Path) {
   }
 }
 
-pub fn write(path: Path, text: Str) {
-  if stream_to(path) is some(stream) { return stream.add(text) }
+pub fn Outlet.write(edit self, path: Path, text: Str) {
+  if stream_to(path) is some(stream) { return @add(stream, text) }
+
+  began = Clock.monotonic()
+  while io.stat(path) is some(file) and file.kind is :pipe | :char_device {
+    match Exec.open_stream(path, :writes) {
+      :ok(connection) => return @send(path, connection, text, began)
+      :failed(:closed) => @fail_if_given_up(path, began)  // The pipe has no reader yet.
+      // It's no terminal, so has no reader.
+      :failed(:invalid) if file.kind is :char_device => break
+      :failed(cause) => fail io.error(path, cause)
+    }
+
+    _ = tasks.sleep(interval_while_stalled)
+  }
+
   io.save_or_print(path, add => add(text))
 }

@@ -34,7 +34,13 @@ pub fn Trigger.interrupt(self) -> SignalKind? {
   if @cause is :interrupt(kind) { kind } else { none }
 }
 
-pub data Outcome { family: Family, trigger: Trigger?, steps: List<TakenStep>, ended_at: Duration }
+pub data Outcome {
+  family: Family,
+  trigger: Trigger?,
+  steps: List<TakenStep>,
+  ended_at: Duration,
+  was_told_to_stop: Bool,  // That may have been too late to start the ladder.
+}
 
 // Whether the command died of INT under a ladder that no signal to the wrapper had started.
 pub spec fn Outcome.is_overdue_death_by_int(self) -> Bool {
@@ -228,7 +234,12 @@ fn due_time(family: Family, deadline: Duration, linger: Linger?) -> Duration {
 }
 
 // Returns the reason to start the ladder, or none if the family was gone in time.
-fn wait_for_trigger(edit family: Family, deadline: Duration, leftovers: Leftovers) -> Trigger? {
+fn wait_for_trigger(
+  edit family: Family,
+  deadline: Duration,
+  leftovers: Leftovers,
+  edit was_told_to_stop: Bool,
+) -> Trigger? {
   // It only goes round again after a pause. There's none once the clock has shown the deadline or
   // the time that the last one was to end at the latest, or the wrapper has been told to stop.
   claim before refresh(_, _, _) { refresh.calls.size == pause.calls.size }
@@ -298,6 +309,7 @@ fn wait_for_trigger(edit family: Family, deadline: Duration, leftovers: Leftover
     // So even a linger of 0s only counts from the next look.
     due = due_time(family, deadline, leftovers.linger)
     interrupt = pause(now, interval_before_deadline, due)
+    if interrupt is not none { was_told_to_stop = true }
   }
 }
 
@@ -414,7 +426,13 @@ fn kill_newcomers(edit family: Family, number: Int) {
 }
 
 // Returns false if the family was gone before the grace period ran out.
-fn wait_out_grace(edit family: Family, number: Int, step: Step, began: Duration) -> Bool {
+fn wait_out_grace(
+  edit family: Family,
+  number: Int,
+  step: Step,
+  began: Duration,
+  edit was_told_to_stop: Bool,
+) -> Bool {
   // It only goes round again after a pause. Each needs a new reading of the clock that's before the
   // end of the grace period.
   claim before refresh(_, _, _) { refresh.calls.size == pause.calls.size }
@@ -456,16 +474,16 @@ fn wait_out_grace(edit family: Family, number: Int, step: Step, began: Duration)
 
     if now >= until { return true }
 
-    // Telling the wrapper to stop changes nothing now, and mustn't shorten the grace period.
-    _ = pause(now, interval_during_grace, until)
+    // Telling the wrapper to stop mustn't shorten the grace period.
+    if pause(now, interval_during_grace, until) is not none { was_told_to_stop = true }
   }
 }
 
 // Returns whether anything remains after this step.
-fn take_step(edit family: Family, number: Int, step: Step) -> Bool {
+fn take_step(edit family: Family, number: Int, step: Step, edit was_told_to_stop: Bool) -> Bool {
   claim before Host.signal(_, kind) { kind == step.signal or kind is :cont }
   claim send_step.calls.size == 1 and wait_out_grace.calls.size == 1
-  claim before wait_out_grace(_, _, waited, began) {
+  claim before wait_out_grace(_, _, waited, began, _) {
     waited == step and last send_step returned began
   }
 
@@ -484,7 +502,7 @@ fn take_step(edit family: Family, number: Int, step: Step) -> Bool {
   }
 
   began = send_step(edit family, number, step)
-  wait_out_grace(edit family, number, step, began)
+  wait_out_grace(edit family, number, step, began, edit was_told_to_stop)
 }
 
 pub fn run(
@@ -497,14 +515,14 @@ pub fn run(
 
   // Nothing is signaled before the deadline, unless the wrapper was told to stop, or the command
   // has ended and its leftovers have had their time.
-  claim before take_step(current, _, _) {
+  claim before take_step(current, _, _, _) {
     Host.pause returned :interrupted(_)
       or (any Host.now() returned now { now >= deadline })
       or is_true_record(old family, current) and has_lingered(current, leftovers, deadline)
   }
 
   // The steps are taken in order, and none is skipped or repeated.
-  claim before take_step(_, number, step) {
+  claim before take_step(_, number, step, _) {
     number == take_step.calls.size + 1 and number <= ladder.size and step == ladder[number - 1]
   }
 
@@ -514,7 +532,7 @@ pub fn run(
   claim never uses pause except [wait_for_trigger, wait_out_grace]
   claim never uses refresh except [wait_for_trigger, wait_out_grace]
   claim never uses wait_out_grace except [take_step]
-  claim before wait_for_trigger(_, until, given) {
+  claim before wait_for_trigger(_, until, given, _) {
     until == deadline and given == leftovers and wait_for_trigger never called
   }
 
@@ -533,8 +551,8 @@ pub fn run(
   claim is_true_record(old family, result.family)
   claim if result.trigger?.interrupt() is some(kind) { Host.pause returned :interrupted(kind) }
 
-  var steps = List<TakenStep>()
-  trigger = wait_for_trigger(edit family, deadline, leftovers)
+  var steps = List<TakenStep>(), was_told_to_stop = false
+  trigger = wait_for_trigger(edit family, deadline, leftovers, edit was_told_to_stop)
   if trigger is not none {
     for index, step in ladder {
       invariant is_true_record(old family, family)
@@ -545,9 +563,9 @@ pub fn run(
 
       number = index + 1
       steps.push(TakenStep { number, step, at: Host.now() })
-      if not take_step(edit family, number, step) { break }
+      if not take_step(edit family, number, step, edit was_told_to_stop) { break }
     }
   }
 
-  Outcome { family, trigger, steps, ended_at: Host.now() }
+  Outcome { family, trigger, steps, ended_at: Host.now(), was_told_to_stop }
 }

@@ -695,6 +695,7 @@ fn Run.expect_preserved_status(self) {
 fn World.expect_every_rule(self) {
   run = @run()
   expect not run.kernel.has_hit_stranger
+  expect run.outcome.was_told_to_stop == (run.kernel.interrupts_at.size < @interrupts.size)
   run.expect_steps_on_time()
   run.expect_exit_code()
   run.expect_preserved_status()

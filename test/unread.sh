@@ -57,6 +57,25 @@ waits_for_a_slow_reader() {
   [ "$(grep -ac 'sleep  *forced' read)" = 200 ] || fail "it only got: $(tail -n 3 read)"
 }
 
+# Python makes the socket, and the terminal, whose output it suspends as Ctrl-S does.
+gives_up_on_a_socket_or_terminal() {
+  command -v python3 > /dev/null || return 0
+  cat > stall.py <<'END'
+import os, socket, subprocess, sys, termios
+ours, theirs = socket.socketpair()
+master, terminal = os.openpty()
+termios.tcflow(terminal, termios.TCOOFF)
+options = {
+  "socket": (["sh", "-c", "yes >&2"], [], theirs),
+  "terminal": (["true"], [], terminal),
+  "named": (["true"], ["-r", os.ttyname(terminal)], None),
+}
+command, report, error = options[sys.argv[1]]
+sys.exit(subprocess.call([os.environ["PROGRAM"], *report, "300ms", *command], stderr=error))
+END
+  expect_end "$1" 5 12 "python3 stall.py $2"
+}
+
 # Runs a check beside the others, in a folder of its own.
 checks=()
 check() {
@@ -74,6 +93,9 @@ check gives_up_on_a_full_pipe 125 '-r /dev/stdout 300ms true > pipe 2>&1'
 check gives_up_on_a_full_pipe 125 '-r /dev/stderr 300ms true 2> pipe'
 check gives_up_on_a_full_pipe 125 '-r /dev/fd/4 300ms true 4> pipe'
 check gives_up_on_a_pipe_with_no_reader
+check gives_up_on_a_socket_or_terminal 124 socket
+check gives_up_on_a_socket_or_terminal 125 terminal
+check gives_up_on_a_socket_or_terminal 125 named
 
 # These are the wrapper's own messages.
 check gives_up_on_a_full_pipe 127 '300ms no-such-command 2> pipe'
