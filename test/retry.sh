@@ -1,0 +1,49 @@
+#!/usr/bin/env bash
+# Whenever a run is killed, and however late its second process is, the retry's report stays.
+set -eu
+. "$(dirname "$0")/helpers.sh"
+
+retry() { "$PROGRAM" --report report 1m sh -c 'exit 7' || true; }
+
+# Runs a function, waits until nothing holds its output open, and checks the file.
+expect_retry_report() {
+  "$@" 2>&1 | cat > printed
+  grep -q 'the command exited with 7' report || fail "after $*, the file has: $(cat report)"
+}
+
+# A run takes about 150 ms, so this kills it as it starts, runs, climbs the ladder or saves. Under
+# nohup and in the foreground, its second process isn't told.
+kill_after() {
+  $2 "$PROGRAM" $3 --ladder TERM:50ms,KILL --report report 70ms sh -c 'trap "" TERM; sleep 30' &
+  sleep "$1"
+  kill -KILL $! || true
+  wait $! || true
+  retry
+}
+
+for ms in 0 1 2 3 4 5 6 $(seq 10 10 160); do
+  expect_retry_report kill_after "$(printf '0.%03d' "$ms")" '' ''
+  expect_retry_report kill_after "$(printf '0.%03d' "$ms")" nohup --foreground
+done
+
+if ! strace -o /dev/null true 2> /dev/null; then
+  echo "it needs a working strace" > "$SKIP_FILE"
+  exit 0
+fi
+
+# This holds the second process up at one of the system calls that save the report, and kills the
+# wrapper meanwhile.
+kill_during() {
+  rm -f copy calls
+  "$PROGRAM" --report report 1m sh -c 'echo $PPID > copy; until [ -e calls ]; do sleep 0.05; done
+    sleep 0.5' &
+  wrapper=$!
+  wait_for_file copy
+  strace -qq -f -o calls -e "trace=$1" -e "inject=$1:delay_enter=1s:when=1" -p "$(cat copy)" &
+  for _ in $(seq 100); do if grep -qsE '(write64|sync|rename.*)\(' calls; then break; fi; sleep 0.05; done
+  kill -KILL "$wrapper" || true
+  wait "$wrapper" || true
+  retry
+}
+
+for call in pwrite64 fsync /^rename; do expect_retry_report kill_during "$call"; done
