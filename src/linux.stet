@@ -101,10 +101,12 @@ pub fn start(command: Command, is_foreground: Bool, signals: SignalQueue) -> (Li
   // If this function fails, dropping the leader kills its whole group.
   leader = if is_foreground { none } else { start_group() }
   group = if leader is some(it) { Exec.pid(it) } else { Process.identity().process_group }
-  options = exec.Start {
+  var options = exec.Start {
     ..passing_everything(),
     group: if is_foreground { :inherit } else { :join(group) },
   }
+
+  options.settings.push(exec.unset("ESCALATE_STAND_IN"))
 
   // A child that isn't detached is killed when the wrapper ends, even if the ladder has no KILL.
   child = match exec.start_detached(command, options) {

@@ -1,8 +1,9 @@
 import cli
 import exec { Exec }
+import file_changes
 import io
 import sockets { SignalQueue, Signals }
-import system
+import system { Disk }
 import unix { FileControl, ProcessControl, SignalKind, Stderr }
 import ./host { Host }
 import ./ladder { Ladder }
@@ -11,6 +12,7 @@ import ./outlet { Outlet, Stream }
 import ./patience { Patience }
 import ./relay
 import ./report { Report }
+import ./report_file
 import ./report_text
 import ./supervise { Leftovers, Linger }
 
@@ -39,6 +41,12 @@ claim before supervise.run(family, deadline, steps, leftovers) {
 claim never uses files except [
   files.read,
   io.save_or_print,
+  file_changes.save_by_writer,
+  file_changes.Writer.add,
+  file_changes.Writer.sync,
+  io.sync_parent,
+  io.open_to_write,
+  Disk.lock,
   FileControl.open_append,
   exec.start,
   exec.start_detached,
@@ -48,6 +56,8 @@ claim never uses files except [
 claim before io.save_or_print(out, _) {
   out is some(path) and last outlet.stream_to(path) returned none
 }
+
+claim before file_changes.save_by_writer(path, _, _) { last outlet.stream_to(path) returned none }
 
 // Each of these writes waits for as long as a reader likes, so only a plain file gets them, or else
 // the answer to a request for help.
@@ -156,7 +166,10 @@ fn deliver(take out: Outlet, report: Report, options: Options) -> u8 {
 
   out.write(file.path(), text) catch e {
     out.add(:error, text) catch _ {}  // The report is lost already.
-    return explain_lost_report(edit out, code_if_lost, e)
+    return match e {
+      io.Error(error) => explain_lost_report(edit out, code_if_lost, error)
+      report_file.Disowned(_) => code_if_lost
+    }
   }
 
   report.exit_code

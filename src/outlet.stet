@@ -7,6 +7,7 @@ import tasks
 import unix { FileControl, Stderr, Terminal }
 import ./patience { Patience }
 import ./procfs
+import ./report_file
 
 const interval_while_stalled = 50ms
 
@@ -124,31 +125,30 @@ pub fn stream_to(path: Path) -> Stream? {
   if Stream.error.goes_to(file) { :error } else { none }
 }
 
-// Creates or empties a file that's only for the report. It's saved just as the report will be, so
-// this fails wherever that would.
+// Creates or empties a file that's only for the report.
 pub fn clear(path: Path) {
   // Opening one of these can block, or look to its reader like a whole, empty report.
   if io.stat(path)?.kind is some(:pipe | :char_device | :block_device) { return }
-  if stream_to(path) is none {
-    io.save_or_print(path, _ => {})
-  }
+  if stream_to(path) is none { report_file.empty(path) }
 }
 
 pub fn Outlet.write(edit self, path: Path, text: Str) {
   if stream_to(path) is some(stream) { return @add(stream, text) }
 
   began = Clock.monotonic()
-  while io.stat(path) is some(file) and file.kind is :pipe | :char_device {
+  loop {
+    report_file.fail_if_disowned()
+    kind = io.stat(path)?.kind
+    if kind is not some(:pipe | :char_device) { return report_file.save(path, text) }
     match Exec.open_stream(path, :writes) {
       :ok(connection) => return @send(path, connection, text, began)
       :failed(:closed) => @fail_if_given_up(path, began)  // The pipe has no reader yet.
-      // It's no terminal, so has no reader.
-      :failed(:invalid) if file.kind is :char_device => break
+
+      // It's no terminal, and so has no reader.
+      :failed(:invalid) if kind == :char_device => return io.save_or_print(path, add => add(text))
       :failed(cause) => fail io.error(path, cause)
     }
 
     _ = tasks.sleep(interval_while_stalled)
   }
-
-  io.save_or_print(path, add => add(text))
 }

@@ -15,6 +15,11 @@ const name_of_copy = "escalate: supervisor"
 
 pub fn is_copy() -> Bool { Process.program_name() is :ok(name) and name == name_of_copy }
 
+// The copy can't just note its parent as it starts, since the stand-in may be dead by then.
+pub fn is_stand_in_alive() -> Bool {
+  Env.get("ESCALATE_STAND_IN")?.to_int() == Process.identity().parent
+}
+
 // After `stty tostop`, a copy outside the job's group would be stopped as it printed the report.
 fn may_background_print() -> Bool {
   :ok(terminal) = Exec.open_stream("/dev/tty", :reads) else return true  // There's no terminal.
@@ -41,6 +46,7 @@ pub fn run(is_foreground: Bool, signals: SignalQueue) -> u8 {
   options = exec.Start {
     ..linux.passing_everything(),
     argv0: name_of_copy,
+    env: [exec.Variable { name: "ESCALATE_STAND_IN", value: "{Process.pid()}" }],
     group: if is_foreground or not may_background_print() { :inherit } else { :new_group },
     parent_death_signal: :hup,
   }

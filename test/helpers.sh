@@ -23,10 +23,10 @@ expect_match() {
   grep -qE -- "$2" "$1" || fail "expected '$2' in $1, but got: $(cat "$1")"
 }
 
-# Waits up to 20 s for something to be written to this file.
+# Waits up to 20 s for something to be written to this file, or to either of two.
 wait_for_file() {
   for _ in $(seq 400); do
-    if [ -s "$1" ]; then return; fi
+    if [ -s "$1" ] || [ -s "${2-}" ]; then return; fi
     sleep 0.05
   done
   fail "nothing was written to $1"

@@ -17,6 +17,7 @@ expect_match out '^input$'
 expect_match extra '^variable$'
 expect_exit 0 env STET_WORD=kept "$PROGRAM" 1m env
 expect_match out '^STET_WORD=kept$'
+if grep ESCALATE out; then fail "it got a variable of the wrapper's"; fi
 expect_exit 0 "$PROGRAM" 1m printf '[%s]' --ladder '' 'a b' "$(printf '\377')" -- --help
 printf '[--ladder][][a b][\377][--][--help]' | cmp - out
 

@@ -7,6 +7,14 @@ expect_exit 124 "$PROGRAM" --json --report report.json 200ms sleep 60
 [ ! -s err ] || fail "it printed: $(cat err)"
 expect_match report.json '"ending": "forced"'
 
+# It can be a descriptor's empty file.
+expect_exit 0 "$PROGRAM" --report /dev/fd/3 1m true 3> by-number
+expect_match by-number '^escalate: natural'
+
+# The user's own lock on it is no obstacle.
+expect_exit 0 flock locked "$PROGRAM" --report locked 1m true
+expect_match locked '^escalate: natural'
+
 # The command's own options aren't the wrapper's.
 expect_exit 0 "$PROGRAM" --quiet --report report.txt 1m echo --report other
 expect_match report.txt '^escalate: natural'

@@ -36,7 +36,7 @@ fi
 kill_during() {
   rm -f copy calls
   "$PROGRAM" --report report 1m sh -c 'echo $PPID > copy; until [ -e calls ]; do sleep 0.05; done
-    sleep 0.5' &
+    sleep 0.5; '"$2" &
   wrapper=$!
   wait_for_file copy
   strace -qq -f -o calls -e "trace=$1" -e "inject=$1:delay_enter=1s:when=1" -p "$(cat copy)" &
@@ -46,4 +46,5 @@ kill_during() {
   retry
 }
 
-for call in pwrite64 fsync /^rename; do expect_retry_report kill_during "$call"; done
+for call in pwrite64 fsync /^rename; do expect_retry_report kill_during "$call" true; done
+expect_retry_report kill_during /^rename 'rm report'

@@ -7,7 +7,7 @@ ulimit -c 0
 # Starts a wrapper with this deadline, and sends it this signal once its command is running.
 signal_wrapper() {
   set -m  # This gives it a process group of its own, as a shell or a job runner does.
-  ${launcher-} "$PROGRAM" --report report "$1" sh -c 'echo $$ > command; exec sleep 40' &
+  ${launcher-} "$PROGRAM" --report report "$1" sh -c 'echo $$ > command; exec sleep 40' 2> printed &
   wrapper=$!
   set +m
   wait_for_file command
@@ -32,15 +32,17 @@ changes_nothing() {
 leaves_it_to_the_copy() {
   signal_wrapper 30s "$1"
   expect_exit $((128 + $1)) wait "$wrapper"
-  wait_for_file report
+  wait_for_file printed
   expect_gone command
-  expect_match report 'was killed by step 1 \(TERM\)'
+  expect_match printed 'was killed by step 1 \(TERM\)'
+  [ ! -s report ] || fail "it saved a report after the wrapper's death"
 }
 
-# What becomes of the wrapper depends on how this script was started, but the limit holds anyway.
+# What becomes of the wrapper, and so where the report goes, depends on how this script was started.
+# But the limit holds anyway.
 keeps_the_limit() {
   signal_wrapper 3s "$1"
-  wait_for_file report
+  wait_for_file report printed
   expect_gone command
   kill -CONT -- "-$wrapper" 2> /dev/null || true
   wait "$wrapper" || true
