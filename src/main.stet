@@ -61,10 +61,9 @@ claim before file_changes.save_by_writer(path, _, _) { last outlet.stream_to(pat
 
 // Each of these writes waits for as long as a reader likes, so only a plain file gets them, or else
 // the answer to a request for help.
-claim never uses Log except [cli.report, Stderr.write]
-claim never uses Console except [cli.read, cli.report, io.write_stdout, io.save_or_print]
-claim never uses Stdout except [cli.read, cli.report, io.write_stdout, io.save_or_print]
-claim before cli.report(error) { error.reason is :help }
+claim never uses Log except [Stderr.write]
+claim never uses Console except [cli.read, io.write_stdout, io.save_or_print]
+claim never uses Stdout except [cli.read, io.write_stdout, io.save_or_print]
 
 claim before Stderr.write(_) {
   last Stream.stat(stream) returned its and stream is :error and its.kind is :file
@@ -258,15 +257,11 @@ fn main() -> u8 {
     }
   }
 
-  // The stand-in ends as its copy did. Nothing else is a success but a request for help.
+  // The stand-in ends as its copy did. Nothing else returns a success.
   claim every relay.run(_, _) returned exit_code { result == exit_code }
-  claim result != 0 or supervise.run called or relay.run returned 0 or cli.report returned 0
+  claim result != 0 or supervise.run called or relay.run returned 0
 
-  options = cli.read<Options>("escalate") catch e {
-    if e.reason is not :help { return refuse(e) }
-    return if cli.report(e) == 0 { 0 } else { wrapper_failed }
-  }
-
+  options = cli.read<Options>("escalate") catch e { return refuse(e) }
   sockets.receive_signals(linux.signals_to_catch(options.foreground), signals => {
     var out = Outlet.new(Patience.new(signals, time_left: options.deadline))
     steps = ladder.parse(options.ladder) catch e {

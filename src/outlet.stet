@@ -1,12 +1,14 @@
 // Writes the report and the wrapper's messages where they're wanted, without destroying what the
 // command has printed, or waiting for ever for a reader.
 import exec { Exec }
+import file_changes
 import io
 import net { Conn }
 import tasks
 import unix { FileControl, Stderr, Terminal }
 import ./patience { Patience }
 import ./procfs
+import ./relay
 import ./report_file
 
 const interval_while_stalled = 50ms
@@ -56,6 +58,15 @@ fn Outlet.fail_if_given_up(edit self, path: Path, stalled_since: MonotonicTime) 
 
 // Sends the text to a pipe, a socket or a device, for as long as that keeps taking it.
 fn Outlet.send(edit self, path: Path, to: Conn, text: Str, take stalled_since: MonotonicTime) {
+  claim before net.write_counted(_, piece, idle) {
+    sent = net.write_counted.calls.sum(call => call.result?.1 else 0)
+    idle <= 50ms and piece.is_prefix_of(text.bytes[sent..])
+  }
+
+  claim if succeeds {
+    net.write_counted.calls.sum(call => call.result?.1 else 0) == text.size
+  }
+
   var rest = text.bytes
   while not rest.is_empty() {
     (end, count) = net.write_counted(to, rest.first_items(piece_size), idle: interval_while_stalled)
@@ -71,6 +82,10 @@ fn Outlet.send(edit self, path: Path, to: Conn, text: Str, take stalled_since: M
 
 // Adds the text after all that has been written there.
 pub fn Outlet.add(edit self, stream: Stream, text: Str) {
+  claim if succeeds {
+    Outlet.send returned _ or io.write_stdout returned _ or Stderr.write returned :done
+  }
+
   path = stream.path()
   file = some(stream.stat()) catch _ { none }  // The message may be that /proc is missing.
   if file?.kind != :file {
@@ -133,6 +148,18 @@ pub fn clear(path: Path) {
 }
 
 pub fn Outlet.write(edit self, path: Path, text: Str) {
+  claim if succeeds {
+    Outlet.add returned _
+      or Outlet.send returned _
+      or file_changes.save_by_writer returned _
+      or io.save_or_print returned _
+  }
+
+  // Only a standard stream is opened or written once the wrapper has been found to be dead.
+  claim before Exec.open_stream(_, _) { last relay.is_stand_in_alive returned true }
+  claim before report_file.save(_, _) { last relay.is_stand_in_alive returned true }
+  claim before io.save_or_print(_, _) { last relay.is_stand_in_alive returned true }
+
   if stream_to(path) is some(stream) { return @add(stream, text) }
 
   began = Clock.monotonic()

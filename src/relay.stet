@@ -60,6 +60,7 @@ pub fn run(is_foreground: Bool, signals: SignalQueue) -> u8 {
   loop {
     while Exec.reap() is :exited(_, _) | :killed(_, _) {}  // Nobody else can reap the strangers.
     if linux.reap(child.id()) is some(status) {
+      prove SignalKind.of_number(2) == :int
       if status is :killed(number) and SignalKind.of_number(number) is some(kind) {
         Signals.exit_with_signal(kind)
       }

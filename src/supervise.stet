@@ -344,11 +344,57 @@ fn send(edit member: Member, signal: Signal) {
   }
 }
 
+// Gives the signal to all who are due it, children first.
+fn send_in_order(edit family: Family, signal: Signal) {
+  claim has_tried_on_all_due(old family, signal.step, signal.kind)
+  claim before Host.signal(_, kind) { kind == signal.kind }
+
+  // Nothing changes but who has had it.
+  claim family.members.size == (old family).members.size
+  claim every index, was in old family.members {
+    now = family.members[index]
+    now.id == was.id
+      and now.is_stopped == was.is_stopped
+      and now.spared_at == was.spared_at
+      and if now.is_due(signal.step) { was.is_due(signal.step) }
+  }
+
+  claim is_true_record(old family, family)
+  claim spares_strangers(old family, family)
+  claim never_signals_spared(old family), family.spares_same_as(old family)
+
+  order = lineage.children_first(family.members)
+  for done, index in order {
+    invariant family.members.size == (old family).members.size
+    invariant every other, was in old family.members {
+      now = family.members[other]
+      now.id == was.id
+        and now.is_stopped == was.is_stopped
+        and now.spared_at == was.spared_at
+        and now.end == was.end
+        and (now == was or was.is_due(signal.step) and Host.signal(was.id, signal.kind) called)
+    }
+
+    invariant every earlier in order[..done] {
+      was = (old family).members[earlier]
+      if was.is_due(signal.step) { Host.signal(was.id, signal.kind) called }
+    }
+
+    send(edit family.members[index], signal)
+  }
+
+  prove every index in 0..family.members.size { order.has(index) }
+}
+
 // A stopped process can't act on any signal but KILL. One that keeps stopping, as it does if it
 // reads the terminal from the background, is woken each time, but that's noted once for each step.
 // Those in `held` are let go too, which isn't noted.
 fn wake_stopped(edit family: Family, number: Int, held: Set<Id>) {
   claim has_woken_all(old family)
+  claim every member in old family.members {
+    if held.has(member.id) and not member.is_spared() { Host.signal(member.id, :cont) called }
+  }
+
   claim before Host.signal(target, _) {
     (old family).members.any(member => member.id == target and member.is_stopped)
       or held.has(target)
@@ -372,13 +418,32 @@ fn wake_stopped(edit family: Family, number: Int, held: Set<Id>) {
 
 // Gives the signal to all who are due it, in such a way that none can act on another's end first.
 fn send_to_all(edit family: Family, number: Int, kind: SignalKind) {
+  // Everyone is held before anyone gets the signal, and has had it before anyone is woken.
+  claim before send(_, _) { hold returned _ and wake_stopped never called }
+  claim before hold(_, step, given) { send never called and step == number and given == kind }
+  claim has_tried_on_all_due(old family, number, kind), has_tried_on_all_due(family, number, kind)
+  claim before Host.signal(_, sent) { sent == kind or sent is :stop | :cont }
+  claim if kind is :kill { wake_stopped never called } else { has_woken_all(old family) }
+
+  // Nobody is left stopped.
+  claim after hold(_, _, _) returned held {
+    every id in held { Host.signal(id, :cont) called }
+  }
+
+  claim every member in old family.members { family.has(member.id) }
+  claim is_true_record(old family, family)
+  claim spares_strangers(old family, family)
+  claim never_signals_spared(old family), family.spares_same_as(old family)
+
   held = hold(edit family, number, kind)
-  signal = Signal { step: number, kind, at: Host.now() }
-  for index in lineage.children_first(family.members) { send(edit family.members[index], signal) }
+  send_in_order(edit family, Signal { step: number, kind, at: Host.now() })
+  prove every id in held {
+    any member in family.members { member.id == id and not member.is_spared() }
+  }
 
   match kind {
     // This only reaches one for which the kernel allowed STOP, but refused KILL.
-    :kill => for id in held { _ = Host.signal(id, :cont) }
+    :kill => release(family, held)
     :cont => wake_stopped(edit family, number, held: Set())  // The step has let them go.
     else => wake_stopped(edit family, number, held)
   }
@@ -481,7 +546,7 @@ fn wait_out_grace(
 
 // Returns whether anything remains after this step.
 fn take_step(edit family: Family, number: Int, step: Step, edit was_told_to_stop: Bool) -> Bool {
-  claim before Host.signal(_, kind) { kind == step.signal or kind is :cont }
+  claim before Host.signal(_, kind) { kind == step.signal or kind is :stop | :cont }
   claim send_step.calls.size == 1 and wait_out_grace.calls.size == 1
   claim before wait_out_grace(_, _, waited, began, _) {
     waited == step and last send_step returned began
@@ -526,7 +591,10 @@ pub fn run(
     number == take_step.calls.size + 1 and number <= ladder.size and step == ladder[number - 1]
   }
 
-  // The run waits for nothing but the deadline and the steps' grace periods.
+  // The run waits for nothing but the deadline, the steps' grace periods, and those that it holds.
+  claim never uses Host.wait_for_stop except [hold]
+  claim never uses Host.survey except [hold]
+  claim never uses hold except [send_to_all]
   claim never uses Host.pause except [pause]
   claim never uses Host.look except [refresh]
   claim never uses pause except [wait_for_trigger, wait_out_grace]

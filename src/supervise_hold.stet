@@ -7,15 +7,51 @@ part of supervise
 const longest_hold = 1s
 
 fn wait_for_stops(ids: [Id], until: Duration) {
+  claim every id in ids { Host.wait_for_stop(id, until) called }
+  claim before Host.wait_for_stop(_, limit) { limit == until }
+
   for id in ids { _ = Host.wait_for_stop(id, until) }
 }
 
 // Stops each member that's due this step, and isn't held yet. Returns whether there was any.
 fn hold_members(family: Family, number: Int, until: Duration, edit held: Set<Id>) -> Bool {
+  claim before Host.signal(target, kind) {
+    kind is :stop and any member in family.members { member.id == target and member.is_due(number) }
+  }
+
+  claim every member in family.members {
+    if member.is_due(number) {
+      (old held).has(member.id) or Host.signal(member.id, :stop) called
+    }
+  }
+
+  claim every id: Id {
+    held.has(id) == ((old held).has(id) or Host.signal(id, :stop) returned :delivered)
+  }
+
+  claim every id in held { (old held).has(id) or Host.wait_for_stop(id, until) called }
+  claim before Host.wait_for_stop(_, limit) { limit == until }
+
   count = held.size
   depths = lineage.depths(family.members)
   var stopping = List<Id>(), depth = 0
-  for index in lineage.indexes(family.members).sorted_by(index => depths[index]) {
+  order = lineage.order_by(depths)
+  for done, index in order {
+    invariant every earlier in order[..done] {
+      member = family.members[earlier]
+      if member.is_due(number) {
+        (old held).has(member.id) or Host.signal(member.id, :stop) called
+      }
+    }
+
+    invariant every id: Id {
+      held.has(id) == ((old held).has(id) or Host.signal(id, :stop) returned :delivered)
+    }
+
+    invariant every id in held {
+      (old held).has(id) or stopping.has(id) or Host.wait_for_stop(id, until) called
+    }
+
     member = family.members[index]
     if not member.is_due(number) or held.has(member.id) { continue }
 
@@ -33,12 +69,29 @@ fn hold_members(family: Family, number: Int, until: Duration, edit held: Set<Id>
     }
   }
 
+  prove every index in 0..family.members.size { order.has(index) }
   wait_for_stops(stopping, until)
   held.size > count
 }
 
 // Stops all whom this step is for, and returns those that it has to let go again.
 fn hold(edit family: Family, number: Int, kind: SignalKind) -> Set<Id> {
+  claim before Host.signal(_, sent) { sent is :stop }
+  claim before Host.wait_for_stop(_, limit) {
+    any Host.now() returned now { limit == now + 1s }
+  }
+
+  // It's tried on all who are due the step, unless there's only one. Those that it reaches are
+  // waited for, and returned.
+  claim has_tried_on_all_due(family, number, :stop)
+    or kind is not :kill and family.members.count(member => member.is_due(number)) < 2
+  claim has_noted_stops(result), are_all_due(result, family, number)
+  claim every id in result { Host.wait_for_stop(id, _) called }
+
+  claim (old family).members.is_prefix_of(family.members)
+  claim spares_strangers(old family, family)
+  claim never_signals_spared(old family), family.spares_same_as(old family)
+
   var held = Set<Id>()
 
   // One alone can't see another end. But KILL also goes to the children that it may just have had.
@@ -46,9 +99,23 @@ fn hold(edit family: Family, number: Int, kind: SignalKind) -> Set<Id> {
 
   until = Host.now() + longest_hold
   while hold_members(family, number, until, edit held) and Host.now() < until {
+    invariant every id in held { Host.wait_for_stop(id, _) called }
+
     :ok(look) = Host.survey() else panic("nothing cancels a run")
     family.add_newcomers(family.find_newborn(look))
   }
 
   held
+}
+
+fn release(family: Family, held: Set<Id>) {
+  proved require every id in held {
+    any member in family.members { member.id == id and not member.is_spared() }
+  }
+
+  claim every id in held { Host.signal(id, :cont) called }
+  claim before Host.signal(_, kind) { kind is :cont }
+  claim spares_strangers(family, family), never_signals_spared(family)
+
+  for id in held { _ = Host.signal(id, :cont) }
 }

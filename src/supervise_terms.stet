@@ -49,6 +49,9 @@ spec fn fits_all_answers(kin: Kin) -> Bool {
   (every Host.look(_) returned answer {
     if answer is :ok(look) { kin.is_closed_in(look) }
   })
+    and (every Host.survey() returned answer {
+      if answer is :ok(look) { kin.is_closed_in(look) }
+    })
     and every Host.new_orphans(_) returned answer {
       if answer is :ok(orphans) {
         every orphan in orphans { kin.ids.has(orphan.id) }
@@ -92,6 +95,25 @@ spec fn needs_a_match(earlier: Family, later: Family, names: [Text]) -> Bool {
 spec fn has_woken_all(family: Family) -> Bool {
   every member in family.members {
     if member.is_stopped and not member.is_spared() { Host.signal(member.id, :cont) called }
+  }
+}
+
+// Whether `held` has each process that STOP has reached.
+spec fn has_noted_stops(held: Set<Id>) -> Bool {
+  every Host.signal(id, kind) returned answer {
+    if kind is :stop and answer is :delivered { held.has(id) }
+  }
+}
+
+spec fn are_all_due(ids: Set<Id>, family: Family, number: Int) -> Bool {
+  every id in ids {
+    any member in family.members { member.id == id and member.is_due(number) }
+  }
+}
+
+spec fn has_tried_on_all_due(family: Family, number: Int, kind: SignalKind) -> Bool {
+  every member in family.members {
+    if member.remains() and not member.has_had(number) { Host.signal(member.id, kind) called }
   }
 }
 
