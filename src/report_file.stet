@@ -39,12 +39,12 @@ pub fn empty(path: Path) {
 pub fn save(path: Path, text: Str) {
   // If the command has removed the file, a new one is needed to hold the lock.
   file = some(if io.exists(path) { io.open(path) } else { io.open_to_write(path) }) catch _ { none }
-  if file is some(it) { wait_for_turn(it, :shared) }
 
   // The slow part comes before the check, so that only the renaming is left after it.
   file_changes.save_by_writer(path, durable: false, (edit draft) => {
     draft.add(text)
     draft.sync()
+    if file is some(it) { wait_for_turn(it, :shared) }
     fail_if_disowned()
   }) catch io.Error { reason: :invalid, .. } {
     // A descriptor, such as /dev/fd/3, is written in place.

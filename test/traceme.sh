@@ -37,7 +37,9 @@ for thread in main other; do
   expect_exit 3 "$PROGRAM" 1m ./traceme "$thread" exit
 done
 
-# Without KILL it's a survivor.
-expect_exit 0 "$PROGRAM" --ladder TERM:300ms 1s sh -c './traceme main sleep &'
-expect_match err 'traceme +survived'
-expect_left_running out '[RS]'
+# Without KILL it's a survivor, and isn't left stopped, even if it was held with another process.
+for other in true 'sleep 20'; do
+  expect_exit 0 "$PROGRAM" --ladder TERM:300ms 1s sh -c "$other & ./traceme main sleep &"
+  expect_match err 'traceme +survived'
+  expect_left_running out '[RS]'
+done
