@@ -1,11 +1,16 @@
 # Notes
 
 ## Open questions about the spec
-- **Should `--preserve-status` pass on an overdue command's exit code of 0?** It's taken not to, and
-  the code stays 124. The ticket makes no exception for 0, but nor does it lift rule 4, that a
-  command that had to be stopped never looks like a success. With 0, `escalate … && deploy` would go
-  on after a run that was cut short. The cost is that only the report tells such a command from one
-  that outlasted the ladder.
+- **Is a pipe or a device "a file that's only for the report", once the wrapper is dead?** It's
+  taken to be, since a named pipe's next reader may be a retry's. The cost is that a reader who's
+  waiting to open that pipe goes on waiting.
+- **May the pause keep a step from ending a process that's stuck in the kernel,** as on a dead NFS
+  mount or in `vfork`? It's taken to, since rule 17 needs everyone held. Linux doesn't let a signal
+  other than KILL break such a wait once STOP has come, so the process only dies of it when the wait
+  is over. One that's alone isn't paused, and dies at once.
+- **How slow may a reader be?** The wrapper can only see that a pipe has room, which Linux makes 4
+  KB at a time. So a reader that takes less than that from a full pipe in 5 s counts as stalled. A
+  socket may make room in larger steps.
 
 ## Rules that must always hold
 1. Nothing is signaled before the deadline, unless the wrapper itself is told to stop, or the
@@ -15,7 +20,8 @@
 3. No grace period is cut short while a process remains, and the next step comes once it's over. In
    all these rules, a spared process doesn't count as one that remains.
 4. A command that's found to have exited before the first signal keeps its own status, and one that
-   had to be stopped never looks like a success.
+   had to be stopped never looks like a success. So an overdue command that exits with 0 gives 124,
+   even with `--preserve-status`.
 5. A process whose start time no longer matches is never signaled, and nor is any other that isn't
    the command's.
 6. No descendant gets away by leaving the process group, by losing its parent or by being stopped.
@@ -36,6 +42,13 @@
     forks.
 15. `--preserve-status` never changes which signals go out, to whom, or when.
 16. Without `--preserve-status`, an overdue command's status has no part in how the wrapper ends.
+17. Of the processes that a step goes to, none gets to act on that step's ending another before it
+    has had the signal itself. The pause that this takes leaves nobody stopped, and isn't reported.
+18. A stopped job gets each step's signal and grace period, in whatever session, and the step brings
+    no HUP on it.
+19. A process that's still alive is never reported as ended.
+20. No reader can hold up an overdue run for good.
+21. A killed run never replaces a later run's report.
 
 ## Other rules that a user would notice
 - A signal is written as `TERM`, `SIGTERM`, `term` or `15`. A ladder may repeat a signal, and a
@@ -68,16 +81,24 @@
 - A process that's born during a grace period waits for the next step, since it may be doing the
   cleanup. So does one that's forked between the last look and the signal. KILL is the exception,
   and goes to every newcomer.
+- As a step goes out, all whom it's for get STOP, parents first. The last look is taken once they
+  have stopped. They then get the signal and CONT, children first, so a handler for CONT runs. A
+  process that's alone isn't paused, except for KILL. The step waits at most 1 s for them to stop,
+  and a process that's slower than that, hidden or can't be signaled isn't covered by rule 17.
+- A job in another session that stops itself anew during a grace period still gets HUP from Linux,
+  if its shell ends before the next look.
 - A signal that the kernel refuses isn't tried again within its step, whatever the cause. The
   process is reported as one that couldn't be signaled.
 - A grace period ends early once nobody remains.
 - Stopped processes get CONT just after each step's signal, and again whenever they stop during its
   grace period. Nothing is woken before the ladder starts. A process that a tracer is holding counts
   as stopped too, so it's reported as woken, though only the tracer can release it.
+- A process that asks the wrapper to trace it stops at its next signal or `exec`, even before the
+  deadline, and the wrapper never releases it. So only KILL ends it, and it doesn't get to clean up.
 - TERM, INT, HUP, QUIT, USR1, USR2, ALRM, VTALRM, PROF, XCPU, IO, PWR or a real-time signal to the
   wrapper starts the ladder from its first step, and isn't passed on itself. Once the ladder has
-  started, they change nothing. Ctrl-Z is ignored, except with `--foreground`, where it suspends
-  both the wrapper and the command.
+  started, they only limit the wait for a reader. Ctrl-Z is ignored, except with `--foreground`,
+  where it suspends both the wrapper and the command.
 - If the wrapper's exit code stands for a signal that it received, or for the command's death by
   INT, it dies of that signal. So Ctrl-C also stops the script that runs it, unless the command had
   already ended or the ladder had started. A status that `--preserve-status` passes on is always a
@@ -103,6 +124,11 @@
   cases, under `nohup`, it keeps to the deadline when the wrapper is killed. If `tostop` is turned
   on during a run, the copy is stopped as it prints the report, until that's undone and it gets
   CONT.
+- Once the wrapper is dead, the copy prints the report to standard error in place of saving it, even
+  with `--quiet`. A `--report` file that standard output or error goes to still gets it. If the
+  wrapper is killed in the instant that the report replaces the file, that goes ahead, and a later
+  run waits for it. That wait needs a disk with locks, and ends with 125 after 5 s.
+- The copy gets the variable `ESCALATE_STAND_IN`, and the command never does.
 - Killing the copy, as by `pkill -9 -f escalate`, lifts the limit. The command runs on, and there's
   no report.
 - The copy's process group isn't the command's own, even if the command joins it on purpose. After
@@ -124,6 +150,10 @@
 - A report that can't be saved at the end goes to standard error, and turns an exit code of 0 into
   125. So does one that was meant for standard error and can't be written there, even to a closed
   pipe.
+- An output's 5 s count from when it last took anything, or was first tried, even if that was before
+  the deadline. Standard error has its own 5 s after the `--report` output is given up on, unless
+  it's the same one. A command line that can't be parsed has no deadline, so its message only gets
+  the 5 s. A plain file, a device other than a terminal, and `--help` have no limit.
 - The `--report` file is created or emptied once the command line has been accepted, and stays empty
   if the command can't be started. A pipe, a terminal or a device isn't opened until the end. The
   report is then saved whole, even if the command has removed the file.

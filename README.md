@@ -62,6 +62,19 @@ status shows that it died of that step's signal. "After step 2" means that this 
 reach it, and that it then exited, died of something else, or had its status collected by its own
 parent.
 
+## Pipelines, readers and retries
+The family is paused for a moment as each step goes out. So a pipeline's reader has had the signal
+before it can see its writer end, and a stopped job is woken before its shell dies.
+
+Once the deadline has passed, or the wrapper has been told to stop, it gives up on any output that
+has taken nothing for 5 s, such as a full pipe or a named pipe with no reader. That goes for its own
+error messages too. The report then counts as lost, so 0 becomes 125 and other codes stand. A slow
+reader gets all of it, so long as it takes 4 KB from a pipe every 5 s.
+
+Once the wrapper that you started is dead, as after KILL, its run no longer touches a file that's
+only for the report. The ladder still runs, and the report is printed to standard error. The file
+stays empty unless a later run uses it, so it's safe to retry with the same `-r`.
+
 ## A build with a daemon
 This build is over at once, but leaves an agent that the next one wants, and a stray `sleep`.
 Without the two options, the wrapper would wait ten minutes and then stop both.
@@ -101,7 +114,7 @@ overdue nobody is spared, since the daemon may be what hung. There are some limi
 ## What's proved
 These rules say what the wrapper does with the system's answers, whatever those are. They don't say
 that an answer is true, or that a call returns on time or at all. So it isn't proved that every
-process is really stopped, or that the wrapper ends. REVIEWS.md has cases where each fails.
+process is really stopped, or that the wrapper ends.
 
 A *look* is one reading of /proc. A process *remains* until it's spared, or the wrapper is told that
 it has ended.
@@ -113,8 +126,8 @@ it has ended.
   ended and the linger time has passed since then. That the clock starts with the command is only
   tested.
 - The ladder does start. The wrapper never asks to sleep past the deadline, or the end of the linger
-  time. Once it has seen that either has passed, or been told to stop, it takes the first step with
-  no more sleep and at most one more look, unless nobody remains.
+  time. Once it has seen that either has passed, or been told to stop, it begins the first step
+  with no more sleep and at most one more look, unless nobody remains.
 - No grace period is cut short, and nor is the ladder, while a known process remains or the kernel
   says that the wrapper has a child that isn't spared. A grace period counts from after its signal
   went out, and KILL's is at least 5 s.
@@ -122,15 +135,18 @@ it has ended.
   on waiting while each new reading of the clock is before it.
 
 **Signals**
-- The steps are taken in order, and none is skipped. A step sends only its own signal and CONT.
+- The steps are taken in order, and none is skipped. A step sends only its own signal, STOP and
+  CONT.
+- Before a step's signal goes to anyone, STOP is tried on all who are due it, unless that's just one
+  process and the signal isn't KILL. The wrapper asks to wait for each that it reached. CONT is
+  tried on each of those afterward, and only once the signal has been tried on all.
 - A step tries its signal on every process that's known to remain. That's proved for one that hasn't
   been signaled yet. That it gets the later steps too, including KILL, is only tested.
 - Every child that a look shows of the wrapper, or of a known process that it also shows, becomes
   known, at any depth and in any group. None is forgotten while it's alive, or once it's been spared
   or a step has reached it.
 - Except under KILL, CONT is tried on every process that was last seen stopped and isn't spared,
-  after the step's signal and after each look in its grace period. That may be too late for it to
-  clean up (see REVIEWS.md).
+  after the step's signal and after each look in its grace period.
 - Under KILL, newcomers that aren't spared get KILL after each look.
 - The ladder never signals a stranger. Its signals go only to the command, the wrapper's own
   children, processes that a look showed together with one of these in a group that was made for or
@@ -149,6 +165,8 @@ it has ended.
   showed. Nobody is spared but by matching, or as a descendant of a spared one.
 
 **Results**
+- An orphan's status is only believed if it's found to be gone, and the command isn't waited for
+  while it's seen to be alive.
 - The command's recorded status is one that the kernel gave for it, and it has one once it's been
   reaped. If no signal reached it or was refused, that status is the run's exit code.
 - The run's exit code is 0 only if the command exited with 0, and no signal that it could act on is
@@ -169,11 +187,27 @@ it has ended.
 - The wrapper starts nothing until the file has been saved anew, unless it's a pipe, a device, or
   where standard output or error goes.
 - Before it replaces a file, the wrapper has checked that neither of those streams goes to it.
+- At the end, unless a stream goes to it, the report's file or pipe is only opened after a check has
+  found the wrapper alive.
+
+**Readers**
+- The writes that can block only go to a stream that was seen to be a plain file, or to a name that
+  was seen not to be a pipe. `--help` is the exception.
+- A write to any other output offers its text in order, and only succeeds if all of it was taken.
+- The test for giving up is true just when the time given is 5 s ago or more, and the deadline has
+  passed or the wrapper has been told to stop. That it's given the right times, knows of a signal
+  that came during the run, and is acted on, is only tested.
 
 ## What's only tested
 Besides the parts that are named above, these are only tested:
 - Reading /proc, which includes a process's name and arguments, and telling that it's stopped,
   hidden or has exited. A process that /proc shows to have exited is sent nothing but KILL.
+- That the pause does its job: the order in which processes are held and let go, finding those that
+  were just forked, and so that no reader sees its writer end and no stopped job gets HUP. That it
+  waits at most 1 s in all.
+- That a process that asks to be traced gets every step.
+- Telling that the wrapper is dead, checking that again just before the report replaces the file,
+  and the lock that makes a later run wait.
 - That the command's end is recorded at the time that it's first seen, and that even `--linger 0s`
   leaves time for a look that begins after it.
 - Sparing the child of a spared process that's hidden.
@@ -191,11 +225,12 @@ Besides the parts that are named above, these are only tested:
   never given the option.
 - Parsing the ladder, passing the command its arguments, and the report's contents and wording.
 
-The tests run generated families on a simulated kernel, which has trees of descendants, daemons,
-zombies, unknown statuses, hidden and renamed processes and reused pids. Their ladders repeat
-signals, they linger and spare, and the wrapper is interrupted. Scripts run the built program on
-real families: daemons, a thousand sessions, a fork storm, a traced process, a large one that's slow
-to exit, and one that keeps changing its pid, with and without a spared one beside it.
+The tests run generated families on a simulated kernel, which has trees of descendants, sessions,
+daemons, zombies, unknown statuses, hidden and renamed processes and reused pids. Their ladders
+repeat signals, they linger and spare, and the wrapper is interrupted. Scripts run the built program
+on real families: pipelines, stopped jobs, daemons, a thousand sessions, a fork storm, traced
+processes, a large one that's slow to exit, and one that keeps changing its pid, with and without a
+spared one beside it. They also stall each kind of output, and kill the wrapper at each stage.
 
 The start time is checked on every signal, by the runtime, which holds a pidfd for that from Linux
 5.3. Processes of another user, hidden ones and a command line that hangs as it's read are only
@@ -203,8 +238,9 @@ simulated, and running as a container's process 1 is untested.
 
 ## What it can't do
 - It can't stop a process that it may not signal, as under sudo. That's reported as a survivor.
-- A child that's forked just as a step goes out can miss that step, and waits for the next. So a
-  command that forks fast can have children that only ever get KILL.
+- A child that's forked just as a step goes out can miss that step if its parent isn't paused, as
+  when that's alone, and waits for the next.
+- A process that's stuck in the kernel, as on a dead NFS mount, may need KILL once it's been paused.
 - It doesn't follow work that's handed to a service, such as Docker's daemon.
 - The wrapper is two processes, so that the limit holds whatever signal is sent to the one that you
   started, or to its process group. But the command runs on if the second gets a signal that it

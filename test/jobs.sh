@@ -23,7 +23,7 @@ printf 'cleaned\ncleaned\n' | diff - out
 [ "$(grep -c woke err)" = 2 ] || fail "it didn't report waking just the workers: $(grep woke err)"
 if grep HUP err; then fail "something got HUP"; fi
 
-# This worker has lost its parent, so only the rest of its job keeps their group from being orphaned.
+# This worker has lost its parent, so its group hangs on the rest of its job.
 cat > orphan.sh <<'END'
 set -m
 (sh worker.sh >> out &) | sleep 30 &

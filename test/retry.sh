@@ -40,7 +40,11 @@ kill_during() {
   wrapper=$!
   wait_for_file copy
   strace -qq -f -o calls -e "trace=$1" -e "inject=$1:delay_enter=1s:when=1" -p "$(cat copy)" &
-  for _ in $(seq 100); do if grep -qsE '(write64|sync|rename.*)\(' calls; then break; fi; sleep 0.05; done
+  for _ in $(seq 100); do
+    if grep -qsE '(write64|sync|rename.*)\(' calls; then break; fi
+    sleep 0.05
+  done
+
   kill -KILL "$wrapper" || true
   wait "$wrapper" || true
   retry

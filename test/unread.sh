@@ -51,7 +51,8 @@ gives_up_at_the_deadline() {
 waits_for_a_slow_reader() {
   fill_pipe
   (for _ in $(seq 4); do sleep 2; head -c 4096; done; cat) < pipe > read 3>&- &
-  expect_end 124 8 20 "\"\$PROGRAM\" $1 2s sh -c 'for i in \$(seq 200); do sleep 30 & done; wait' $2"
+  expect_end 124 8 20 \
+    "\"\$PROGRAM\" $1 2s sh -c 'for i in \$(seq 200); do sleep 30 & done; wait' $2"
   exec 3>&-
   wait
   [ "$(grep -ac 'sleep  *forced' read)" = 200 ] || fail "it only got: $(tail -n 3 read)"
