@@ -1,54 +1,37 @@
 # Notes
 
-## Open questions about the spec
-- **Is a pipe or a device "a file that's only for the report", once the wrapper is dead?** It's
-  taken to be, since a named pipe's next reader may be a retry's. The cost is that a reader who's
-  waiting to open that pipe goes on waiting.
-- **May the pause keep a step from ending a process that's stuck in the kernel,** as on a dead NFS
-  mount or in `vfork`? It's taken to, since rule 17 needs everyone held. Linux doesn't let a signal
-  other than KILL break such a wait once STOP has come, so the process only dies of it when the wait
-  is over. One that's alone isn't paused, and dies at once.
-- **How slow may a reader be?** The wrapper can only see that a pipe has room, which Linux makes 4
-  KB at a time. So a reader that takes less than that from a full pipe in 5 s counts as stalled. A
-  socket may make room in larger steps.
-
 ## Rules that must always hold
+In these rules, a spared process doesn't count as one that remains.
+
 1. Nothing is signaled before the deadline, unless the wrapper itself is told to stop, or the
    command has ended and the `--linger` time has run out. The ladder starts as soon as any of these
    happens.
-2. Signals go out in the order of my ladder, and no step is skipped.
-3. No grace period is cut short while a process remains, and the next step comes once it's over. In
-   all these rules, a spared process doesn't count as one that remains.
-4. A command that's found to have exited before the first signal keeps its own status, and one that
-   had to be stopped never looks like a success. So an overdue command that exits with 0 gives 124,
-   even with `--preserve-status`.
-5. A process whose start time no longer matches is never signaled, and nor is any other that isn't
-   the command's.
-6. No descendant gets away by leaving the process group, by losing its parent or by being stopped.
-   The wrapper only returns when they're all gone or spared, or the ladder is used up. No signal to
-   the wrapper's own pid lifts the limit, and nor does one to its process group, unless the copy has
-   to share that.
-7. The report blames a step for a process's end only if that step's signal reached it.
-8. A command that fails, or has to be stopped, never looks like a success because it started its own
-   session.
-9. No signal that the command sends to its own group lifts the limit, except with `--foreground`.
-10. A report never destroys the command's standard output or error.
-11. Once the wrapper tries to start the command, a file that's only for the report holds this run's
-    report or nothing.
-12. Neither `--linger` nor `--spare` changes anything for a command that's still running. If it's
-    overdue, all of its family gets the ladder.
-13. A spared process is never signaled by the wrapper. What Linux itself sends doesn't count.
-14. Sparing one process never lets another get away, or cuts its grace period short, however fast it
-    forks.
-15. `--preserve-status` never changes which signals go out, to whom, or when.
-16. Without `--preserve-status`, an overdue command's status has no part in how the wrapper ends.
-17. Of the processes that a step goes to, none gets to act on that step's ending another before it
-    has had the signal itself. The pause that this takes leaves nobody stopped, and isn't reported.
-18. A stopped job gets each step's signal and grace period, in whatever session, and the step brings
+2. Signals go out in the order of the ladder, and no step is skipped. No grace period is cut short
+   while a process remains, and the next step comes once it's over.
+3. A command that's found to have exited before the first signal keeps its own status. One that
+   failed or had to be stopped never looks like a success, even if it started its own session. So an
+   overdue command that exits with 0 gives 124.
+4. An overdue command's status only counts with `--preserve-status`, and that option never changes
+   which signals go out, to whom, or when.
+5. No process is signaled if its start time no longer matches, if it isn't the command's, or if it's
+   spared. What Linux itself sends doesn't count.
+6. No descendant gets away by leaving the process group, by losing its parent, by being stopped or
+   because another is spared, however fast it forks. The wrapper only returns when none remains, or
+   the ladder is used up.
+7. `--linger` and `--spare` only count once the command has ended. If it's overdue, all of its
+   family gets the ladder.
+8. No signal to the wrapper's own pid lifts the limit. Nor does one to the wrapper's process group,
+   or one that the command sends to its own, unless the copy has to share that group.
+9. Of the processes that a step goes to, none gets to act on that step's ending another before it
+   has had the signal itself. The pause that this takes leaves nobody stopped, and isn't reported.
+10. A stopped job gets each step's signal and grace period, in whatever session, and the step brings
     no HUP on it.
-19. A process that's still alive is never reported as ended.
-20. No reader can hold up an overdue run for good.
-21. A killed run never replaces a later run's report.
+11. The report never says that a live process has ended, and only blames a step for a process's end
+    if that step's signal reached it.
+12. A report never destroys the command's standard output or error.
+13. Once the wrapper tries to start the command, a file that's only for the report holds this run's
+    report or nothing. So a killed run never replaces a later run's report.
+14. No reader can hold up an overdue run for good.
 
 ## Other rules that a user would notice
 - A signal is written as `TERM`, `SIGTERM`, `term` or `15`. A ladder may repeat a signal, and a
@@ -84,7 +67,9 @@
 - As a step goes out, all whom it's for get STOP, parents first. The last look is taken once they
   have stopped. They then get the signal and CONT, children first, so a handler for CONT runs. A
   process that's alone isn't paused, except for KILL. The step waits at most 1 s for them to stop,
-  and a process that's slower than that, hidden or can't be signaled isn't covered by rule 17.
+  and a process that's slower than that, hidden or can't be signaled isn't covered by rule 9.
+- Once a process that's stuck in the kernel has been paused, as on a dead NFS mount or in `vfork`,
+  only KILL breaks its wait. It dies of another signal when the wait is over.
 - A job in another session that stops itself anew during a grace period still gets HUP from Linux,
   if its shell ends before the next look.
 - A signal that the kernel refuses isn't tried again within its step, whatever the cause. The
@@ -128,6 +113,10 @@
   with `--quiet`. A `--report` file that standard output or error goes to still gets it. If the
   wrapper is killed in the instant that the report replaces the file, that goes ahead, and a later
   run waits for it. That wait needs a disk with locks, and ends with 125 after 5 s.
+- A named pipe or a device counts as a file that's only for the report, since its next reader may be
+  a retry's. So once the wrapper is dead, a reader who's waiting to open that pipe goes on waiting.
+- A reader that takes less than 4 KB from a full pipe in 5 s counts as stalled, since Linux makes
+  room that much at a time. A socket may make room in larger steps.
 - The copy gets the variable `ESCALATE_STAND_IN`, and the command never does.
 - Killing the copy, as by `pkill -9 -f escalate`, lifts the limit. The command runs on, and there's
   no report.
