@@ -21,9 +21,9 @@ In these rules, a spared process doesn't count as one that remains.
 7. `--linger` and `--spare` only count once the command has ended. If it's overdue, all of its
    family gets the ladder.
 8. No signal to the wrapper's own pid lifts the limit. Nor does one to the wrapper's process group,
-   or one that the command sends to its own, unless the copy has to share that group.
+   or one that the command sends to its own, unless the supervisor has to share that group.
 9. Of the processes that a step goes to, none gets to act on that step's ending another before it
-   has had the signal itself. The pause that this takes leaves nobody stopped, and isn't reported.
+   has had the signal itself. The hold that this takes leaves nobody stopped, and isn't reported.
 10. A stopped job gets each step's signal and grace period, in whatever session, and the step brings
     no HUP on it.
 11. The report never says that a live process has ended, and only blames a step for a process's end
@@ -66,9 +66,9 @@ In these rules, a spared process doesn't count as one that remains.
   and goes to every newcomer.
 - As a step goes out, all whom it's for get STOP, parents first. The last look is taken once they
   have stopped. They then get the signal and CONT, children first, so a handler for CONT runs. A
-  process that's alone isn't paused, except for KILL. The step waits at most 1 s for them to stop,
+  process that's alone isn't held, except for KILL. The step waits at most 1 s for them to stop,
   and a process that's slower than that, hidden or can't be signaled isn't covered by rule 9.
-- Once a process that's stuck in the kernel has been paused, as on a dead NFS mount or in `vfork`,
+- Once a process that's stuck in the kernel has been held, as on a dead NFS mount or in `vfork`,
   only KILL breaks its wait. It dies of another signal when the wait is over.
 - A job in another session that stops itself anew during a grace period still gets HUP from Linux,
   if its shell ends before the next look.
@@ -102,14 +102,14 @@ In these rules, a spared process doesn't count as one that remains.
   last name that it was seen with, and one that comes and goes between looks may not be seen.
 - Descendants that end while the command runs and before the ladder, or that are over before
   they're first seen, are counted and not listed.
-- A second copy of the wrapper, which `ps` shows as `escalate: supervisor`, is the command's parent
+- The supervisor, which `ps` shows as `escalate: supervisor`, is the command's parent
   and does the work. If a signal that can't be caught, such as ABRT or KILL, ends the wrapper, the
-  copy starts the ladder and reports that it received HUP. The copy has a process group of its own,
+  supervisor starts the ladder and reports that it received HUP. The supervisor has a process group of its own,
   except with `--foreground` or if the terminal is set to `stty tostop` at the start. In those
   cases, under `nohup`, it keeps to the deadline when the wrapper is killed. If `tostop` is turned
-  on during a run, the copy is stopped as it prints the report, until that's undone and it gets
+  on during a run, the supervisor is stopped as it prints the report, until that's undone and it gets
   CONT.
-- Once the wrapper is dead, the copy prints the report to standard error in place of saving it, even
+- Once the wrapper is dead, the supervisor prints the report to standard error in place of saving it, even
   with `--quiet`. A `--report` file that standard output or error goes to still gets it. If the
   wrapper is killed in the instant that the report replaces the file, that goes ahead, and a later
   run waits for it. That wait needs a disk with locks, and ends with 125 after 5 s.
@@ -117,11 +117,11 @@ In these rules, a spared process doesn't count as one that remains.
   a retry's. So once the wrapper is dead, a reader who's waiting to open that pipe goes on waiting.
 - A reader that takes less than 4 KB from a full pipe in 5 s counts as stalled, since Linux makes
   room that much at a time. A socket may make room in larger steps.
-- The copy gets the variable `ESCALATE_STAND_IN`, and the command never does.
-- Killing the copy, as by `pkill -9 -f escalate`, lifts the limit. The command runs on, and there's
+- The supervisor gets the variable `ESCALATE_STAND_IN`, and the command never does.
+- Killing the supervisor, as by `pkill -9 -f escalate`, lifts the limit. The command runs on, and there's
   no report.
-- The copy's process group isn't the command's own, even if the command joins it on purpose. After
-  `setpgid(0, getppid())`, `kill -9 0` counts as killing the copy, just as `kill -9 $PPID` does.
+- The supervisor's process group isn't the command's own, even if the command joins it on purpose. After
+  `setpgid(0, getppid())`, `kill -9 0` counts as killing the supervisor, just as `kill -9 $PPID` does.
 - Except with `--foreground`, the command starts in a new process group, which it doesn't lead. So
   it can start a session, and `kill -- -$$` doesn't work. If it leaves the group, it's still the
   command. A signal that it sends to that group doesn't start the ladder or suspend the limit.

@@ -63,7 +63,7 @@ reach it, and that it then exited, died of something else, or had its status col
 parent.
 
 ## Pipelines, readers and retries
-The family is paused for a moment as each step goes out. So a pipeline's reader has had the signal
+The family is held for a moment as each step goes out. So a pipeline's reader has had the signal
 before it can see its writer end, and a stopped job is woken before its shell dies.
 
 Once the deadline has passed, or the wrapper has been told to stop, it gives up on any output that
@@ -179,7 +179,7 @@ it has ended.
   into 125. It dies of INT whenever that code is 130, unless the command itself exited with 130, or
   that's an overdue command's preserved status.
 - The wrapper only makes itself die of a signal that told it to stop, of an INT that ended the
-  command with no help from the ladder, or of one that killed its second process.
+  command with no help from the ladder, or of one that killed the supervisor.
 - A process's end is put down to a signal only if the kernel accepted that signal for it. That the
   report names the right step is only tested.
 
@@ -202,7 +202,7 @@ it has ended.
 Besides the parts that are named above, these are only tested:
 - Reading /proc, which includes a process's name and arguments, and telling that it's stopped,
   hidden or has exited. A process that /proc shows to have exited is sent nothing but KILL.
-- That the pause does its job: the order in which processes are held and let go, finding those that
+- That the hold does its job: the order in which processes are held and let go, finding those that
   were just forked, and so that no reader sees its writer end and no stopped job gets HUP. That it
   waits at most 1 s in all.
 - That a process that asks to be traced gets every step.
@@ -214,7 +214,7 @@ Besides the parts that are named above, these are only tested:
 - Finding a process that joins the command's group from outside.
 - Which signals the wrapper catches, and that the limit holds when one ends it. All 64 are tried,
   on its pid and on its process group.
-- Handing the arguments and signals on to the wrapper's second process, which keeps inherited
+- Handing the arguments and signals on to the supervisor, which keeps inherited
   children from being taken for the command's.
 - That the command keeps its status in a session of its own, and that the limit holds when it
   signals its own group. All 64 signals are tried. The process that founds that group is gone before
@@ -238,12 +238,12 @@ simulated, and running as a container's process 1 is untested.
 
 ## What it can't do
 - It can't stop a process that it may not signal, as under sudo. That's reported as a survivor.
-- A child that's forked just as a step goes out can miss that step if its parent isn't paused, as
+- A child that's forked just as a step goes out can miss that step if its parent isn't held, as
   when that's alone, and waits for the next.
-- A process that's stuck in the kernel, as on a dead NFS mount, may need KILL once it's been paused.
+- A process that's stuck in the kernel, as on a dead NFS mount, may need KILL once it's been held.
 - It doesn't follow work that's handed to a service, such as Docker's daemon.
-- The wrapper is two processes, so that the limit holds whatever signal is sent to the one that you
-  started, or to its process group. But the command runs on if the second gets a signal that it
+- The wrapper starts a supervisor, so that the limit holds whatever signal is sent to the wrapper,
+  or to its process group. But the command runs on if the supervisor gets a signal that it
   can't catch, such as KILL or ABRT, and STOP, TTIN and TTOU suspend it and the limit with it. With
-  `--foreground` or `stty tostop`, a signal to the group does reach the second process. So does
+  `--foreground` or `stty tostop`, a signal to the group does reach the supervisor. So does
   one from a command that has gone out of its way to join that process's group.

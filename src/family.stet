@@ -9,7 +9,7 @@ import ./process { Id, Look, Sighting, is_by_pid }
 pub data Home { group: Int, is_callers: Bool }
 
 pub type Family {
-  wrapper: Int,
+  supervisor: Int,
   home: Home,
   // The command comes first, and a parent before its children.
   pub members: List<Member>,
@@ -19,7 +19,7 @@ pub type Family {
   has_unspared_children: Bool = true,
 }
 
-pub fn Family.new(wrapper: Int, home: Home, command: Sighting) -> Family {
+pub fn Family.new(supervisor: Int, home: Home, command: Sighting) -> Family {
   claim result.members is [member]
     and member.id == command.id
     and member.end is none
@@ -27,11 +27,11 @@ pub fn Family.new(wrapper: Int, home: Home, command: Sighting) -> Family {
     and member.received.is_empty()
     and member.refused.is_empty()
 
-  Family { wrapper, home, members: [Member.new(command)] }
+  Family { supervisor, home, members: [Member.new(command)] }
 }
 
 pub spec fn Family.is_within(self, kin: Kin) -> Bool {
-  @wrapper == kin.wrapper
+  @supervisor == kin.supervisor
     and @members.first() is some(command)
     and kin.groups.has(command.id.pid)
     and (@home.is_callers or kin.groups.has(@home.group))
@@ -118,7 +118,7 @@ fn Family.find_relatives(self, look: Look) -> Set<Id> {
   }
 
   claim every _, seen in look.sightings {
-    if seen.parent == @wrapper { result.has(seen.id) }
+    if seen.parent == @supervisor { result.has(seen.id) }
   }
 
   claim are_shown(result.keys(), look)
@@ -128,7 +128,7 @@ fn Family.find_relatives(self, look: Look) -> Set<Id> {
 
   children = children_by_parent(look)
   var found = Set<Id>(), roots = @members.filter_map(member => member.find_in(look)?.id)
-  if children.get(@wrapper) is some(adopted) { roots.extend(adopted) }
+  if children.get(@supervisor) is some(adopted) { roots.extend(adopted) }
   add_trees(edit found, roots, children, proof_only(look))
 
   // A process can also join a group of the command's from outside: the one that was made for it, or
@@ -145,10 +145,10 @@ pub spec fn Family.has(self, id: Id) -> Bool {
   any member in @members { member.id == id }
 }
 
-// Whether each child of the wrapper's or of a member's is a member, whatever its group or state.
+// Whether each child of the supervisor's or of a member's is a member, whatever its group or state.
 spec fn Family.has_all_descendants(self, look: Look) -> Bool {
   every _, seen in look.sightings {
-    (if seen.parent == @wrapper { @has(seen.id) }) and every parent in @members {
+    (if seen.parent == @supervisor { @has(seen.id) }) and every parent in @members {
       if look.shows(parent.id) and is_child_of(seen, parent.id) { @has(seen.id) }
     }
   }
@@ -156,7 +156,7 @@ spec fn Family.has_all_descendants(self, look: Look) -> Bool {
 
 fn Family.add_relatives(edit self, look: Look) {
   proved require is_by_pid(look.sightings)
-  claim @wrapper == old @wrapper and (old @members).is_prefix_of(@members)
+  claim @supervisor == old @supervisor and (old @members).is_prefix_of(@members)
   claim @has_all_descendants(look), @spares_same_as(old self)
   claim every kin: Kin {
     if (old self).is_within(kin) and kin.is_closed_in(look) { @is_within(kin) }
@@ -221,8 +221,8 @@ pub fn Family.observe(edit self, look: Look) {
   @has_unspared_children = look.has_children
 }
 
-// Returns the live processes in this look that aren't members yet, and are children of the wrapper
-// or of a member that remains.
+// Returns the live processes in this look that aren't members yet, and are children of the
+// supervisor or of a member that remains.
 pub fn Family.find_newborn(self, look: Look) -> List<Sighting> {
   proved require is_by_pid(look.sightings)
   claim every kin: Kin {
@@ -234,7 +234,7 @@ pub fn Family.find_newborn(self, look: Look) -> List<Sighting> {
   known = Set.of(@members.map(member => member.id))
   remaining = Set.of(@members.filter_map(member => if member.remains() { member.id } else { none }))
   look.sightings.filter_map((_, seen) => {
-    is_ours = seen.parent == @wrapper
+    is_ours = seen.parent == @supervisor
       or look.sightings.get(seen.parent) is some(parent)
         and remaining.has(parent.id)
         and seen.id.start_time >= parent.id.start_time

@@ -6,7 +6,7 @@ pub port Host {
   // The time since the command started, on a clock that never goes backward.
   now() -> Duration
 
-  // Reads the process table, and reaps the wrapper's children that have ended.
+  // Reads the process table, and reaps the supervisor's children that have ended.
   look(tracked: [Id]) within forever -> Look
     claim if result is :ok(look) { is_by_pid(look.sightings) }
 
@@ -14,14 +14,14 @@ pub port Host {
   survey() within forever -> Look
     claim if result is :ok(look) { is_by_pid(look.sightings) }
 
-  // Returns the live orphans that the wrapper has adopted and doesn't track yet. It's far quicker
-  // than a look.
+  // Returns the live orphans that the supervisor has adopted and doesn't track yet. It's far
+  // quicker than a look.
   new_orphans(tracked_pids: [Int]) within forever -> List<Sighting>
 
   // Returns none unless a process that can be read has both this pid and this start time.
   title(target: Id) within forever -> Title?
 
-  // Whether the kernel says that the wrapper has any child but these, or any that's yet to be
+  // Whether the kernel says that the supervisor has any child but these, or any that's yet to be
   // reaped. It's only asked once the command has been reaped.
   has_other_children(known: [Id]) within forever -> Bool
 
@@ -32,5 +32,5 @@ pub port Host {
   wait_for_stop(target: Id, until: Duration) within forever -> done
 
   // It may return early, as it does when the command ends or the wrapper is told to stop.
-  pause(longest: Duration) within forever -> woke | interrupted(SignalKind)
+  sleep(longest: Duration) within forever -> woke | interrupted(SignalKind)
 }

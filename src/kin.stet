@@ -6,7 +6,7 @@ import ./process { Id, Look, Sighting }
 //
 // The command's kin are those that are inside every line that has the command inside it, and that
 // no look crosses. So a claim about all such lines is one about just its kin.
-pub spec data Kin { wrapper: Int, groups: Set<Int>, ids: Set<Id> }
+pub spec data Kin { supervisor: Int, groups: Set<Int>, ids: Set<Id> }
 
 pub spec fn Kin.has_all(self, ids: [Id]) -> Bool {
   every id in ids { @ids.has(id) }
@@ -16,11 +16,11 @@ pub spec fn is_child_of(child: Sighting, parent: Id) -> Bool {
   child.parent == parent.pid and child.id.start_time >= parent.start_time
 }
 
-// Whether this look links no outsider to the wrapper or an insider, as its child or by being in one
-// of the command's groups with it.
+// Whether this look links no outsider to the supervisor or an insider, as its child or by being in
+// one of the command's groups with it.
 pub spec fn Kin.is_closed_in(self, look: Look) -> Bool {
   every _, seen in look.sightings {
-    (if seen.parent == @wrapper { @ids.has(seen.id) }) and every _, other in look.sightings {
+    (if seen.parent == @supervisor { @ids.has(seen.id) }) and every _, other in look.sightings {
       if @ids.has(other.id)
           and (is_child_of(seen, other.id)
             or seen.group == other.group and @groups.has(seen.group)) {

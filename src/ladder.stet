@@ -8,7 +8,7 @@ pub type Ladder = List<Step> where it.size > 0
 
 pub type LadderError =
   | unknown_signal(Text)
-  | only_pauses(SignalKind)
+  | only_suspends(SignalKind)
   | missing_grace(SignalKind)
   | bad_grace(Text)
   | step_after_kill
@@ -16,7 +16,8 @@ pub type LadderError =
 pub fn LadderError.message(self) -> Text {
   match self {
     :unknown_signal(name) => "\"{name}\" isn't a signal"
-    :only_pauses(signal) => "{signal_name(signal)} can't be a step, as stopped processes are woken"
+    :only_suspends(signal) =>
+      "{signal_name(signal)} can't be a step, as stopped processes are woken"
     :missing_grace(signal) =>
       "{signal_name(signal)} needs a grace period, as in {signal_name(signal)}:5s"
     :bad_grace(text) => "\"{text}\" isn't a grace period, such as 250ms, 5s or 1m30s"
@@ -36,7 +37,7 @@ fn parse_signal(text: Str) -> SignalKind? {
 fn parse_step(text: Str) -> Step {
   (name, length) = text.cut(':')
   signal = parse_signal(name) else fail LadderError.unknown_signal(name)
-  if signal is :stop | :tstp | :ttin | :ttou { fail LadderError.only_pauses(signal) }
+  if signal is :stop | :tstp | :ttin | :ttou { fail LadderError.only_suspends(signal) }
 
   // Nothing can clean up after KILL, so its grace period may be left out.
   if signal is :kill and length is none { return Step { signal, grace: 0s } }

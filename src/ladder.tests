@@ -48,7 +48,7 @@ test "a ladder that makes no sense is refused" {
   expect parse("TERM") fails LadderError.missing_grace(:term)
   expect parse("TERM:soon") fails LadderError.bad_grace("soon")
   expect parse("TERM:-1s") fails LadderError.bad_grace("-1s")
-  expect parse("STOP:1s") fails LadderError.only_pauses(:stop)
+  expect parse("STOP:1s") fails LadderError.only_suspends(:stop)
   expect parse("KILL,TERM:1s") fails LadderError.step_after_kill
 }
 

@@ -21,7 +21,7 @@ test "a child goes before its parent, even if it has a lower pid from the same t
 }
 
 test "an orphan goes before all of the tree that it came from, whatever their ages" {
-  // The orphan's parent is the wrapper, or else an ancestor that adopts orphans.
+  // The orphan's parent is the supervisor, or else an ancestor that adopts orphans.
   members = members_of([(20, 1, 10), (21, 2, 20), (23, 4, each(10, 20)), (24, 5, 21)])
   expect pids_in_order(members) == [23, 24, 21, 20]
 }

@@ -21,7 +21,7 @@ pub type Linux { child: ChildId, signals: read SignalQueue, started: MonotonicTi
 pub fn is_request_to_stop(kind: SignalKind) -> Bool { kind is not :chld | :tstp }
 
 // Returns the signals that the queue for `start` has to catch. Most would otherwise end the
-// wrapper, and leave the command with no limit.
+// supervisor, and leave the command with no limit.
 pub fn signals_to_catch(is_foreground: Bool) -> List<SignalKind> {
   SignalKind.all.filter(kind => match kind {
     :winch | :cont => false     // These do no harm.
@@ -30,7 +30,7 @@ pub fn signals_to_catch(is_foreground: Bool) -> List<SignalKind> {
   })
 }
 
-// Returns options that give a child all of the wrapper's streams, descriptors and variables.
+// Returns options that give a child all of this process's streams, descriptors and variables.
 pub fn passing_everything() -> exec.Start {
   // The runtime leaves these out unless they're named, and the command may be a Stet build.
   variables = Env.names().filter(name => name.starts_with("STET_")).filter_map(name => {
@@ -61,7 +61,7 @@ fn start_group() -> exec.Child {
   leader
 }
 
-// Starts the command in a new process group, unless it needs the wrapper's for the terminal.
+// Starts the command in a new process group, unless it needs the caller's for the terminal.
 pub fn start(command: Command, is_foreground: Bool, signals: SignalQueue) -> (Linux, Family) {
   // Orphans are adopted from the first moment.
   claim before exec.start_detached(_, _) { Exec.adopt_orphans returned :done }
@@ -80,8 +80,8 @@ pub fn start(command: Command, is_foreground: Bool, signals: SignalQueue) -> (Li
   }
 
   // The family starts from this process and the child that it has just started.
-  claim before Family.new(wrapper, _, first) {
-    Process.pid() returned wrapper and any exec.start_detached(_, _) returned :started(child) {
+  claim before Family.new(supervisor, _, first) {
+    Process.pid() returned supervisor and any exec.start_detached(_, _) returned :started(child) {
       Exec.pid(child) returned first.id.pid
     }
   }
@@ -108,7 +108,7 @@ pub fn start(command: Command, is_foreground: Bool, signals: SignalQueue) -> (Li
 
   options.settings.push(exec.unset("ESCALATE_STAND_IN"))
 
-  // A child that isn't detached is killed when the wrapper ends, even if the ladder has no KILL.
+  // A child that isn't detached is killed when the supervisor ends, even if the ladder has no KILL.
   child = match exec.start_detached(command, options) {
     :started(started) => started
     :failed(:missing) => fail StartError.not_found
@@ -157,7 +157,7 @@ fn reap_orphans(edit look: Look) {
       :none_exited | :busy | :failed(_) => return  // The next look tries again.
     }
 
-    // The wrapper is the tracer of a child that has asked for one. Each stop of that child's is
+    // The supervisor is the tracer of a child that has asked for one. Each stop of that child's is
     // then reported as if its signal had killed it.
     if edit look.sightings.get(pid) is some(sighting) and not may_be_there(sighting.id) {
       sighting.state = :ended(status)
@@ -214,8 +214,8 @@ pub Linux is Host {
     claim result is :ok(look) and last reap returned status and look.command_status == status
     claim result is :ok(look) and has_only_reaped_statuses(look)
 
-    // The wrapper has no child only if the kernel says so. The order matters, since a process that
-    // ends between two of these questions mustn't slip through both.
+    // The supervisor has no child only if the kernel says so. The order matters, since a process
+    // that ends between two of these questions mustn't slip through both.
     claim result is :ok(look)
       and (look.has_children or Exec.adopted returned :ok([]) and Exec.unreaped returned :ok([]))
     claim before Exec.adopted() { Exec.has_ended(@child) returned true }
@@ -240,7 +240,7 @@ pub Linux is Host {
   }
 
   fn new_orphans(self, tracked_pids: [Int]) -> Host.new_orphans {
-    // Each is one that the kernel lists as the wrapper's own child.
+    // Each is one that the kernel lists as the supervisor's own child.
     claim result is :ok(orphans)
       and (orphans.is_empty()
         or last Exec.adopted returned :ok(pids)
@@ -301,7 +301,7 @@ pub Linux is Host {
     :done
   }
 
-  fn pause(self, longest: Duration) -> Host.pause {
+  fn sleep(self, longest: Duration) -> Host.sleep {
     // However many signals it passes over, its waits end when `longest` is up.
     claim before SignalQueue.next(_, wait) {
       Clock.monotonic.calls.first()?.result is some(began)

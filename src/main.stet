@@ -207,16 +207,17 @@ fn run(
     }
   }
 
-  // The copy only dies of a signal that told it to stop, or of an INT that ended the command with
-  // no help from the ladder. So an overdue command's status is always passed on by a plain exit.
+  // The supervisor only dies of a signal that told it to stop, or of an INT that ended the command
+  // with no help from the ladder. So an overdue command's status is always passed on by a plain
+  // exit.
   claim before Signals.exit_with_signal(kind) {
-    relay.is_copy returned false
+    relay.is_supervisor returned false
       or last supervise.run returned outcome
         and (outcome.trigger?.cause == :interrupt(kind)
           or kind is :int and outcome.family.members[0].own_status() == :killed(2))
   }
 
-  if not relay.is_copy() {
+  if not relay.is_supervisor() {
     if options.report is some(file) {
       outlet.clear(file.path()) catch e { return explain_lost_report(edit out, wrapper_failed, e) }
     }
@@ -257,7 +258,7 @@ fn main() -> u8 {
     }
   }
 
-  // The stand-in ends as its copy did. Nothing else returns a success.
+  // The wrapper ends as the supervisor did. Nothing else returns a success.
   claim every relay.run(_, _) returned exit_code { result == exit_code }
   claim result != 0 or supervise.run called or relay.run returned 0
 

@@ -65,7 +65,7 @@ pub fn Member.has_had(self, step: Int) -> Bool {
 
 pub fn Member.is_due(self, step: Int) -> Bool { @remains() and not @has_had(step) }
 
-// A status can come later than the end, when a zombie is orphaned and the wrapper reaps it.
+// A status can come later than the end, when a zombie is orphaned and the supervisor reaps it.
 pub fn Member.note_end(edit self, at: Duration, status: Status?) {
   @is_stopped = false
   @end = End { at: @end?.at else at, status: @status() else status }

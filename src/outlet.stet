@@ -156,9 +156,9 @@ pub fn Outlet.write(edit self, path: Path, text: Str) {
   }
 
   // Only a standard stream is opened or written once the wrapper has been found to be dead.
-  claim before Exec.open_stream(_, _) { last relay.is_stand_in_alive returned true }
-  claim before report_file.save(_, _) { last relay.is_stand_in_alive returned true }
-  claim before io.save_or_print(_, _) { last relay.is_stand_in_alive returned true }
+  claim before Exec.open_stream(_, _) { last relay.is_wrapper_alive returned true }
+  claim before report_file.save(_, _) { last relay.is_wrapper_alive returned true }
+  claim before io.save_or_print(_, _) { last relay.is_wrapper_alive returned true }
 
   if stream_to(path) is some(stream) { return @add(stream, text) }
 

@@ -37,8 +37,8 @@ pub data Look {
   sightings: Map<Int, Sighting>,  // These are by pid.
   hidden: Set<Int> = Set(),       // These tracked pids are in use, but couldn't be read.
   command_status: Status? = none,
-  // Whether the kernel says that the wrapper has any child. As the wrapper adopts every orphan, no
-  // descendant is left without one, however quickly they come and go.
+  // Whether the kernel says that the supervisor has any child. As the supervisor adopts every
+  // orphan, no descendant is left without one, however quickly they come and go.
   has_children: Bool,
 }
 

@@ -10,7 +10,7 @@ import ./supervise { Outcome }
 
 pub type Ending = natural | forced | spared | survived
 
-// `status` is none unless the wrapper was the process's parent when it ended.
+// `status` is none unless the supervisor was the process's parent when it ended.
 pub data Entry {
   pid: Int,
   name: Text,

@@ -5,11 +5,11 @@ import system { Disk }
 import tasks
 import ./relay
 
-// The wrapper that the caller started is dead, so the file is no longer this run's.
+// The wrapper is dead, so the file is no longer this run's.
 pub data Disowned {}
 
 pub fn fail_if_disowned() {
-  if not relay.is_stand_in_alive() { fail Disowned {} }
+  if not relay.is_wrapper_alive() { fail Disowned {} }
 }
 
 // The lock is on a byte that no report reaches, so that it's apart from any that the user takes.

@@ -7,7 +7,7 @@ import ./ladder
 import ./process { Id, Look, Sighting, State, Status, Title }
 import ./supervise { Leftovers, Outcome }
 
-pub const wrapper = 10
+pub const supervisor = 10
 const home = Home { group: 19, is_callers: false }
 pub const command = 20
 
@@ -45,14 +45,14 @@ pub data Actor {
   ends_at: Duration,
   status: Status,
   group: Int = home.group,
-  session: Int = wrapper,
+  session: Int = supervisor,
   pending: SignalKind? = none,
   holds: List<Hold> = [],
   woken_at: Duration = forever,   // This ends the stop that's in its plan.
   doomed_at: Duration = forever,  // This is when it acted on the signal that ends it.
   is_born: Bool = false,
   is_reaped: Bool = false,
-  is_status_told: Bool = false,  // The wrapper has been given its status.
+  is_status_told: Bool = false,  // The supervisor has been given its status.
 }
 
 pub data Kernel {
@@ -130,7 +130,7 @@ fn Actor.receive(edit self, kind: SignalKind, at: Duration) {
   if @plan.reaction is :cleans_up(time) { @end(at, at + time, :exited(@plan.code)) }
 }
 
-// Returns the index of this actor's parent at that time, or none if that's the wrapper.
+// Returns the index of this actor's parent at that time, or none if that's the supervisor.
 pub fn Kernel.parent_of(self, index: Int, at: Duration) -> Int? {
   plan = @actors[index].plan
   if index == 0 or plan.is_daemon or not @actors[plan.parent].is_alive(at) { return none }
@@ -147,14 +147,14 @@ pub fn Kernel.is_orphaned(self, group: Int, at: Duration) -> Bool {
           and @actors[parent].session == actor.session {
         return false
       }
-      none => if actor.session == wrapper { return false }
+      none => if actor.session == supervisor { return false }
     }
   }
 
   true
 }
 
-// Lets time pass, in which processes are born, and are reaped by parents other than the wrapper.
+// Lets time pass, in which processes are born, and are reaped by parents other than the supervisor.
 fn Kernel.advance(edit self, time: Duration) {
   @clock += time
   for index in 0..@actors.size {
@@ -206,7 +206,7 @@ fn Kernel.sight(self, index: Int) -> Sighting? {
   Sighting {
     id: Id { pid, start_time: actor.start_time() },
     name: actor.name(@clock),
-    parent: if @parent_of(index, @clock) is some(parent) { command + parent } else { wrapper },
+    parent: if @parent_of(index, @clock) is some(parent) { command + parent } else { supervisor },
     group: actor.group,
     state,
   }
@@ -221,7 +221,7 @@ fn Kernel.scan(self) -> Map<Int, Sighting> {
   sightings
 }
 
-// Reaps the wrapper's own children that have ended. Each status is told just once.
+// Reaps the supervisor's own children that have ended. Each status is told just once.
 fn Kernel.reap(edit self, edit look: Look) {
   for index in 0..@actors.size {
     if @parent_of(index, @clock) is not none { continue }
@@ -269,7 +269,7 @@ pub Kernel is Host {
     var orphans = List<Sighting>()
     for index in 1..@actors.size {
       if not @actors[index].is_alive(@clock) or tracked_pids.has(command + index) { continue }
-      if @sight(index) is some(seen) and seen.parent == wrapper { orphans.push(seen) }
+      if @sight(index) is some(seen) and seen.parent == supervisor { orphans.push(seen) }
     }
 
     :ok(orphans)
@@ -315,7 +315,7 @@ pub Kernel is Host {
     :done
   }
 
-  fn pause(edit self, longest: Duration) -> Host.pause {
+  fn sleep(edit self, longest: Duration) -> Host.sleep {
     if @interrupts_at.first() is some(at) and at < @clock + longest {
       @advance(max(@interrupts_at.remove(0) - @clock, 0s))
       return :interrupted(:int)
@@ -333,7 +333,7 @@ pub fn Kernel.supervise(
   leftovers: Leftovers = Leftovers {},
 ) -> Outcome {
   first = @sight(0) else panic("a command that's hidden from the start isn't supervised")
-  family = Family.new(wrapper, home, command: first)
+  family = Family.new(supervisor, home, command: first)
   with Host = edit self {
     supervise.run(family, deadline, ladder.parse(steps), leftovers)
   }

@@ -169,7 +169,7 @@ fn refresh(edit family: Family, is_before_ladder: Bool, names: [Text]) {
 
   claim before spare_matches(_, _, _) { Family.spare_descendants never called }
 
-  // The family is only gone if the kernel says that the wrapper has no child that isn't spared.
+  // The family is only gone if the kernel says that the supervisor has no child that isn't spared.
   claim if family.is_gone() {
     (last Host.look returned :ok(look) and not look.has_children)
       or last Host.has_other_children(known) returned :ok(false)
@@ -177,7 +177,7 @@ fn refresh(edit family: Family, is_before_ladder: Bool, names: [Text]) {
   }
 
   claim is_true_record(old family, family)
-  claim spares_strangers(old family, family)
+  claim keeps_to_kin(old family, family)
   claim honors_sparing(old family, family)
 
   :ok(look) = Host.look(family.live_ids()) else panic("nothing cancels a run")
@@ -197,22 +197,22 @@ fn refresh(edit family: Family, is_before_ladder: Bool, names: [Text]) {
   }
 }
 
-// Pauses until the next look is due. A slow look lengthens the interval, so that watching takes
+// Sleeps until the next look is due. A slow look lengthens the interval, so that watching takes
 // at most a tenth of a core on a machine with many processes.
 // Returns the signal that told the wrapper to stop, if one came.
-fn pause(look_began: Duration, interval: Duration, until: Duration) -> SignalKind? {
+fn sleep_until_next_look(look_began: Duration, interval: Duration, until: Duration) -> SignalKind? {
   // It never sleeps past `until`.
-  claim before Host.pause(length) { last Host.now returned now and now + length <= until }
-  claim Host.pause.calls.size <= 1
+  claim before Host.sleep(length) { last Host.now returned now and now + length <= until }
+  claim Host.sleep.calls.size <= 1
 
-  claim every Host.pause(_) returned answer {
+  claim every Host.sleep(_) returned answer {
     if answer is :interrupted(kind) { result == kind }
   }
 
   now = Host.now()
   if now >= until { return none }
   length = min(max(interval, (now - look_began) * 9), until - now)
-  if Host.pause(length) is :interrupted(kind) { kind } else { none }
+  if Host.sleep(length) is :interrupted(kind) { kind } else { none }
 }
 
 // Returns when the ladder is to start, unless the wrapper is told to stop first.
@@ -240,38 +240,42 @@ fn wait_for_trigger(
   leftovers: Leftovers,
   edit was_told_to_stop: Bool,
 ) -> Trigger? {
-  // It only goes round again after a pause. There's none once the clock has shown the deadline or
+  // It only goes round again after a sleep. There's none once the clock has shown the deadline or
   // the time that the last one was to end at the latest, or the wrapper has been told to stop.
-  claim before refresh(_, _, _) { refresh.calls.size == pause.calls.size }
-  claim before pause(_, _, until) {
+  claim before refresh(_, _, _) { refresh.calls.size == sleep_until_next_look.calls.size }
+  claim before sleep_until_next_look(_, _, until) {
     until <= deadline
-      and Host.pause never returned :interrupted(_)
+      and Host.sleep never returned :interrupted(_)
       and last Host.now returned now
       and now < deadline
   }
 
-  claim before pause(_, _, _) {
-    if pause called {
-      last pause(_, _, until) returned _ and last Host.now returned now and now < until
+  claim before sleep_until_next_look(_, _, _) {
+    if sleep_until_next_look called {
+      last sleep_until_next_look(_, _, until) returned _
+        and last Host.now returned now
+        and now < until
     }
   }
 
   // The time to end at is worked out anew after each look.
   claim before due_time(current, _, _) { is_true_record(old family, current) }
-  claim before pause(_, _, until) {
+  claim before sleep_until_next_look(_, _, until) {
     last due_time(_, limit, linger) returned due
       and due == until
       and limit == deadline
       and linger == leftovers.linger
   }
 
-  claim before pause(_, _, _) { due_time.calls.size == pause.calls.size + 1 }
+  claim before sleep_until_next_look(_, _, _) {
+    due_time.calls.size == sleep_until_next_look.calls.size + 1
+  }
 
   // The leftovers get all of their time, and a tie goes to the deadline.
   claim match result?.cause {
     some(:deadline) => any Host.now() returned now { now >= deadline }
     some(:linger) => has_lingered(family, leftovers, deadline)
-    some(:interrupt(kind)) => Host.pause returned :interrupted(kind)
+    some(:interrupt(kind)) => Host.sleep returned :interrupted(kind)
     none => true
   }
 
@@ -281,19 +285,22 @@ fn wait_for_trigger(
 
   claim (result is none) == family.is_gone()
   claim is_true_record(old family, family)
-  claim spares_strangers(old family, family)
+  claim keeps_to_kin(old family, family)
   claim honors_sparing(old family, family)
 
   var interrupt: SignalKind? = none, due = deadline
   loop {
     invariant is_true_record(old family, family)
-    invariant spares_strangers(old family, family)
+    invariant keeps_to_kin(old family, family)
     invariant honors_sparing(old family, family)
-    invariant if interrupt is some(kind) { Host.pause returned :interrupted(kind) }
-    invariant if interrupt is none { Host.pause never returned :interrupted(_) }
+    invariant if interrupt is some(kind) { Host.sleep returned :interrupted(kind) }
+    invariant if interrupt is none { Host.sleep never returned :interrupted(_) }
     invariant needs_a_match(old family, family, leftovers.names_to_spare)
     invariant due <= deadline
-    invariant if pause called { last pause(_, _, until) returned _ and until == due }
+    invariant if sleep_until_next_look called {
+      last sleep_until_next_look(_, _, until) returned _ and until == due
+    }
+
     invariant due == deadline or due == due_time(family, deadline, leftovers.linger)
 
     now = Host.now()
@@ -308,7 +315,7 @@ fn wait_for_trigger(
     // The look that finds the command's end may have begun before it, and missed its last children.
     // So even a linger of 0s only counts from the next look.
     due = due_time(family, deadline, leftovers.linger)
-    interrupt = pause(now, interval_before_deadline, due)
+    interrupt = sleep_until_next_look(now, interval_before_deadline, due)
     if interrupt is not none { was_told_to_stop = true }
   }
 }
@@ -360,7 +367,7 @@ fn send_in_order(edit family: Family, signal: Signal) {
   }
 
   claim is_true_record(old family, family)
-  claim spares_strangers(old family, family)
+  claim keeps_to_kin(old family, family)
   claim never_signals_spared(old family), family.spares_same_as(old family)
 
   order = lineage.children_first(family.members)
@@ -401,7 +408,7 @@ fn wake_stopped(edit family: Family, number: Int, held: Set<Id>) {
   }
 
   claim is_true_record(old family, family)
-  claim spares_strangers(old family, family)
+  claim keeps_to_kin(old family, family)
   claim never_signals_spared(old family), family.spares_same_as(old family)
 
   wake = Signal { step: number, kind: :cont, at: Host.now() }
@@ -432,7 +439,7 @@ fn send_to_all(edit family: Family, number: Int, kind: SignalKind) {
 
   claim every member in old family.members { family.has(member.id) }
   claim is_true_record(old family, family)
-  claim spares_strangers(old family, family)
+  claim keeps_to_kin(old family, family)
   claim never_signals_spared(old family), family.spares_same_as(old family)
 
   held = hold(edit family, number, kind)
@@ -463,7 +470,7 @@ fn send_step(edit family: Family, number: Int, step: Step) -> Duration {
   claim before send(_, _) { wake_stopped never called }
 
   claim is_true_record(old family, family)
-  claim spares_strangers(old family, family)
+  claim keeps_to_kin(old family, family)
   claim never_signals_spared(old family), family.spares_same_as(old family)
   claim last Host.now returned result
   claim after Host.signal(_, _) returned _ { Host.now called }
@@ -482,7 +489,7 @@ fn kill_newcomers(edit family: Family, number: Int) {
   }
 
   claim is_true_record(old family, family)
-  claim spares_strangers(old family, family)
+  claim keeps_to_kin(old family, family)
   claim never_signals_spared(old family), family.spares_same_as(old family)
 
   :ok(orphans) = Host.new_orphans(family.live_pids()) else panic("nothing cancels a run")
@@ -498,31 +505,31 @@ fn wait_out_grace(
   began: Duration,
   edit was_told_to_stop: Bool,
 ) -> Bool {
-  // It only goes round again after a pause. Each needs a new reading of the clock that's before the
+  // It only goes round again after a sleep. Each needs a new reading of the clock that's before the
   // end of the grace period.
-  claim before refresh(_, _, _) { refresh.calls.size == pause.calls.size }
-  claim before pause(_, _, until) {
+  claim before refresh(_, _, _) { refresh.calls.size == sleep_until_next_look.calls.size }
+  claim before sleep_until_next_look(_, _, until) {
     until == began + grace_of(step)
       and has_read_time_before(until)
-      and after pause(_, _, _) returned _ { has_read_time_before(until) }
+      and after sleep_until_next_look(_, _, _) returned _ { has_read_time_before(until) }
   }
 
-  // Each look that finds anyone is acted on before the next pause, or the end of the step.
-  claim before pause(_, _, _) { has_acted_on_each_look(step) }
+  // Each look that finds anyone is acted on before the next sleep, or the end of the step.
+  claim before sleep_until_next_look(_, _, _) { has_acted_on_each_look(step) }
   claim if result { has_acted_on_each_look(step) }
 
   claim Host.title never called
   claim if has_spared_nobody(old family) { has_spared_nobody(family) }
 
   claim is_true_record(old family, family)
-  claim spares_strangers(old family, family)
+  claim keeps_to_kin(old family, family)
   claim honors_sparing(old family, family)
 
   is_kill = step.signal is :kill
   until = began + if is_kill { max(step.grace, least_wait_after_kill) } else { step.grace }
   loop {
     invariant is_true_record(old family, family)
-    invariant spares_strangers(old family, family)
+    invariant keeps_to_kin(old family, family)
     invariant honors_sparing(old family, family)
     invariant if has_spared_nobody(old family) { has_spared_nobody(family) }
 
@@ -540,7 +547,9 @@ fn wait_out_grace(
     if now >= until { return true }
 
     // Telling the wrapper to stop mustn't shorten the grace period.
-    if pause(now, interval_during_grace, until) is not none { was_told_to_stop = true }
+    if sleep_until_next_look(now, interval_during_grace, until) is not none {
+      was_told_to_stop = true
+    }
   }
 }
 
@@ -556,7 +565,7 @@ fn take_step(edit family: Family, number: Int, step: Step, edit was_told_to_stop
   claim Host.title never called
   claim if has_spared_nobody(old family) { has_spared_nobody(family) }
   claim is_true_record(old family, family)
-  claim spares_strangers(old family, family)
+  claim keeps_to_kin(old family, family)
   claim honors_sparing(old family, family)
 
   // While anything remains, the step lasts until the clock has shown the end of its grace period.
@@ -581,7 +590,7 @@ pub fn run(
   // Nothing is signaled before the deadline, unless the wrapper was told to stop, or the command
   // has ended and its leftovers have had their time.
   claim before take_step(current, _, _, _) {
-    Host.pause returned :interrupted(_)
+    Host.sleep returned :interrupted(_)
       or (any Host.now() returned now { now >= deadline })
       or is_true_record(old family, current) and has_lingered(current, leftovers, deadline)
   }
@@ -595,9 +604,9 @@ pub fn run(
   claim never uses Host.wait_for_stop except [hold]
   claim never uses Host.survey except [hold]
   claim never uses hold except [send_to_all]
-  claim never uses Host.pause except [pause]
+  claim never uses Host.sleep except [sleep_until_next_look]
   claim never uses Host.look except [refresh]
-  claim never uses pause except [wait_for_trigger, wait_out_grace]
+  claim never uses sleep_until_next_look except [wait_for_trigger, wait_out_grace]
   claim never uses refresh except [wait_for_trigger, wait_out_grace]
   claim never uses wait_out_grace except [take_step]
   claim before wait_for_trigger(_, until, given, _) {
@@ -612,19 +621,19 @@ pub fn run(
   claim before Host.title(_) { take_step never called and has_command_ended(old family) }
   claim needs_a_match(old family, result.family, leftovers.names_to_spare)
 
-  claim spares_strangers(old family, result.family)
+  claim keeps_to_kin(old family, result.family)
   claim honors_sparing(old family, result.family)
 
   // What the exit code is worked out from is what the kernel said.
   claim is_true_record(old family, result.family)
-  claim if result.trigger?.interrupt() is some(kind) { Host.pause returned :interrupted(kind) }
+  claim if result.trigger?.interrupt() is some(kind) { Host.sleep returned :interrupted(kind) }
 
   var steps = List<TakenStep>(), was_told_to_stop = false
   trigger = wait_for_trigger(edit family, deadline, leftovers, edit was_told_to_stop)
   if trigger is not none {
     for index, step in ladder {
       invariant is_true_record(old family, family)
-      invariant spares_strangers(old family, family)
+      invariant keeps_to_kin(old family, family)
       invariant honors_sparing(old family, family)
       invariant needs_a_match(old family, family, leftovers.names_to_spare)
       invariant if trigger?.cause == :linger { has_lingered(family, leftovers, deadline) }

@@ -65,7 +65,7 @@ test "what a command leaves behind has until the deadline" {
   expect fates(outcome) == [:natural, :natural, :killed_by(1)]
 }
 
-test "a helper that's born during a grace period is spared until the next step" {
+test "a helper that's born during a grace period is left alone until the next step" {
   var kernel = Kernel.new([Plan { reaction: :ignores }, Plan { born_at: 1.5s, is_daemon: true }])
   expect fates(kernel.supervise(1s, "INT:1s,TERM:1s")) == [:survived, :killed_by(2)]
 }
@@ -347,7 +347,7 @@ fn Life.plan(self, index: Int) -> Plan {
     :is_protected => :is_protected
   }
 
-  // The wrapper refuses a command that it can't see at the start.
+  // The supervisor refuses a command that it can't see at the start.
   hidden_from = max(@hidden?.0.duration() else forever, if index == 0 { 1us } else { 0s })
   (name, new_name) = if @is_agent { ("agent", "sh") } else { ("sh", "agent") }
   Plan {
@@ -419,7 +419,7 @@ fn Run.signals_to(self, index: Int) -> List<Call> {
   )
 }
 
-// This is the wrapper's own word, which expect_rightly_spared checks.
+// This is the supervisor's own word, which expect_rightly_spared checks.
 fn Run.spared_at(self, index: Int) -> Duration {
   pid = simulated.command + index
   @outcome.family.members.first_where(member => member.id.pid == pid)?.spared_at else forever
@@ -442,7 +442,7 @@ fn Run.does_anyone_remain(self, at: Duration) -> Bool {
   false
 }
 
-// Returns whether the wrapper could have followed this actor's line of descent all that while.
+// Returns whether the supervisor could have followed this actor's line of descent all that while.
 fn Run.is_in_sight(self, index: Int, from: Duration, until: Duration) -> Bool {
   plan = @kernel.actors[index].plan
   plan.born_at <= from
@@ -450,7 +450,7 @@ fn Run.is_in_sight(self, index: Int, from: Duration, until: Duration) -> Bool {
     and (index == 0 or @is_in_sight(plan.parent, from, until))
 }
 
-// Returns when the wrapper could first know that it needn't wait for this actor.
+// Returns when the supervisor could first know that it needn't wait for this actor.
 fn Run.remains_until(self, index: Int) -> Duration {
   actor = @kernel.actors[index]
   if not actor.is_born { return 0s }
@@ -535,7 +535,7 @@ fn Run.expect_woken(self, index: Int) {
   )
   expect wakes.all(wake => wake.at >= actor.plan.stops_at)
   for step, taken in @outcome.steps {
-    // The wrapper looks just before a step, and every 10 ms during its grace period.
+    // The supervisor looks just before a step, and every 10 ms during its grace period.
     stopped_at = max(max(actor.plan.stops_at, actor.plan.born_at), taken.at - moment)
     if taken.step.signal is :kill or stopped_at > @end_of_step(step) - moment { continue }
     limit = min(stopped_at + 10ms + moment, @end_of_step(step))
@@ -547,7 +547,7 @@ fn Run.expect_woken(self, index: Int) {
   }
 }
 
-// Whether the wrapper had this actor in sight and within reach as that step began.
+// Whether the supervisor had this actor in sight and within reach as that step began.
 fn Run.is_within_reach(self, index: Int, step: Int) -> Bool {
   at = @outcome.steps[step].at
   @kernel.actors[index].plan.reaction is not :is_protected
@@ -653,7 +653,7 @@ fn Run.expect_rightly_spared(self, index: Int) {
     )
   }
 
-  // The wrapper looks as the command ends, and just before each step and the run's end.
+  // The supervisor looks as the command ends, and just before each step and the run's end.
   for at in [told_at + moment, @outcome.ended_at] + @outcome.steps.map(taken => taken.at) {
     from = at - moment
     if not actor.is_alive(at) or not @is_in_sight(index, from, at) { continue }

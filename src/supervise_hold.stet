@@ -89,7 +89,7 @@ fn hold(edit family: Family, number: Int, kind: SignalKind) -> Set<Id> {
   claim every id in result { Host.wait_for_stop(id, _) called }
 
   claim (old family).members.is_prefix_of(family.members)
-  claim spares_strangers(old family, family)
+  claim keeps_to_kin(old family, family)
   claim never_signals_spared(old family), family.spares_same_as(old family)
 
   var held = Set<Id>()
@@ -115,7 +115,7 @@ fn release(family: Family, held: Set<Id>) {
 
   claim every id in held { Host.signal(id, :cont) called }
   claim before Host.signal(_, kind) { kind is :cont }
-  claim spares_strangers(family, family), never_signals_spared(family)
+  claim keeps_to_kin(family, family), never_signals_spared(family)
 
   for id in held { _ = Host.signal(id, :cont) }
 }

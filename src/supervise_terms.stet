@@ -37,7 +37,7 @@ spec fn is_true_record(earlier: Family, later: Family) -> Bool {
 }
 
 // Only the command's kin, as the kernel's answers have shown them, are followed or signaled.
-spec fn spares_strangers(earlier: Family, later: Family) -> Bool {
+spec fn keeps_to_kin(earlier: Family, later: Family) -> Bool {
   every kin: Kin {
     if earlier.is_within(kin) and fits_all_answers(kin) {
       later.is_within(kin) and every Host.signal(target, _) returned _ { kin.ids.has(target) }

@@ -29,7 +29,7 @@ for ladder in TERM:10s,KILL USR1:10s,KILL KILL; do
     [ ! -s out ] || fail "under $ladder, $script printed: $(cat out)"
     [ "$(cat saved)" = whole ] || fail "under $ladder, the saved copy was replaced"
     expect_match err '^escalate: forced'
-    if grep -E 'woke|STOP|CONT' err; then fail "the report shows a pause"; fi
+    if grep -E 'woke|STOP|CONT' err; then fail "the report shows the hold"; fi
   done
 done
 
@@ -46,7 +46,7 @@ for deadline in 100ms 150ms 200ms; do
   [ ! -s out ] || fail "a new reader $(cat out)"
 done
 
-# A shell with job control doesn't take the pause for its job's being stopped.
+# A shell with job control doesn't take the hold for its job's being stopped.
 expect_exit 124 "$PROGRAM" --ladder TERM:20s 1s bash -c '
   set -m
   trap : TERM

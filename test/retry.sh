@@ -1,5 +1,5 @@
 #!/usr/bin/env bash
-# Whenever a run is killed, and however late its second process is, the retry's report stays.
+# Whenever a run is killed, and however late its supervisor is, the retry's report stays.
 set -eu
 . "$(dirname "$0")/helpers.sh"
 
@@ -12,7 +12,7 @@ expect_retry_report() {
 }
 
 # A run takes about 150 ms, so this kills it as it starts, runs, climbs the ladder or saves. Under
-# nohup and in the foreground, its second process isn't told.
+# nohup and in the foreground, its supervisor isn't told.
 kill_after() {
   $2 "$PROGRAM" $3 --ladder TERM:50ms,KILL --report report 70ms sh -c 'trap "" TERM; sleep 30' &
   sleep "$1"
@@ -31,15 +31,16 @@ if ! strace -o /dev/null true 2> /dev/null; then
   exit 0
 fi
 
-# This holds the second process up at one of the system calls that save the report, and kills the
+# This holds the supervisor up at one of the system calls that save the report, and kills the
 # wrapper meanwhile.
 kill_during() {
-  rm -f copy calls
-  "$PROGRAM" --report report 1m sh -c 'echo $PPID > copy; until [ -e calls ]; do sleep 0.05; done
+  rm -f supervisor calls
+  "$PROGRAM" --report report 1m sh -c 'echo $PPID > supervisor
+    until [ -e calls ]; do sleep 0.05; done
     sleep 0.5; '"$2" &
   wrapper=$!
-  wait_for_file copy
-  strace -qq -f -o calls -e "trace=$1" -e "inject=$1:delay_enter=1s:when=1" -p "$(cat copy)" &
+  wait_for_file supervisor
+  strace -qq -f -o calls -e "trace=$1" -e "inject=$1:delay_enter=1s:when=1" -p "$(cat supervisor)" &
   for _ in $(seq 100); do
     if grep -qsE '(write64|sync|rename.*)\(' calls; then break; fi
     sleep 0.05

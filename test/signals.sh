@@ -28,8 +28,8 @@ changes_nothing() {
   expect_match report 'the deadline passed'
 }
 
-# The wrapper dies at once, and its copy takes the command down the ladder.
-leaves_it_to_the_copy() {
+# The wrapper dies at once, and the supervisor takes the command down the ladder.
+leaves_it_to_the_supervisor() {
   signal_wrapper 30s "$1"
   expect_exit $((128 + $1)) wait "$wrapper"
   wait_for_file printed
@@ -73,14 +73,14 @@ for_each_signal starts_the_ladder 1 2 3 10 12 14 15 24 26 27 29 30 $(seq 34 64)
 for_each_signal changes_nothing 13 17 18 20 23 25 28
 
 # ILL, TRAP, ABRT, BUS, FPE, KILL, SEGV, STKFLT and SYS can't be caught.
-for_each_signal leaves_it_to_the_copy 4 5 6 7 8 9 11 16 31
+for_each_signal leaves_it_to_the_supervisor 4 5 6 7 8 9 11 16 31
 
 # Nor can STOP, TTIN, TTOU and the two that the C library keeps for itself.
 for_each_signal keeps_the_limit 19 21 22 32 33
 
-# Under nohup a hangup changes nothing, but the copy still learns that the wrapper was killed.
+# Under nohup a hangup changes nothing, but the supervisor still learns that the wrapper was killed.
 mkdir nohup
 cd nohup
 launcher=nohup
 for_each_signal changes_nothing 1
-for_each_signal leaves_it_to_the_copy 9
+for_each_signal leaves_it_to_the_supervisor 9
