@@ -5,8 +5,8 @@ import time { Seconds }
 import unix { SignalKind }
 import ./ladder { signal_name }
 import ./member { Member }
+import ./outcome { Outcome }
 import ./process { Status }
-import ./supervise { Outcome }
 
 pub type Ending = natural | forced | spared | survived
 

@@ -4,8 +4,9 @@ import unix { SignalKind }
 import ./family { Family, Home }
 import ./host { Host }
 import ./ladder
+import ./outcome { Outcome }
 import ./process { Id, Look, Sighting, State, Status, Title }
-import ./supervise { Leftovers, Outcome }
+import ./supervise { Leftovers }
 
 pub const supervisor = 10
 const home = Home { group: 19, is_callers: false }

@@ -1,5 +1,6 @@
 import unix { SignalKind }
 import ./member { Fate }
+import ./outcome { Cause }
 import ./simulated { Call, Kernel, Plan, Reaction }
 
 fn fates(outcome: Outcome) -> List<Fate> { outcome.family.members.map(member => member.fate()) }
