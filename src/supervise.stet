@@ -16,20 +16,23 @@ pub type Linger = Duration where it >= 0s
 // What becomes of the processes that the command leaves behind when it ends.
 pub data Leftovers { linger: Linger? = none, names_to_spare: List<Text> = [] }
 
+// What a run has learned so far.
+type Watch { family: Family, was_told_to_stop: Bool = false }
+
 // Returns whether anything remains after this step.
-fn take_step(edit family: Family, number: Int, step: Step, edit was_told_to_stop: Bool) -> Bool {
+fn Watch.take_step(edit self, number: Int, step: Step) -> Bool {
   claim before Host.signal(_, kind) { kind == step.signal or kind is :stop | :cont }
-  claim send_step.calls.size == 1 and wait_out_grace.calls.size == 1
-  claim before wait_out_grace(_, _, waited, began, _) {
+  claim send_step.calls.size == 1 and Watch.wait_out_grace.calls.size == 1
+  claim before Watch.wait_out_grace(_, _, waited, began) {
     waited == step and last send_step returned began
   }
 
-  claim result == not family.is_gone()
+  claim result == not @family.is_gone()
   claim Host.title never called
-  claim if has_spared_nobody(old family) { has_spared_nobody(family) }
-  claim is_true_record(old family, family)
-  claim keeps_to_kin(old family, family)
-  claim honors_sparing(old family, family)
+  claim if has_spared_nobody(old @family) { has_spared_nobody(@family) }
+  claim is_true_record(old @family, @family)
+  claim keeps_to_kin(old @family, @family)
+  claim honors_sparing(old @family, @family)
 
   // While anything remains, the step lasts until the clock has shown the end of its grace period.
   claim if result {
@@ -38,8 +41,8 @@ fn take_step(edit family: Family, number: Int, step: Step, edit was_told_to_stop
     }
   }
 
-  began = send_step(edit family, number, step)
-  wait_out_grace(edit family, number, step, began, edit was_told_to_stop)
+  began = send_step(edit @family, number, step)
+  @wait_out_grace(number, step, began)
 }
 
 pub fn run(
@@ -48,40 +51,46 @@ pub fn run(
   ladder: Ladder,
   leftovers: Leftovers,
 ) -> Outcome {
-  claim never uses Host.signal except [take_step]
+  claim never uses Host.signal except [Watch.take_step]
 
   // Nothing is signaled before the deadline, unless the wrapper was told to stop, or the command
   // has ended and its leftovers have had their time.
-  claim before take_step(current, _, _, _) {
+  claim before Watch.take_step(current, _, _) {
     Host.sleep returned :interrupted(_)
       or (any Host.now() returned now { now >= deadline })
-      or is_true_record(old family, current) and has_lingered(current, leftovers, deadline)
+      or is_true_record(old family, current.family)
+        and has_lingered(current.family, leftovers, deadline)
   }
 
   // The steps are taken in order, and none is skipped or repeated.
-  claim before take_step(_, number, step, _) {
-    number == take_step.calls.size + 1 and number <= ladder.size and step == ladder[number - 1]
+  claim before Watch.take_step(_, number, step) {
+    number == Watch.take_step.calls.size + 1
+      and number <= ladder.size
+      and step == ladder[number - 1]
   }
 
   // The run waits for nothing but the deadline, the steps' grace periods, and those that it holds.
   claim never uses Host.wait_for_stop except [hold]
   claim never uses Host.survey except [hold]
   claim never uses hold except [send_to_all]
-  claim never uses Host.sleep except [sleep_until_next_look]
+  claim never uses Host.sleep except [Watch.sleep]
   claim never uses Host.look except [refresh]
-  claim never uses sleep_until_next_look except [wait_for_trigger, wait_out_grace]
-  claim never uses refresh except [wait_for_trigger, wait_out_grace]
-  claim never uses wait_out_grace except [take_step]
-  claim before wait_for_trigger(_, until, given, _) {
-    until == deadline and given == leftovers and wait_for_trigger never called
+  claim never uses Watch.sleep except [Watch.wait_for_trigger, Watch.wait_out_grace]
+  claim never uses refresh except [Watch.wait_for_trigger, Watch.wait_out_grace]
+  claim never uses Watch.wait_out_grace except [Watch.take_step]
+  claim before Watch.wait_for_trigger(_, until, given) {
+    until == deadline and given == leftovers and Watch.wait_for_trigger never called
   }
 
   // The run only ends when the family is gone, or the ladder is used up.
-  claim result.family.is_gone() or take_step.calls.size == ladder.size
+  claim result.family.is_gone() or Watch.take_step.calls.size == ladder.size
 
   // Nobody is spared unless a process matched, after the command's end and before the ladder.
   claim never uses Member.spare except [spare_if_matching, Family.spare_descendants]
-  claim before Host.title(_) { take_step never called and has_command_ended(old family) }
+  claim before Host.title(_) {
+    Watch.take_step never called and has_command_ended(old family)
+  }
+
   claim needs_a_match(old family, result.family, leftovers.names_to_spare)
 
   claim keeps_to_kin(old family, result.family)
@@ -91,21 +100,27 @@ pub fn run(
   claim is_true_record(old family, result.family)
   claim if result.trigger?.interrupt() is some(kind) { Host.sleep returned :interrupted(kind) }
 
-  var steps = List<TakenStep>(), was_told_to_stop = false
-  trigger = wait_for_trigger(edit family, deadline, leftovers, edit was_told_to_stop)
+  var watch = Watch { family }, steps = List<TakenStep>()
+  trigger = watch.wait_for_trigger(deadline, leftovers)
   if trigger is not none {
     for index, step in ladder {
-      invariant is_true_record(old family, family)
-      invariant keeps_to_kin(old family, family)
-      invariant honors_sparing(old family, family)
-      invariant needs_a_match(old family, family, leftovers.names_to_spare)
-      invariant if trigger?.cause == :linger { has_lingered(family, leftovers, deadline) }
+      invariant is_true_record(old family, watch.family)
+      invariant keeps_to_kin(old family, watch.family)
+      invariant honors_sparing(old family, watch.family)
+      invariant needs_a_match(old family, watch.family, leftovers.names_to_spare)
+      invariant if trigger?.cause == :linger { has_lingered(watch.family, leftovers, deadline) }
 
       number = index + 1
       steps.push(TakenStep { number, step, at: Host.now() })
-      if not take_step(edit family, number, step, edit was_told_to_stop) { break }
+      if not watch.take_step(number, step) { break }
     }
   }
 
-  Outcome { family, trigger, steps, ended_at: Host.now(), was_told_to_stop }
+  Outcome {
+    family: watch.family,
+    trigger,
+    steps,
+    ended_at: Host.now(),
+    was_told_to_stop: watch.was_told_to_stop,
+  }
 }

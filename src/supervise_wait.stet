@@ -10,7 +10,12 @@ const least_wait_after_kill = 5s
 // Sleeps until the next look is due. A slow look lengthens the interval, so that watching takes
 // at most a tenth of a core on a machine with many processes.
 // Returns the signal that told the wrapper to stop, if one came.
-fn sleep_until_next_look(look_began: Duration, interval: Duration, until: Duration) -> SignalKind? {
+fn Watch.sleep(
+  edit self,
+  look_began: Duration,
+  interval: Duration,
+  until: Duration,
+) -> SignalKind? {
   // It never sleeps past `until`.
   claim before Host.sleep(length) { last Host.now returned now and now + length <= until }
   claim Host.sleep.calls.size <= 1
@@ -22,7 +27,9 @@ fn sleep_until_next_look(look_began: Duration, interval: Duration, until: Durati
   now = Host.now()
   if now >= until { return none }
   length = min(max(interval, (now - look_began) * 9), until - now)
-  if Host.sleep(length) is :interrupted(kind) { kind } else { none }
+  :interrupted(kind) = Host.sleep(length) else return none
+  @was_told_to_stop = true
+  kind
 }
 
 // Returns when the ladder is to start, unless the wrapper is told to stop first.
@@ -44,78 +51,67 @@ fn due_time(family: Family, deadline: Duration, linger: Linger?) -> Duration {
 }
 
 // Returns the reason to start the ladder, or none if the family was gone in time.
-fn wait_for_trigger(
-  edit family: Family,
-  deadline: Duration,
-  leftovers: Leftovers,
-  edit was_told_to_stop: Bool,
-) -> Trigger? {
+fn Watch.wait_for_trigger(edit self, deadline: Duration, leftovers: Leftovers) -> Trigger? {
   // It only goes round again after a sleep. There's none once the clock has shown the deadline or
   // the time that the last one was to end at the latest, or the wrapper has been told to stop.
-  claim before refresh(_, _, _) { refresh.calls.size == sleep_until_next_look.calls.size }
-  claim before sleep_until_next_look(_, _, until) {
+  claim before refresh(_, _, _) { refresh.calls.size == Watch.sleep.calls.size }
+  claim before Watch.sleep(_, _, _, until) {
     until <= deadline
       and Host.sleep never returned :interrupted(_)
       and last Host.now returned now
       and now < deadline
   }
 
-  claim before sleep_until_next_look(_, _, _) {
-    if sleep_until_next_look called {
-      last sleep_until_next_look(_, _, until) returned _
-        and last Host.now returned now
-        and now < until
+  claim before Watch.sleep(_, _, _, _) {
+    if Watch.sleep called {
+      last Watch.sleep(_, _, _, until) returned _ and last Host.now returned now and now < until
     }
   }
 
   // The time to end at is worked out anew after each look.
-  claim before due_time(current, _, _) { is_true_record(old family, current) }
-  claim before sleep_until_next_look(_, _, until) {
+  claim before due_time(current, _, _) { is_true_record(old @family, current) }
+  claim before Watch.sleep(_, _, _, until) {
     last due_time(_, limit, linger) returned due
       and due == until
       and limit == deadline
       and linger == leftovers.linger
   }
 
-  claim before sleep_until_next_look(_, _, _) {
-    due_time.calls.size == sleep_until_next_look.calls.size + 1
-  }
+  claim before Watch.sleep(_, _, _, _) { due_time.calls.size == Watch.sleep.calls.size + 1 }
 
   // The leftovers get all of their time, and a tie goes to the deadline.
   claim match result?.cause {
     some(:deadline) => any Host.now() returned now { now >= deadline }
-    some(:linger) => has_lingered(family, leftovers, deadline)
+    some(:linger) => has_lingered(@family, leftovers, deadline)
     some(:interrupt(kind)) => Host.sleep returned :interrupted(kind)
     none => true
   }
 
   claim before refresh(_, _, names) { names == leftovers.names_to_spare }
-  claim before Host.title(_) { has_command_ended(old family) }
-  claim needs_a_match(old family, family, leftovers.names_to_spare)
+  claim before Host.title(_) { has_command_ended(old @family) }
+  claim needs_a_match(old @family, @family, leftovers.names_to_spare)
 
-  claim (result is none) == family.is_gone()
-  claim is_true_record(old family, family)
-  claim keeps_to_kin(old family, family)
-  claim honors_sparing(old family, family)
+  claim (result is none) == @family.is_gone()
+  claim is_true_record(old @family, @family)
+  claim keeps_to_kin(old @family, @family)
+  claim honors_sparing(old @family, @family)
 
   var interrupt: SignalKind? = none, due = deadline
   loop {
-    invariant is_true_record(old family, family)
-    invariant keeps_to_kin(old family, family)
-    invariant honors_sparing(old family, family)
+    invariant is_true_record(old @family, @family)
+    invariant keeps_to_kin(old @family, @family)
+    invariant honors_sparing(old @family, @family)
     invariant if interrupt is some(kind) { Host.sleep returned :interrupted(kind) }
     invariant if interrupt is none { Host.sleep never returned :interrupted(_) }
-    invariant needs_a_match(old family, family, leftovers.names_to_spare)
+    invariant needs_a_match(old @family, @family, leftovers.names_to_spare)
     invariant due <= deadline
-    invariant if sleep_until_next_look called {
-      last sleep_until_next_look(_, _, until) returned _ and until == due
-    }
+    invariant if Watch.sleep called { last Watch.sleep(_, _, _, until) returned _ and until == due }
 
-    invariant due == deadline or due == due_time(family, deadline, leftovers.linger)
+    invariant due == deadline or due == due_time(@family, deadline, leftovers.linger)
 
     now = Host.now()
-    refresh(edit family, is_before_ladder: true, leftovers.names_to_spare)
-    if family.is_gone() { return none }
+    refresh(edit @family, is_before_ladder: true, leftovers.names_to_spare)
+    if @family.is_gone() { return none }
     if interrupt is some(kind) { return Trigger { at: now, cause: :interrupt(kind) } }
     if now >= due {
       if due == deadline { return Trigger { at: deadline, cause: :deadline } }
@@ -124,64 +120,55 @@ fn wait_for_trigger(
 
     // The look that finds the command's end may have begun before it, and missed its last children.
     // So even a linger of 0s only counts from the next look.
-    due = due_time(family, deadline, leftovers.linger)
-    interrupt = sleep_until_next_look(now, interval_before_deadline, due)
-    if interrupt is not none { was_told_to_stop = true }
+    due = due_time(@family, deadline, leftovers.linger)
+    interrupt = @sleep(now, interval_before_deadline, due)
   }
 }
 
 // Returns false if the family was gone before the grace period ran out.
-fn wait_out_grace(
-  edit family: Family,
-  number: Int,
-  step: Step,
-  began: Duration,
-  edit was_told_to_stop: Bool,
-) -> Bool {
+fn Watch.wait_out_grace(edit self, number: Int, step: Step, began: Duration) -> Bool {
   // It only goes round again after a sleep. Each needs a new reading of the clock that's before the
   // end of the grace period.
-  claim before refresh(_, _, _) { refresh.calls.size == sleep_until_next_look.calls.size }
-  claim before sleep_until_next_look(_, _, until) {
+  claim before refresh(_, _, _) { refresh.calls.size == Watch.sleep.calls.size }
+  claim before Watch.sleep(_, _, _, until) {
     until == began + grace_of(step)
       and has_read_time_before(until)
-      and after sleep_until_next_look(_, _, _) returned _ { has_read_time_before(until) }
+      and after Watch.sleep(_, _, _, _) returned _ { has_read_time_before(until) }
   }
 
   // Each look that finds anyone is acted on before the next sleep, or the end of the step.
-  claim before sleep_until_next_look(_, _, _) { has_acted_on_each_look(step) }
+  claim before Watch.sleep(_, _, _, _) { has_acted_on_each_look(step) }
   claim if result { has_acted_on_each_look(step) }
 
   claim Host.title never called
-  claim if has_spared_nobody(old family) { has_spared_nobody(family) }
+  claim if has_spared_nobody(old @family) { has_spared_nobody(@family) }
 
-  claim is_true_record(old family, family)
-  claim keeps_to_kin(old family, family)
-  claim honors_sparing(old family, family)
+  claim is_true_record(old @family, @family)
+  claim keeps_to_kin(old @family, @family)
+  claim honors_sparing(old @family, @family)
 
   is_kill = step.signal is :kill
   until = began + if is_kill { max(step.grace, least_wait_after_kill) } else { step.grace }
   loop {
-    invariant is_true_record(old family, family)
-    invariant keeps_to_kin(old family, family)
-    invariant honors_sparing(old family, family)
-    invariant if has_spared_nobody(old family) { has_spared_nobody(family) }
+    invariant is_true_record(old @family, @family)
+    invariant keeps_to_kin(old @family, @family)
+    invariant honors_sparing(old @family, @family)
+    invariant if has_spared_nobody(old @family) { has_spared_nobody(@family) }
 
     now = Host.now()
-    refresh(edit family, is_before_ladder: false, names: [])  // It's too late to match now.
-    if family.is_gone() { return false }
+    refresh(edit @family, is_before_ladder: false, names: [])  // It's too late to match now.
+    if @family.is_gone() { return false }
 
     // A newcomer may be doing the cleanup, so only KILL is passed on to it.
     if is_kill {
-      kill_newcomers(edit family, number)
+      kill_newcomers(edit @family, number)
     } else {
-      wake_stopped(edit family, number, held: Set())
+      wake_stopped(edit @family, number, held: Set())
     }
 
     if now >= until { return true }
 
     // Telling the wrapper to stop mustn't shorten the grace period.
-    if sleep_until_next_look(now, interval_during_grace, until) is not none {
-      was_told_to_stop = true
-    }
+    _ = @sleep(now, interval_during_grace, until)
   }
 }
