@@ -39,8 +39,17 @@ fn spare_matches(edit family: Family, names: [Text], at: Duration) {
   for edit member in family.members { spare_if_matching(edit member, names, at) }
 }
 
+// Once the ladder has begun, it's too late to be spared by name.
+type Phase = before_ladder(names_to_spare: [Text]) | during_ladder
+
+fn Phase.names_to_spare(self) -> [Text] {
+  if self is :before_ladder(names) { names } else { [] }
+}
+
 // Once the command has ended, this spares each process that matches one of the names.
-fn refresh(edit family: Family, is_before_ladder: Bool, names: [Text]) {
+fn refresh(edit family: Family, phase: Phase) {
+  spec names = phase.names_to_spare()
+
   claim last Host.look returned :ok(look)
     and any Family.observe(_, observed) returned _ { identical(observed, look) }
 
@@ -81,12 +90,12 @@ fn refresh(edit family: Family, is_before_ladder: Bool, names: [Text]) {
 
   :ok(look) = Host.look(family.live_ids()) else panic("nothing cancels a run")
   family.observe(look)
-  if not names.is_empty() and family.command_ended_at() is not none {
-    spare_matches(edit family, names, look.at)
+  if not phase.names_to_spare().is_empty() and family.command_ended_at() is not none {
+    spare_matches(edit family, phase.names_to_spare(), look.at)
   }
 
   family.spare_descendants(look)
-  family.forget_finished(look, is_before_ladder)
+  family.forget_finished(look, is_before_ladder: phase is :before_ladder(_))
 
   // A look can miss a process that keeps forking, so only the kernel can say that none is left.
   if family.has_remaining_member() { return }

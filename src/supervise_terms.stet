@@ -136,7 +136,7 @@ spec fn has_lingered(family: Family, leftovers: Leftovers, deadline: Duration) -
 }
 
 spec fn has_acted_on_each_look(step: Step) -> Bool {
-  after refresh(_, _, _) returned _ {
+  after refresh(_, _) returned _ {
     if step.signal is :kill { kill_newcomers called } else { wake_stopped called }
   }
 }

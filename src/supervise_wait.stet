@@ -54,7 +54,7 @@ fn due_time(family: Family, deadline: Duration, linger: Linger?) -> Duration {
 fn Watch.wait_for_trigger(edit self, deadline: Duration, leftovers: Leftovers) -> Trigger? {
   // It only goes round again after a sleep. There's none once the clock has shown the deadline or
   // the time that the last one was to end at the latest, or the wrapper has been told to stop.
-  claim before refresh(_, _, _) { refresh.calls.size == Watch.sleep.calls.size }
+  claim before refresh(_, _) { refresh.calls.size == Watch.sleep.calls.size }
   claim before Watch.sleep(_, _, _, until) {
     until <= deadline
       and Host.sleep never returned :interrupted(_)
@@ -87,7 +87,10 @@ fn Watch.wait_for_trigger(edit self, deadline: Duration, leftovers: Leftovers) -
     none => true
   }
 
-  claim before refresh(_, _, names) { names == leftovers.names_to_spare }
+  claim before refresh(_, phase) {
+    phase is :before_ladder(names) and names == leftovers.names_to_spare
+  }
+
   claim before Host.title(_) { has_command_ended(old @family) }
   claim needs_a_match(old @family, @family, leftovers.names_to_spare)
 
@@ -106,11 +109,10 @@ fn Watch.wait_for_trigger(edit self, deadline: Duration, leftovers: Leftovers) -
     invariant needs_a_match(old @family, @family, leftovers.names_to_spare)
     invariant due <= deadline
     invariant if Watch.sleep called { last Watch.sleep(_, _, _, until) returned _ and until == due }
-
     invariant due == deadline or due == due_time(@family, deadline, leftovers.linger)
 
     now = Host.now()
-    refresh(edit @family, is_before_ladder: true, leftovers.names_to_spare)
+    refresh(edit @family, :before_ladder(leftovers.names_to_spare))
     if @family.is_gone() { return none }
     if interrupt is some(kind) { return Trigger { at: now, cause: :interrupt(kind) } }
     if now >= due {
@@ -129,7 +131,7 @@ fn Watch.wait_for_trigger(edit self, deadline: Duration, leftovers: Leftovers) -
 fn Watch.wait_out_grace(edit self, number: Int, step: Step, began: Duration) -> Bool {
   // It only goes round again after a sleep. Each needs a new reading of the clock that's before the
   // end of the grace period.
-  claim before refresh(_, _, _) { refresh.calls.size == Watch.sleep.calls.size }
+  claim before refresh(_, _) { refresh.calls.size == Watch.sleep.calls.size }
   claim before Watch.sleep(_, _, _, until) {
     until == began + grace_of(step)
       and has_read_time_before(until)
@@ -156,7 +158,7 @@ fn Watch.wait_out_grace(edit self, number: Int, step: Step, began: Duration) -> 
     invariant if has_spared_nobody(old @family) { has_spared_nobody(@family) }
 
     now = Host.now()
-    refresh(edit @family, is_before_ladder: false, names: [])  // It's too late to match now.
+    refresh(edit @family, :during_ladder)
     if @family.is_gone() { return false }
 
     // A newcomer may be doing the cleanup, so only KILL is passed on to it.
