@@ -74,7 +74,7 @@ fn hold_members(family: Family, number: Int, until: Duration, edit held: Set<Id>
   held.size > count
 }
 
-// Stops all whom this step is for, and returns those that it has to let go again.
+// Stops all whom this step is for, and returns those that it has to resume.
 fn hold(edit family: Family, number: Int, kind: SignalKind) -> Set<Id> {
   claim before Host.signal(_, sent) { sent is :stop }
   claim before Host.wait_for_stop(_, limit) {
@@ -108,14 +108,36 @@ fn hold(edit family: Family, number: Int, kind: SignalKind) -> Set<Id> {
   held
 }
 
-fn release(family: Family, held: Set<Id>) {
+// Ends the hold, once this signal has gone out. Those who had stopped by themselves are woken in
+// the same pass, since a stopped job has to be running before its shell can end.
+fn resume(edit family: Family, order: [Int], sent: Signal, held: Set<Id>) {
+  proved require lineage.has_every_index(order, family.members.size)
   proved require every id in held {
     any member in family.members { member.id == id and not member.is_spared() }
   }
 
-  claim every id in held { Host.signal(id, :cont) called }
-  claim before Host.signal(_, kind) { kind is :cont }
-  claim keeps_to_kin(family, family), never_signals_spared(family)
+  claim sent.kind is :cont or every id in held { Host.signal(id, :cont) called }
+  claim if sent.kind is :kill { wake never called } else { has_woken_all(old family) }
+  claim before Host.signal(target, kind) {
+    kind is :cont
+      and (held.has(target)
+        or (old family).members.any(member => member.id == target and member.is_stopped))
+  }
 
-  for id in held { _ = Host.signal(id, :cont) }
+  claim is_true_record(old family, family)
+  claim keeps_to_kin(old family, family)
+  claim never_signals_spared(old family), family.spares_same_as(old family)
+
+  // KILL needs nobody woken, but one that the kernel refused it for is still held. A step of CONT
+  // has ended the hold itself.
+  now = Host.now()
+  for index in order {
+    edit member = family.members[index]
+    if member.is_spared() { continue }
+    if member.is_stopped and sent.kind is not :kill {
+      wake(edit member, sent.step, now)
+    } else if held.has(member.id) and sent.kind is not :cont {
+      _ = Host.signal(member.id, :cont)
+    }
+  }
 }

@@ -32,8 +32,9 @@ fn send(edit member: Member, signal: Signal) {
   }
 }
 
-// Gives the signal to all who are due it, children first.
-fn send_in_order(edit family: Family, signal: Signal) {
+// Gives the signal to all who are due it.
+fn send_in_order(edit family: Family, order: [Int], signal: Signal) {
+  proved require lineage.has_every_index(order, family.members.size)
   claim has_tried_on_all_due(old family, signal.step, signal.kind)
   claim before Host.signal(_, kind) { kind == signal.kind }
 
@@ -51,7 +52,6 @@ fn send_in_order(edit family: Family, signal: Signal) {
   claim keeps_to_kin(old family, family)
   claim never_signals_spared(old family), family.spares_same_as(old family)
 
-  order = lineage.children_first(family.members)
   for done, index in order {
     invariant family.members.size == (old family).members.size
     invariant every other, was in old family.members {
@@ -74,44 +74,43 @@ fn send_in_order(edit family: Family, signal: Signal) {
   prove every index in 0..family.members.size { order.has(index) }
 }
 
-// A stopped process can't act on any signal but KILL. One that keeps stopping, as it does if it
-// reads the terminal from the background, is woken each time, but that's noted once for each step.
-// Those in `held` are let go too, which isn't noted.
-fn wake_stopped(edit family: Family, number: Int, held: Set<Id>) {
-  claim has_woken_all(old family)
-  claim every member in old family.members {
-    if held.has(member.id) and not member.is_spared() { Host.signal(member.id, :cont) called }
+// One that keeps stopping, as it does if it reads the terminal from the background, is woken each
+// time, but that's noted once for each step.
+fn wake(edit member: Member, number: Int, at: Duration) {
+  if Host.signal(member.id, :cont) is :delivered and member.wakes.last()?.step != number {
+    member.wakes.push(Signal { step: number, kind: :cont, at })
   }
+}
 
+// A stopped process can't act on any signal but KILL.
+fn wake_stopped(edit family: Family, number: Int) {
+  claim has_woken_all(old family)
   claim before Host.signal(target, _) {
     (old family).members.any(member => member.id == target and member.is_stopped)
-      or held.has(target)
   }
 
   claim is_true_record(old family, family)
   claim keeps_to_kin(old family, family)
   claim never_signals_spared(old family), family.spares_same_as(old family)
 
-  wake = Signal { step: number, kind: :cont, at: Host.now() }
+  now = Host.now()
   for index in lineage.children_first(family.members) {
     edit member = family.members[index]
-    if member.is_spared() or not (member.is_stopped or held.has(member.id)) { continue }
-    if Host.signal(member.id, :cont) is :delivered
-        and member.is_stopped
-        and member.wakes.last()?.step != number {
-      member.wakes.push(wake)
-    }
+    if member.is_stopped and not member.is_spared() { wake(edit member, number, now) }
   }
 }
 
 // Gives the signal to all who are due it, in such a way that none can act on another's end first.
 fn send_to_all(edit family: Family, number: Int, kind: SignalKind) {
-  // Everyone is held before anyone gets the signal, and has had it before anyone is woken.
-  claim before send(_, _) { hold returned _ and wake_stopped never called }
+  // Everyone is held before anyone gets the signal, and has had it before anyone is resumed.
+  claim before send(_, _) {
+    hold returned _ and resume never called and wake never called
+  }
+
   claim before hold(_, step, given) { send never called and step == number and given == kind }
   claim has_tried_on_all_due(old family, number, kind), has_tried_on_all_due(family, number, kind)
   claim before Host.signal(_, sent) { sent == kind or sent is :stop | :cont }
-  claim if kind is :kill { wake_stopped never called } else { has_woken_all(old family) }
+  claim if kind is :kill { wake never called } else { has_woken_all(old family) }
 
   // Nobody is left stopped.
   claim after hold(_, _, _) returned held {
@@ -124,17 +123,14 @@ fn send_to_all(edit family: Family, number: Int, kind: SignalKind) {
   claim never_signals_spared(old family), family.spares_same_as(old family)
 
   held = hold(edit family, number, kind)
-  send_in_order(edit family, Signal { step: number, kind, at: Host.now() })
+  order = lineage.children_first(family.members)
+  signal = Signal { step: number, kind, at: Host.now() }
+  send_in_order(edit family, order, signal)
   prove every id in held {
     any member in family.members { member.id == id and not member.is_spared() }
   }
 
-  match kind {
-    // This only reaches one for which the kernel allowed STOP, but refused KILL.
-    :kill => release(family, held)
-    :cont => wake_stopped(edit family, number, held: Set())  // The step has let them go.
-    else => wake_stopped(edit family, number, held)
-  }
+  resume(edit family, order, signal, held)
 }
 
 // Returns the time at which the step's grace period begins, which is after its last signal.
@@ -147,8 +143,8 @@ fn send_step(edit family: Family, number: Int, step: Step) -> Duration {
   }
 
   // Then those that are stopped are woken, unless it was KILL.
-  claim if step.signal is :kill { wake_stopped never called } else { has_woken_all(old family) }
-  claim before send(_, _) { wake_stopped never called }
+  claim if step.signal is :kill { wake never called } else { has_woken_all(old family) }
+  claim before send(_, _) { resume never called and wake never called }
 
   claim is_true_record(old family, family)
   claim keeps_to_kin(old family, family)

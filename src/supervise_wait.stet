@@ -162,11 +162,7 @@ fn Watch.wait_out_grace(edit self, number: Int, step: Step, began: Duration) -> 
     if @family.is_gone() { return false }
 
     // A newcomer may be doing the cleanup, so only KILL is passed on to it.
-    if is_kill {
-      kill_newcomers(edit @family, number)
-    } else {
-      wake_stopped(edit @family, number, held: Set())
-    }
+    if is_kill { kill_newcomers(edit @family, number) } else { wake_stopped(edit @family, number) }
 
     if now >= until { return true }
 
