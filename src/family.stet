@@ -1,6 +1,6 @@
 // The family is the command, its descendants and the rest of its process group. This module follows
 // it from one look at the process table to the next.
-import ./descent { add_trees, are_shown, children_by_parent, has_all_children }
+import ./descendants { add_trees, are_shown, children_by_parent, has_all_children }
 import ./kin { Kin, is_child_of }
 import ./member { Member }
 import ./process { Id, Look, Sighting, is_by_pid }

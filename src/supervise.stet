@@ -4,10 +4,10 @@ import ./family { Family }
 import ./host { Host }
 import ./kin { Kin }
 import ./ladder { Ladder, Step }
-import ./lineage
 import ./member { Member, Signal }
 import ./outcome { Outcome, TakenStep, Trigger }
 import ./process { Id, Status }
+import ./signal_order
 
 part supervise_look, supervise_wait, supervise_send, supervise_hold, supervise_terms
 

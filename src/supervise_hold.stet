@@ -33,9 +33,9 @@ fn hold_members(family: Family, number: Int, until: Duration, edit held: Set<Id>
   claim before Host.wait_for_stop(_, limit) { limit == until }
 
   count = held.size
-  depths = lineage.depths(family.members)
+  depths = signal_order.depths(family.members)
   var stopping = List<Id>(), depth = 0
-  order = lineage.order_by(depths)
+  order = signal_order.order_by(depths)
   for done, index in order {
     invariant every earlier in order[..done] {
       member = family.members[earlier]
@@ -111,7 +111,7 @@ fn hold(edit family: Family, number: Int, kind: SignalKind) -> Set<Id> {
 // Ends the hold, once this signal has gone out. Those who had stopped by themselves are woken in
 // the same pass, since a stopped job has to be running before its shell can end.
 fn resume(edit family: Family, order: [Int], sent: Signal, held: Set<Id>) {
-  proved require lineage.has_every_index(order, family.members.size)
+  proved require signal_order.has_every_index(order, family.members.size)
   proved require every id in held {
     any member in family.members { member.id == id and not member.is_spared() }
   }

@@ -34,7 +34,7 @@ fn send(edit member: Member, signal: Signal) {
 
 // Gives the signal to all who are due it.
 fn send_in_order(edit family: Family, order: [Int], signal: Signal) {
-  proved require lineage.has_every_index(order, family.members.size)
+  proved require signal_order.has_every_index(order, family.members.size)
   claim has_tried_on_all_due(old family, signal.step, signal.kind)
   claim before Host.signal(_, kind) { kind == signal.kind }
 
@@ -94,7 +94,7 @@ fn wake_stopped(edit family: Family, number: Int) {
   claim never_signals_spared(old family), family.spares_same_as(old family)
 
   now = Host.now()
-  for index in lineage.children_first(family.members) {
+  for index in signal_order.children_first(family.members) {
     edit member = family.members[index]
     if member.is_stopped and not member.is_spared() { wake(edit member, number, now) }
   }
@@ -123,7 +123,7 @@ fn send_to_all(edit family: Family, number: Int, kind: SignalKind) {
   claim never_signals_spared(old family), family.spares_same_as(old family)
 
   held = hold(edit family, number, kind)
-  order = lineage.children_first(family.members)
+  order = signal_order.children_first(family.members)
   signal = Signal { step: number, kind, at: Host.now() }
   send_in_order(edit family, order, signal)
   prove every id in held {

@@ -1,4 +1,4 @@
-// Puts the family in the orders in which it's safe to stop it, and to let it go again.
+// Puts the family in the orders in which it's safe to hold it, and to signal and resume it.
 import ./member { Member }
 
 // Returns the index of each member's parent, if that's a member too.

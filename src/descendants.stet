@@ -1,4 +1,4 @@
-// Follows lines of descent through one look at the process table.
+// Finds a process's children, and all of its descendants, in one look at the process table.
 import ./kin { Kin, is_child_of }
 import ./process { Id, Look, is_by_pid }
 
