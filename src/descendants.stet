@@ -16,6 +16,11 @@ pub fn children_by_parent(look: Look) -> Map<Int, List<Id>> {
   children
 }
 
+pub fn children_of(parent: Id, children: Map<Int, List<Id>>) -> List<Id> {
+  ids = children.get(parent.pid) else return []
+  ids.filter(id => parent.may_be_parent_of(id))
+}
+
 // Adds these processes and all their descendants to `found`, with parents first.
 pub fn add_trees(
   edit found: Set<Id>,
@@ -54,12 +59,7 @@ pub fn add_trees(
 
     next += 1
     if not found.add(parent) { continue }
-
-    // A look isn't instant, so a parent's pid may have been reused during it. The new owner is
-    // younger than the old one's children.
-    if children.get(parent.pid) is some(ids) {
-      queue.append(ids.filter(id => id.start_time >= parent.start_time))
-    }
+    queue.append(children_of(parent, children))
   }
 }
 

@@ -1,6 +1,6 @@
 // The family is the command, its descendants and the rest of its process group. This module follows
 // it from one look at the process table to the next.
-import ./descendants { add_trees, are_shown, children_by_parent, has_all_children }
+import ./descendants { add_trees, are_shown, children_by_parent, children_of, has_all_children }
 import ./kin { Kin, is_child_of }
 import ./member { Member }
 import ./process { Id, Look, Sighting, is_by_pid }
@@ -71,6 +71,8 @@ pub fn Family.command_ended_at(self) -> Duration? {
   end = try @command().end
   if end.status is none { none } else { end.at }
 }
+
+fn Family.ids(self) -> Set<Id> { Set.of(@members.map(member => member.id)) }
 
 pub fn Family.live_ids(self) -> List<Id> {
   @members.filter_map(member => if member.is_alive() { member.id } else { none })
@@ -154,7 +156,24 @@ spec fn Family.has_all_descendants(self, look: Look) -> Bool {
   }
 }
 
-fn Family.add_relatives(edit self, look: Look) {
+// Makes a member of each of these that isn't one yet.
+pub fn Family.enroll(edit self, sightings: [Sighting]) {
+  claim @supervisor == old @supervisor and (old @members).is_prefix_of(@members)
+  claim every seen in sightings { @has(seen.id) }
+  claim @spares_same_as(old self)
+  claim every kin: Kin {
+    if (old self).is_within(kin) and (every seen in sightings { kin.ids.has(seen.id) }) {
+      @is_within(kin)
+    }
+  }
+
+  var known = @ids()
+  for seen in sightings {
+    if known.add(seen.id) { @members.push(Member.new(seen)) }
+  }
+}
+
+fn Family.enroll_relatives(edit self, look: Look) {
   proved require is_by_pid(look.sightings)
   claim @supervisor == old @supervisor and (old @members).is_prefix_of(@members)
   claim @has_all_descendants(look), @spares_same_as(old self)
@@ -162,17 +181,7 @@ fn Family.add_relatives(edit self, look: Look) {
     if (old self).is_within(kin) and kin.is_closed_in(look) { @is_within(kin) }
   }
 
-  known = Set.of(@members.map(member => member.id))
-  relatives = @find_relatives(look)
-  for id in relatives {
-    invariant (old @members).is_prefix_of(@members)
-    invariant every member in @members { known.has(member.id) or relatives.has(member.id) }
-    invariant every relative in relatives { _rest.has(relative) or @has(relative) }
-    invariant every member in @members { known.has(member.id) or not _rest.has(member.id) }
-    invariant @spares_same_as(old self)
-
-    if not known.has(id) { @members.push(Member.new(look.sightings[id.pid])) }
-  }
+  @enroll(@find_relatives(look).map(id => look.sightings[id.pid]))
 }
 
 pub fn Family.observe(edit self, look: Look) {
@@ -215,7 +224,7 @@ pub fn Family.observe(edit self, look: Look) {
       }
   }
 
-  @add_relatives(look)
+  @enroll_relatives(look)
   for edit member in @members { member.observe(look, @home.group) }
   if look.command_status is some(status) { @members[0].note_end(look.at, status) }
   @has_unspared_children = look.has_children
@@ -231,29 +240,15 @@ pub fn Family.find_newborn(self, look: Look) -> List<Sighting> {
     }
   }
 
-  known = Set.of(@members.map(member => member.id))
+  known = @ids()
   remaining = Set.of(@members.filter_map(member => if member.remains() { member.id } else { none }))
   look.sightings.filter_map((_, seen) => {
     is_ours = seen.parent == @supervisor
       or look.sightings.get(seen.parent) is some(parent)
         and remaining.has(parent.id)
-        and seen.id.start_time >= parent.id.start_time
+        and parent.id.may_be_parent_of(seen.id)
     if is_ours and seen.state is not :ended(_) and not known.has(seen.id) { seen } else { none }
   })
-}
-
-pub fn Family.add_newcomers(edit self, newcomers: [Sighting]) {
-  claim (old @members).is_prefix_of(@members), every seen in newcomers { @has(seen.id) }
-  claim @spares_same_as(old self)
-  claim every kin: Kin {
-    if (old self).is_within(kin) and (every seen in newcomers { kin.ids.has(seen.id) }) {
-      @is_within(kin)
-    }
-  }
-
-  for seen in newcomers {
-    if not @members.any(member => member.id == seen.id) { @members.push(Member.new(seen)) }
-  }
 }
 
 // Whether the spared members are inside the line, and so are their children in this look.
@@ -289,13 +284,10 @@ fn Family.find_spared_trees(self, look: Look) -> Set<Id> {
     }
   })
 
-  children_of_hidden = look.sightings.filter_map((_, seen) => {
-    is_child = hidden.any(id => seen.parent == id.pid and seen.id.start_time >= id.start_time)
-    if is_child { seen.id } else { none }
-  })
-
+  children = children_by_parent(look)
+  children_of_hidden = hidden.flat_map(id => children_of(id, children))
   var found = Set<Id>()
-  add_trees(edit found, shown + children_of_hidden, children_by_parent(look), proof_only(look))
+  add_trees(edit found, shown + children_of_hidden, children, proof_only(look))
   found
 }
 

@@ -6,6 +6,10 @@ pub type Pid = Int where it > 1
 // The kernel reuses a pid, so only the two together name a process.
 pub data Id { pid: Pid, start_time: Int }
 
+// A look isn't instant, so a parent's pid may have been reused during it. The new owner is younger
+// than the old one's children.
+pub fn Id.may_be_parent_of(self, child: Id) -> Bool { @start_time <= child.start_time }
+
 pub type Status = exited(code: u8) | killed(signal_number: SignalNumber)
 pub type SignalNumber = Int where 1 <= it <= 64
 

@@ -102,7 +102,7 @@ fn hold(edit family: Family, number: Int, kind: SignalKind) -> Set<Id> {
     invariant every id in held { Host.wait_for_stop(id, _) called }
 
     :ok(look) = Host.survey() else panic("nothing cancels a run")
-    family.add_newcomers(family.find_newborn(look))
+    family.enroll(family.find_newborn(look))
   }
 
   held

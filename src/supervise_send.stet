@@ -170,6 +170,6 @@ fn kill_newcomers(edit family: Family, number: Int) {
   claim never_signals_spared(old family), family.spares_same_as(old family)
 
   :ok(orphans) = Host.new_orphans(family.live_pids()) else panic("nothing cancels a run")
-  family.add_newcomers(orphans)
+  family.enroll(orphans)
   send_to_all(edit family, number, :kill)
 }
