@@ -230,21 +230,21 @@ pub fn Family.observe(edit self, look: Look) {
   @has_unspared_children = look.has_children
 }
 
-// Returns the live processes in this look that aren't members yet, and are children of the
+// Returns the live processes among these that aren't members yet, and are children of the
 // supervisor or of a member that remains.
-pub fn Family.find_newborn(self, look: Look) -> List<Sighting> {
-  proved require is_by_pid(look.sightings)
+pub fn Family.find_newborn(self, sightings: Map<Int, Sighting>) -> List<Sighting> {
+  proved require is_by_pid(sightings)
   claim every kin: Kin {
-    if @is_within(kin) and kin.is_closed_in(look) {
+    if @is_within(kin) and kin.is_closed_among(sightings) {
       every seen in result { kin.ids.has(seen.id) }
     }
   }
 
   known = @ids()
   remaining = Set.of(@members.filter_map(member => if member.remains() { member.id } else { none }))
-  look.sightings.filter_map((_, seen) => {
+  sightings.filter_map((_, seen) => {
     is_ours = seen.parent == @supervisor
-      or look.sightings.get(seen.parent) is some(parent)
+      or sightings.get(seen.parent) is some(parent)
         and remaining.has(parent.id)
         and parent.id.may_be_parent_of(seen.id)
     if is_ours and seen.state is not :ended(_) and not known.has(seen.id) { seen } else { none }

@@ -10,9 +10,9 @@ pub port Host {
   look(tracked: [Id]) within forever -> Look
     claim if result is :ok(look) { is_by_pid(look.sightings) }
 
-  // Reads the process table as a look does, but reaps nothing, and so gives no status.
-  survey() within forever -> Look
-    claim if result is :ok(look) { is_by_pid(look.sightings) }
+  // Returns the sightings that a look would, but reaps nothing, and so gives no status.
+  survey() within forever -> Map<Int, Sighting>
+    claim if result is :ok(sightings) { is_by_pid(sightings) }
 
   // Returns the live orphans that the supervisor has adopted and doesn't track yet. It's far
   // quicker than a look.

@@ -16,11 +16,11 @@ pub spec fn is_child_of(child: Sighting, parent: Id) -> Bool {
   child.parent == parent.pid and child.id.start_time >= parent.start_time
 }
 
-// Whether this look links no outsider to the supervisor or an insider, as its child or by being in
-// one of the command's groups with it.
-pub spec fn Kin.is_closed_in(self, look: Look) -> Bool {
-  every _, seen in look.sightings {
-    (if seen.parent == @supervisor { @ids.has(seen.id) }) and every _, other in look.sightings {
+// Whether these sightings link no outsider to the supervisor or an insider, as its child or by
+// being in one of the command's groups with it.
+pub spec fn Kin.is_closed_among(self, sightings: Map<Int, Sighting>) -> Bool {
+  every _, seen in sightings {
+    (if seen.parent == @supervisor { @ids.has(seen.id) }) and every _, other in sightings {
       if @ids.has(other.id)
           and (is_child_of(seen, other.id)
             or seen.group == other.group and @groups.has(seen.group)) {
@@ -29,3 +29,5 @@ pub spec fn Kin.is_closed_in(self, look: Look) -> Bool {
     }
   }
 }
+
+pub spec fn Kin.is_closed_in(self, look: Look) -> Bool { @is_closed_among(look.sightings) }

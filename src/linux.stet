@@ -236,7 +236,7 @@ pub Linux is Host {
 
   fn survey(self) -> Host.survey {
     sightings = procfs.scan() catch _ { Map() }  // The next look finds what this can't.
-    :ok(Look { at: Clock.monotonic() - @started, sightings, has_children: true })
+    :ok(sightings)
   }
 
   fn new_orphans(self, tracked_pids: [Int]) -> Host.new_orphans {

@@ -261,9 +261,9 @@ pub Kernel is Host {
   }
 
   fn survey(edit self) -> Host.survey {
-    look = Look { at: @clock, sightings: @scan(), has_children: true }
+    sightings = @scan()
     @advance(1ms)
-    :ok(look)
+    :ok(sightings)
   }
 
   fn new_orphans(self, tracked_pids: [Int]) -> Host.new_orphans {

@@ -101,8 +101,8 @@ fn hold(edit family: Family, number: Int, kind: SignalKind) -> Set<Id> {
   while hold_members(family, number, until, edit held) and Host.now() < until {
     invariant every id in held { Host.wait_for_stop(id, _) called }
 
-    :ok(look) = Host.survey() else panic("nothing cancels a run")
-    family.enroll(family.find_newborn(look))
+    :ok(sightings) = Host.survey() else panic("nothing cancels a run")
+    family.enroll(family.find_newborn(sightings))
   }
 
   held

@@ -50,7 +50,7 @@ spec fn fits_all_answers(kin: Kin) -> Bool {
     if answer is :ok(look) { kin.is_closed_in(look) }
   })
     and (every Host.survey() returned answer {
-      if answer is :ok(look) { kin.is_closed_in(look) }
+      if answer is :ok(sightings) { kin.is_closed_among(sightings) }
     })
     and every Host.new_orphans(_) returned answer {
       if answer is :ok(orphans) {
