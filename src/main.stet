@@ -8,12 +8,13 @@ import unix { FileControl, ProcessControl, SignalKind, Stderr }
 import ./host { Host }
 import ./ladder { Ladder }
 import ./linux { StartError }
-import ./outlet { Outlet, Stream }
+import ./outlet { Outlet }
 import ./patience { Patience }
 import ./relay
 import ./report { Report }
 import ./report_file
 import ./report_text
+import ./standard_streams { Stream, stream_to }
 import ./supervise { Leftovers, Linger }
 
 // No signal is ever sent to a bare pid, which could have been reused.
@@ -53,11 +54,9 @@ claim never uses files except [
   Exec.open_stream,
 ]
 
-claim before io.save_or_print(out, _) {
-  out is some(path) and last outlet.stream_to(path) returned none
-}
+claim before io.save_or_print(out, _) { out is some(path) and last stream_to(path) returned none }
 
-claim before file_changes.save_by_writer(path, _, _) { last outlet.stream_to(path) returned none }
+claim before file_changes.save_by_writer(path, _, _) { last stream_to(path) returned none }
 
 // Each of these writes waits for as long as a reader likes, so only a plain file gets them, or else
 // the answer to a request for help.
@@ -114,7 +113,7 @@ Options is cli.Cli {
 
 fn complain(edit out: Outlet, exit_code: u8, message: Str) -> u8 {
   // There's nowhere left to say that this failed.
-  out.add(:error, "escalate: {system.unquoted_line(message).unquoted()}\n") catch _ {}
+  out.print(:error, "escalate: {system.unquoted_line(message).unquoted()}\n") catch _ {}
   exit_code
 }
 
@@ -141,16 +140,17 @@ fn explain_lost_report(edit out: Outlet, exit_code: u8, error: io.Error) -> u8 {
   complain(edit out, exit_code, "couldn't write the report: {error.unquoted()}")
 }
 
-spec fn has_lost_report() -> Bool { Outlet.write failed _ or Outlet.add failed _ }
+spec fn has_lost_report() -> Bool { report_file.write failed _ or Outlet.print failed _ }
 
-// Writes the report, and returns the wrapper's exit code.
+// Writes the report to the --report file, or to standard error if there's none or that fails.
+// Returns the exit code.
 fn deliver(take out: Outlet, report: Report, options: Options) -> u8 {
   claim result == if report.exit_code == 0 and has_lost_report() { 125 } else { report.exit_code }
 
   // It's only a success if the report went out, or none was wanted.
   claim result != 0
-    or Outlet.write returned _
-    or Outlet.add returned _
+    or report_file.write returned _
+    or Outlet.print returned _
     or options.quiet and options.report is none and report.steps.is_empty()
 
   text = if options.json { report.json() } else { report_text.render(report) }
@@ -159,12 +159,12 @@ fn deliver(take out: Outlet, report: Report, options: Options) -> u8 {
   code_if_lost = if report.exit_code == 0 { wrapper_failed } else { report.exit_code }
   file = options.report else {
     if options.quiet and report.steps.is_empty() { return report.exit_code }
-    out.add(:error, text) catch _ { return code_if_lost }
+    out.print(:error, text) catch _ { return code_if_lost }
     return report.exit_code
   }
 
-  out.write(file.path(), text) catch e {
-    out.add(:error, text) catch _ {}  // The report is lost already.
+  report_file.write(edit out, file.path(), text) catch e {
+    out.print(:error, text) catch _ {}  // The report is lost already.
     return match e {
       io.Error(error) => explain_lost_report(edit out, code_if_lost, error)
       report_file.Disowned(_) => code_if_lost
@@ -186,7 +186,7 @@ fn run(
   claim before relay.run(_, _) {
     if options.report is some(file) {
       io.save_or_print(some(file.path())) returned _
-        or outlet.stream_to(file.path()) returned some(_)
+        or stream_to(file.path()) returned some(_)
         or any io.stat(path) returned some(found) {
           identical(path, file.path()) and found.kind is :pipe | :char_device | :block_device
         }
@@ -219,7 +219,9 @@ fn run(
 
   if not relay.is_supervisor() {
     if options.report is some(file) {
-      outlet.clear(file.path()) catch e { return explain_lost_report(edit out, wrapper_failed, e) }
+      report_file.clear(file.path()) catch e {
+        return explain_lost_report(edit out, wrapper_failed, e)
+      }
     }
 
     return relay.run(options.foreground, signals)
