@@ -144,7 +144,7 @@ spec fn has_lost_report() -> Bool { report_file.write failed _ or Outlet.print f
 
 // Writes the report to the --report file, or to standard error if there's none or that fails.
 // Returns the exit code.
-fn deliver(take out: Outlet, report: Report, options: Options) -> u8 {
+fn deliver(edit out: Outlet, report: Report, options: Options) -> u8 {
   claim result == if report.exit_code == 0 and has_lost_report() { 125 } else { report.exit_code }
 
   // It's only a success if the report went out, or none was wanted.
@@ -174,13 +174,8 @@ fn deliver(take out: Outlet, report: Report, options: Options) -> u8 {
   report.exit_code
 }
 
-fn run(
-  edit out: Outlet,
-  options: Options,
-  command: Command,
-  steps: Ladder,
-  signals: SignalQueue,
-) -> u8 {
+// This is what the process that the user started does.
+fn run_wrapper(edit out: Outlet, options: Options, signals: SignalQueue) -> u8 {
   // Nothing is started until the report file has been saved anew, unless it's a log, or of a kind
   // that holds no earlier report.
   claim before relay.run(_, _) {
@@ -193,8 +188,25 @@ fn run(
     }
   }
 
+  if options.report is some(file) {
+    report_file.clear(file.path()) catch e {
+      return explain_lost_report(edit out, wrapper_failed, e)
+    }
+  }
+
+  relay.run(options.foreground, signals)
+}
+
+// This is what the process that the wrapper started does.
+fn run_supervisor(
+  edit out: Outlet,
+  options: Options,
+  command: Command,
+  steps: Ladder,
+  signals: SignalQueue,
+) -> u8 {
   // Dying of a signal shows the shell the same code.
-  claim if succeeds and relay.run never called {
+  claim if succeeds {
     every Signals.exit_with_signal(kind) returned _ { result == 128 + kind.number }
   }
 
@@ -211,20 +223,9 @@ fn run(
   // with no help from the ladder. So an overdue command's status is always passed on by a plain
   // exit.
   claim before Signals.exit_with_signal(kind) {
-    relay.is_supervisor returned false
-      or last supervise.run returned outcome
-        and (outcome.trigger?.cause == :interrupt(kind)
-          or kind is :int and outcome.family.members[0].own_status() == :killed(2))
-  }
-
-  if not relay.is_supervisor() {
-    if options.report is some(file) {
-      report_file.clear(file.path()) catch e {
-        return explain_lost_report(edit out, wrapper_failed, e)
-      }
-    }
-
-    return relay.run(options.foreground, signals)
+    last supervise.run returned outcome
+      and (outcome.trigger?.cause == :interrupt(kind)
+        or kind is :int and outcome.family.members[0].own_status() == :killed(2))
   }
 
   (kernel, family) = linux.start(command, options.foreground, signals)
@@ -234,8 +235,8 @@ fn run(
   }
 
   outcome = with Host = kernel { supervise.run(family, options.deadline, steps, leftovers) }
-  patience = Patience.new(signals, options.deadline - outcome.ended_at, outcome.was_told_to_stop)
-  exit_code = deliver(Outlet.new(patience), Report.of(outcome, options.preserve_status), options)
+  out.patience.catch_up(time_left: options.deadline - outcome.ended_at, outcome.was_told_to_stop)
+  exit_code = deliver(edit out, Report.of(outcome, options.preserve_status), options)
 
   // In the foreground, Ctrl-C may end the command before the ladder can start.
   died_of_int = outcome.family.command().own_status() == :killed(SignalKind.int.number)
@@ -264,6 +265,12 @@ fn main() -> u8 {
   claim every relay.run(_, _) returned exit_code { result == exit_code }
   claim result != 0 or supervise.run called or relay.run returned 0
 
+  // So the claims on these functions cover every start of the supervisor, and every death by a
+  // signal.
+  claim never uses relay.run except [run_wrapper]
+  claim never uses Signals.exit_with_signal except [relay.run, run_supervisor]
+  claim before run_wrapper(_, _, _) { relay.is_supervisor returned false }
+
   options = cli.read<Options>("escalate") catch e { return refuse(e) }
   sockets.receive_signals(linux.signals_to_catch(options.foreground), signals => {
     var out = Outlet.new(Patience.new(signals, time_left: options.deadline))
@@ -276,6 +283,12 @@ fn main() -> u8 {
     program =
       words.get(program_at) else return complain(edit out, wrapper_failed, "a command is needed")
     command = exec.any_program(program, words[program_at + 1..])
-    run(edit out, options, command, steps, signals) catch e { explain(edit out, e, program) }
+    if not relay.is_supervisor() {
+      return run_wrapper(edit out, options, signals) catch e { explain(edit out, e, program) }
+    }
+
+    run_supervisor(edit out, options, command, steps, signals) catch e {
+      explain(edit out, e, program)
+    }
   })
 }

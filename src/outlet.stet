@@ -17,7 +17,7 @@ const interval_while_stalled = 50ms
 const piece_size = 4096
 
 pub type Outlet {
-  patience: Patience,
+  pub patience: Patience,
   // These have been given up on, and aren't waited for again under another name.
   stalled: List<io.Stat> = [],
 }

@@ -6,12 +6,15 @@ const longest_stall = 5s
 
 pub type Patience { signals: read SignalQueue, deadline: MonotonicTime, was_told_to_stop: Bool }
 
-pub fn Patience.new(
-  signals: SignalQueue,
-  time_left: Duration,
-  was_told_to_stop: Bool = false,
-) -> Patience {
-  Patience { signals, deadline: Clock.monotonic() + time_left, was_told_to_stop }
+pub fn Patience.new(signals: SignalQueue, time_left: Duration) -> Patience {
+  Patience { signals, deadline: Clock.monotonic() + time_left, was_told_to_stop: false }
+}
+
+// A run's deadline counts from the command's start, and the run takes the signals that come
+// meanwhile off the queue. So this has to be told of both afterward.
+pub fn Patience.catch_up(edit self, time_left: Duration, was_told_to_stop: Bool) {
+  @deadline = Clock.monotonic() + time_left
+  @was_told_to_stop |= was_told_to_stop
 }
 
 // Whether to give up on an output that has taken nothing since that time.

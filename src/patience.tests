@@ -28,3 +28,14 @@ test "it runs out after 5 s of stalling, once the deadline has passed or it's to
     expect gives_up_at <= Clock.monotonic() - began <= gives_up_at + 200ms
   })
 }
+
+test "after a run, it goes by that run's deadline, and by a signal that the run took" {
+  (time_left, was_told_to_stop, gives_up_at) = each((8s, false, 8s), (1m, true, 5s))
+  sockets.receive_signals([:term], signals => {
+    began = Clock.monotonic()
+    var patience = Patience.new(signals, time_left: each(1s, 1h))
+    patience.catch_up(time_left, was_told_to_stop)
+    while not patience.has_run_out(began) { _ = tasks.sleep(100ms) }
+    expect gives_up_at <= Clock.monotonic() - began <= gives_up_at + 200ms
+  })
+}
