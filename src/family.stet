@@ -160,6 +160,10 @@ spec fn Family.has_all_descendants(self, look: Look) -> Bool {
 pub fn Family.enroll(edit self, sightings: [Sighting]) {
   claim @supervisor == old @supervisor and (old @members).is_prefix_of(@members)
   claim every seen in sightings { @has(seen.id) }
+  claim every member in @members {
+    (old self).has(member.id) or any seen in sightings { seen.id == member.id }
+  }
+
   claim @spares_same_as(old self)
   claim every kin: Kin {
     if (old self).is_within(kin) and (every seen in sightings { kin.ids.has(seen.id) }) {
@@ -181,7 +185,12 @@ fn Family.enroll_relatives(edit self, look: Look) {
     if (old self).is_within(kin) and kin.is_closed_in(look) { @is_within(kin) }
   }
 
-  @enroll(@find_relatives(look).map(id => look.sightings[id.pid]))
+  relatives = @find_relatives(look)
+  sightings = relatives.keys().map(id => look.sightings[id.pid])
+  @enroll(sightings)
+  prove every index, id in relatives.keys() { sightings[index].id == id and @has(id) }
+  prove every id in relatives { @has(id) }
+  prove every member in @members { (old self).has(member.id) or relatives.has(member.id) }
 }
 
 pub fn Family.observe(edit self, look: Look) {
@@ -286,6 +295,14 @@ fn Family.find_spared_trees(self, look: Look) -> Set<Id> {
 
   children = children_by_parent(look)
   children_of_hidden = hidden.flat_map(id => children_of(id, children))
+  prove every child in children_of_hidden {
+    look.shows(child) and any parent in hidden { is_child_of(look.sightings[child.pid], parent) }
+  }
+
+  prove every kin: Kin {
+    if @has_spared_within(kin, look) { kin.has_all(children_of_hidden) }
+  }
+
   var found = Set<Id>()
   add_trees(edit found, shown + children_of_hidden, children, proof_only(look))
   found

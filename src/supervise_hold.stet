@@ -131,7 +131,24 @@ fn resume(edit family: Family, order: [Int], sent: Signal, held: Set<Id>) {
   // KILL needs nobody woken, but one that the kernel refused it for is still held. A step of CONT
   // has ended the hold itself.
   now = Host.now()
-  for index in order {
+  for done, index in order {
+    invariant family.members.size == (old family).members.size
+    invariant every other, was in old family.members {
+      member = family.members[other]
+      member.id == was.id
+        and member.is_stopped == was.is_stopped
+        and member.spared_at == was.spared_at
+    }
+
+    invariant every earlier in order[..done] {
+      was = (old family).members[earlier]
+      if not was.is_spared()
+          and (was.is_stopped and sent.kind is not :kill
+            or held.has(was.id) and sent.kind is not :cont) {
+        Host.signal(was.id, :cont) called
+      }
+    }
+
     edit member = family.members[index]
     if member.is_spared() { continue }
     if member.is_stopped and sent.kind is not :kill {
@@ -140,4 +157,6 @@ fn resume(edit family: Family, order: [Int], sent: Signal, held: Set<Id>) {
       _ = Host.signal(member.id, :cont)
     }
   }
+
+  prove every index in 0..family.members.size { order.has(index) }
 }
