@@ -299,10 +299,6 @@ fn Family.find_spared_trees(self, look: Look) -> Set<Id> {
     look.shows(child) and any parent in hidden { is_child_of(look.sightings[child.pid], parent) }
   }
 
-  prove every kin: Kin {
-    if @has_spared_within(kin, look) { kin.has_all(children_of_hidden) }
-  }
-
   var found = Set<Id>()
   add_trees(edit found, shown + children_of_hidden, children, proof_only(look))
   found

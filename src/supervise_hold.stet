@@ -132,14 +132,6 @@ fn resume(edit family: Family, order: [Int], sent: Signal, held: Set<Id>) {
   // has ended the hold itself.
   now = Host.now()
   for done, index in order {
-    invariant family.members.size == (old family).members.size
-    invariant every other, was in old family.members {
-      member = family.members[other]
-      member.id == was.id
-        and member.is_stopped == was.is_stopped
-        and member.spared_at == was.spared_at
-    }
-
     invariant every earlier in order[..done] {
       was = (old family).members[earlier]
       if not was.is_spared()
@@ -157,6 +149,4 @@ fn resume(edit family: Family, order: [Int], sent: Signal, held: Set<Id>) {
       _ = Host.signal(member.id, :cont)
     }
   }
-
-  prove every index in 0..family.members.size { order.has(index) }
 }

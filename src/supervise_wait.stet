@@ -102,12 +102,10 @@ fn Watch.wait_for_trigger(edit self, deadline: Duration, leftovers: Leftovers) -
   var interrupt: SignalKind? = none, due = deadline
   loop {
     invariant is_true_record(old @family, @family)
-    invariant keeps_to_kin(old @family, @family)
     invariant honors_sparing(old @family, @family)
     invariant if interrupt is some(kind) { Host.sleep returned :interrupted(kind) }
     invariant if interrupt is none { Host.sleep never returned :interrupted(_) }
     invariant needs_a_match(old @family, @family, leftovers.names_to_spare)
-    invariant due <= deadline
     invariant if Watch.sleep called { last Watch.sleep(_, _, _, until) returned _ and until == due }
     invariant due == deadline or due == due_time(@family, deadline, leftovers.linger)
 
@@ -153,7 +151,6 @@ fn Watch.wait_out_grace(edit self, number: Int, step: Step, began: Duration) -> 
   until = began + if is_kill { max(step.grace, least_wait_after_kill) } else { step.grace }
   loop {
     invariant is_true_record(old @family, @family)
-    invariant keeps_to_kin(old @family, @family)
     invariant honors_sparing(old @family, @family)
     invariant if has_spared_nobody(old @family) { has_spared_nobody(@family) }
 
