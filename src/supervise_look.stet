@@ -95,7 +95,11 @@ fn refresh(edit family: Family, phase: Phase) {
   }
 
   family.spare_descendants(look)
+  spec known = family.members
   family.forget_finished(look, is_before_ladder: phase is :before_ladder(_))
+
+  // Forgetting leaves only members whose names have been tried. Saying so makes the proof quick.
+  prove every member in family.members { known.has(member) }
 
   // A look can miss a process that keeps forking, so only the kernel can say that none is left.
   if family.has_remaining_member() { return }
