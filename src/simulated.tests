@@ -12,6 +12,9 @@ pub const supervisor = 10
 const home = Home { group: 19, is_callers: false }
 pub const command = 20
 
+// This is time enough for a look, and for a signal to each process.
+pub const moment = 5ms
+
 // What a process does about any signal but KILL, STOP and CONT.
 pub type Reaction = dies | ignores | cleans_up(Duration) | is_protected
 
