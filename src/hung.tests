@@ -1,5 +1,6 @@
 // Only a scene's disk can hang, so this is apart from procfs.tests.
 import server/scenarios { CommandResult, main_host, run_command, write_file }
+import ./fake_proc { stat_line }
 import ./process { Id }
 import ./procfs
 
@@ -11,7 +12,7 @@ fn print_title() -> u8 {
 
 test "a command line that hangs is given up on" with scenarios {
   scenarios.run(print_title, autostart: false, () => {
-    write_file("/proc/70/stat", "70 (java) D 60 50 40 0 -1 0 83 0 0 0 0 0 0 0 20 0 1 0 999 1\n")
+    write_file("/proc/70/stat", stat_line("java", "D"))
     write_file("/proc/70/cmdline", "Daemon")
     expect run_command("") == CommandResult { stdout: "java has 1 arguments\n" }
 

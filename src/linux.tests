@@ -2,6 +2,7 @@ import exec { FakeExec, FakeStreams, Script, Scripts }
 import sockets { FakeSignals, Signals }
 import system { FakeDisk }
 import unix { FakeProcess }
+import ./fake_proc { stat_line }
 
 with Fs, Disk, FileInfo, FileControl = FakeDisk.new()
 with Exec, Scripts = FakeExec.new(), Net = FakeStreams.new()
@@ -11,8 +12,7 @@ const pid = 70
 const start_time = 999
 
 fn put_in_proc(started: Int, state: Str = "S") {
-  line = "{pid} (cc) {state} 60 50 40 0 -1 0 83 0 0 0 0 0 0 0 20 0 1 0 {started} 1\n"
-  Fs.files["/proc/{pid}/stat"] = line.into_bytes()
+  Fs.files["/proc/{pid}/stat"] = stat_line("cc", state, start_time: started)
 }
 
 // Each of a scan's two passes gets this answer.

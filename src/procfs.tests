@@ -1,14 +1,7 @@
 import system { FakeDisk }
+import ./fake_proc { stat_line }
 
 with Fs, Disk, FileInfo, FileControl = FakeDisk.new()
-
-fn stat_line(name: [u8], state: Str, threads: Int = 1, flags: Int = 0x400000) -> List<u8> {
-  concat([
-    "70 (",
-    name,
-    ") {state} 60 50 40 0 -1 {flags} 83 0 0 0 0 0 0 0 20 0 {threads} 0 999 1\n",
-  ])
-}
 
 test "a name can't disguise the fields after it" (name: List<u8>) {
   for disguise in [name, concat([name, ") Z 1 1 (\n"])] {
