@@ -3,12 +3,7 @@
 set -eu
 . "$(dirname "$0")/helpers.sh"
 
-if ! command -v cc > /dev/null; then
-  echo "it needs a C compiler" > "$SKIP_FILE"
-  exit 0
-fi
-
-cc -O2 -pthread -o evasive "$(dirname "$0")/evasive.c"
+build_c evasive
 
 expect_exit 124 "$PROGRAM" --ladder TERM:100ms,KILL 1s ./evasive headless
 expect_match err 'sent TERM to evasive'

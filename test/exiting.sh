@@ -3,12 +3,7 @@
 set -eu
 . "$(dirname "$0")/helpers.sh"
 
-if ! command -v cc > /dev/null; then
-  echo "it needs a C compiler" > "$SKIP_FILE"
-  exit 0
-fi
-
-cc -O2 -pthread -o exiting "$(dirname "$0")/exiting.c"
+build_c exiting
 
 # A thread lets go of its memory once it has exited.
 is_running() { grep -qs '^[1-9]' /proc/"$1"/task/*/statm; }

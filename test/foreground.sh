@@ -11,10 +11,7 @@ expect_gone descendant
 if grep -q "\[$neighbor\]" err; then fail "it signaled its neighbor: $(cat err)"; fi
 kill "$neighbor"
 
-if ! command -v script > /dev/null; then
-  echo "it needs script(1) for a terminal" > "$SKIP_FILE"
-  exit 0
-fi
+command -v script > /dev/null || skip "script(1) for a terminal"
 
 echo 'read -r word; echo "got $word"' > ask.sh
 echo hello | expect_exit 0 script -qec '"$PROGRAM" --foreground 20s sh ask.sh' /dev/null

@@ -22,12 +22,7 @@ expect_match err '"unlisted": 0'
 [ "$took_ms" -lt 30000 ] || fail "it waited for the deadline"
 expect_gone out
 
-if ! command -v cc > /dev/null; then
-  echo "it needs a C compiler" > "$SKIP_FILE"
-  exit 0
-fi
-
-cc -O2 -o regroup "$(dirname "$0")/regroup.c"
+build_c regroup
 regroup=$PWD/regroup
 
 # The report is about the process that does the work, and its status is the run's.
@@ -62,14 +57,6 @@ keeps_the_limit() {
 }
 
 for move in stay group session; do
-  checks=
-  for number in $(seq 64); do
-    mkdir "$move-$number"
-    (cd "$move-$number" && keeps_the_limit "$move" "$number") &
-    checks="$checks $move-$number:$!"
-  done
-
-  for each in $checks; do wait "${each#*:}" || failures="$failures ${each%:*}"; done
+  for number in $(seq 64); do start_check keeps_the_limit "$move" "$number"; done
+  finish_checks
 done
-
-[ -z "$failures" ] || fail "that was for these signals:$failures"

@@ -43,3 +43,40 @@ expect_left_running() {
   grep -qs "^State:.${2-S}" "/proc/$(cat "$1")/status" || fail "the process in $1 wasn't left alone"
   kill -KILL "$(cat "$1")"
 }
+
+# Ends the script, or just the check that it's called in, as skipped.
+skip() {
+  echo "it needs $*" > "$SKIP_FILE"
+  exit 0
+}
+
+need_strace() { strace -o /dev/null true 2> /dev/null || skip a working strace; }
+
+# Builds the C program of this name that's beside the scripts, or skips the rest.
+build_c() {
+  command -v cc > /dev/null || skip a C compiler
+  cc -O2 -pthread -o "$1" "$(dirname "$0")/$1.c"
+}
+
+checks_started=0
+running_checks=
+
+# Runs a function beside the other checks, in a folder of its own.
+start_check() {
+  checks_started=$((checks_started + 1))
+  mkdir "check-$checks_started"
+  printf '%s\n' "$*" > "check-$checks_started.title"
+  (cd "check-$checks_started" && "$@") &
+  running_checks="$running_checks check-$checks_started:$!"
+}
+
+# Waits for the checks that have been started, and fails if any did.
+finish_checks() {
+  failed_checks=
+  for check in $running_checks; do
+    wait "${check#*:}" || failed_checks="$failed_checks [$(cat "${check%:*}.title")]"
+  done
+
+  running_checks=
+  [ -z "$failed_checks" ] || fail "these checks failed:$failed_checks"
+}

@@ -26,10 +26,7 @@ for ms in 0 1 2 3 4 5 6 $(seq 10 10 160); do
   expect_retry_report kill_after "$(printf '0.%03d' "$ms")" nohup --foreground
 done
 
-if ! strace -o /dev/null true 2> /dev/null; then
-  echo "it needs a working strace" > "$SKIP_FILE"
-  exit 0
-fi
+need_strace
 
 # This holds the supervisor up at one of the system calls that save the report, and kills the
 # wrapper meanwhile.

@@ -4,25 +4,26 @@ set -eu
 . "$(dirname "$0")/helpers.sh"
 ulimit -c 0
 
-# Starts a wrapper with this deadline, and sends it this signal once its command is running.
+# Starts a wrapper with this deadline, and once its command is running, sends this signal to its
+# pid or its group.
 signal_wrapper() {
   set -m  # This gives it a process group of its own, as a shell or a job runner does.
   ${launcher-} "$PROGRAM" --report report "$1" sh -c 'echo $$ > command; exec sleep 40' 2> printed &
   wrapper=$!
   set +m
   wait_for_file command
-  if [ "$target" = group ]; then kill "-$2" -- "-$wrapper"; else kill "-$2" "$wrapper"; fi
+  if [ "$3" = group ]; then kill "-$2" -- "-$wrapper"; else kill "-$2" "$wrapper"; fi
 }
 
 starts_the_ladder() {
-  signal_wrapper 30s "$1"
+  signal_wrapper 30s "$@"
   expect_exit $((128 + $1)) wait "$wrapper"
   expect_gone command
   expect_match report 'the wrapper received'
 }
 
 changes_nothing() {
-  signal_wrapper 3s "$1"
+  signal_wrapper 3s "$@"
   expect_exit 124 wait "$wrapper"
   expect_gone command
   expect_match report 'the deadline passed'
@@ -30,7 +31,7 @@ changes_nothing() {
 
 # The wrapper dies at once, and the supervisor takes the command down the ladder.
 leaves_it_to_the_supervisor() {
-  signal_wrapper 30s "$1"
+  signal_wrapper 30s "$@"
   expect_exit $((128 + $1)) wait "$wrapper"
   wait_for_file printed
   expect_gone command
@@ -41,29 +42,22 @@ leaves_it_to_the_supervisor() {
 # What becomes of the wrapper, and so where the report goes, depends on how this script was started.
 # But the limit holds anyway.
 keeps_the_limit() {
-  signal_wrapper 3s "$1"
+  signal_wrapper 3s "$@"
   wait_for_file report printed
   expect_gone command
   kill -CONT -- "-$wrapper" 2> /dev/null || true
   wait "$wrapper" || true
 }
 
-# Runs a check for each of these signals and both targets, side by side, and each in its own folder.
+# Runs a check for each of these signals and both targets.
 for_each_signal() {
-  check=$1
+  expectation=$1
   shift
-  checks=
   for number in "$@"; do
-    for target in pid group; do
-      mkdir "$number-$target"
-      (cd "$number-$target" && "$check" "$number") &
-      checks="$checks $number-$target:$!"
-    done
+    for target in pid group; do start_check "$expectation" "$number" "$target"; done
   done
 
-  failed=
-  for each in $checks; do wait "${each#*:}" || failed="$failed ${each%:*}"; done
-  [ -z "$failed" ] || fail "that was for these signals:$failed"
+  finish_checks
 }
 
 # HUP, INT, QUIT, USR1, USR2, ALRM, TERM, XCPU, VTALRM, PROF, IO, PWR and the real-time signals.
@@ -79,8 +73,6 @@ for_each_signal leaves_it_to_the_supervisor 4 5 6 7 8 9 11 16 31
 for_each_signal keeps_the_limit 19 21 22 32 33
 
 # Under nohup a hangup changes nothing, but the supervisor still learns that the wrapper was killed.
-mkdir nohup
-cd nohup
 launcher=nohup
 for_each_signal changes_nothing 1
 for_each_signal leaves_it_to_the_supervisor 9

@@ -3,10 +3,7 @@
 set -eu
 . "$(dirname "$0")/helpers.sh"
 
-if ! strace -o /dev/null true 2> /dev/null; then
-  echo "it needs a working strace" > "$SKIP_FILE"
-  exit 0
-fi
+need_strace
 
 # With -o, strace ignores TERM and goes on tracing.
 expect_exit 124 "$PROGRAM" --ladder TERM:10s,KILL 2s strace -o /dev/null sh -c '

@@ -3,16 +3,8 @@
 set -eu
 . "$(dirname "$0")/helpers.sh"
 
-if ! command -v cc > /dev/null; then
-  echo "it needs a C compiler" > "$SKIP_FILE"
-  exit 0
-fi
-
-cc -O2 -pthread -o traceme "$(dirname "$0")/traceme.c"
-if ./traceme main exit > /dev/null || [ $? = 77 ]; then
-  echo "it needs ptrace" > "$SKIP_FILE"
-  exit 0
-fi
+build_c traceme
+if ./traceme main exit > /dev/null || [ $? = 77 ]; then skip ptrace; fi
 
 # The outer wrapper is there to end an inner one that hangs.
 expect_killed() {

@@ -77,45 +77,35 @@ END
   expect_end "$1" 5 12 "python3 stall.py $2"
 }
 
-# Runs a check beside the others, in a folder of its own.
-checks=()
-check() {
-  mkdir "${#checks[@]}"
-  (cd "${#checks[@]}" && "$@") &
-  checks+=($!)
-}
-
-check gives_up_on_a_full_pipe 124 "300ms sh -c 'yes >&2' 2> pipe"
-check gives_up_on_a_full_pipe 125 '300ms true 2> pipe'
-check gives_up_on_a_full_pipe 3 "300ms sh -c 'exit 3' 2> pipe"
-check gives_up_on_a_full_pipe 125 '-r pipe 300ms true'
-check gives_up_on_a_full_pipe 125 '-r /dev/stdout 300ms true > pipe'
-check gives_up_on_a_full_pipe 125 '-r /dev/stdout 300ms true > pipe 2>&1'
-check gives_up_on_a_full_pipe 125 '-r /dev/stderr 300ms true 2> pipe'
-check gives_up_on_a_full_pipe 125 '-r /dev/fd/4 300ms true 4> pipe'
-check gives_up_on_a_pipe_with_no_reader
-check gives_up_on_a_socket_or_terminal 124 socket
-check gives_up_on_a_socket_or_terminal 125 terminal
-check gives_up_on_a_socket_or_terminal 125 named
+start_check gives_up_on_a_full_pipe 124 "300ms sh -c 'yes >&2' 2> pipe"
+start_check gives_up_on_a_full_pipe 125 '300ms true 2> pipe'
+start_check gives_up_on_a_full_pipe 3 "300ms sh -c 'exit 3' 2> pipe"
+start_check gives_up_on_a_full_pipe 125 '-r pipe 300ms true'
+start_check gives_up_on_a_full_pipe 125 '-r /dev/stdout 300ms true > pipe'
+start_check gives_up_on_a_full_pipe 125 '-r /dev/stdout 300ms true > pipe 2>&1'
+start_check gives_up_on_a_full_pipe 125 '-r /dev/stderr 300ms true 2> pipe'
+start_check gives_up_on_a_full_pipe 125 '-r /dev/fd/4 300ms true 4> pipe'
+start_check gives_up_on_a_pipe_with_no_reader
+start_check gives_up_on_a_socket_or_terminal 124 socket
+start_check gives_up_on_a_socket_or_terminal 125 terminal
+start_check gives_up_on_a_socket_or_terminal 125 named
 
 # These are the wrapper's own messages.
-check gives_up_on_a_full_pipe 127 '300ms no-such-command 2> pipe'
-check gives_up_on_a_full_pipe 125 '-r /dev/full 300ms true 2> pipe'
-check gives_up_on_a_full_pipe 125 '-r missing/report 300ms true 2> pipe'
-check gives_up_on_a_full_pipe 125 '-l TERM 300ms true 2> pipe'
-check gives_up_on_a_full_pipe 125 '--no-such-option 300ms true 2> pipe'
+start_check gives_up_on_a_full_pipe 127 '300ms no-such-command 2> pipe'
+start_check gives_up_on_a_full_pipe 125 '-r /dev/full 300ms true 2> pipe'
+start_check gives_up_on_a_full_pipe 125 '-r missing/report 300ms true 2> pipe'
+start_check gives_up_on_a_full_pipe 125 '-l TERM 300ms true 2> pipe'
+start_check gives_up_on_a_full_pipe 125 '--no-such-option 300ms true 2> pipe'
 
-check gives_up_when_told_to_stop 143 '1m sleep 30'
-check gives_up_when_told_to_stop 125 '1m true'
-check gives_up_when_told_to_stop 125 \
+start_check gives_up_when_told_to_stop 143 '1m sleep 30'
+start_check gives_up_when_told_to_stop 125 '1m true'
+start_check gives_up_when_told_to_stop 125 \
   "--linger 0s -l TERM:2s,KILL 1m sh -c 'trap \"\" TERM; sleep 30 &'"
-check gives_up_when_told_to_stop 127 '1m no-such-command'
+start_check gives_up_when_told_to_stop 127 '1m no-such-command'
 
-check waits_until_the_deadline
-check gives_up_at_the_deadline
-check waits_for_a_slow_reader '' '2> pipe'
-check waits_for_a_slow_reader '-r pipe' ''
+start_check waits_until_the_deadline
+start_check gives_up_at_the_deadline
+start_check waits_for_a_slow_reader '' '2> pipe'
+start_check waits_for_a_slow_reader '-r pipe' ''
 
-failures=0
-for each in "${checks[@]}"; do wait "$each" || failures=$((failures + 1)); done
-[ "$failures" = 0 ] || fail "$failures checks failed"
+finish_checks
