@@ -58,6 +58,14 @@ build_c() {
   cc -O2 -pthread -o "$1" "$(dirname "$0")/$1.c"
 }
 
+top_folder=$PWD
+
+# Goes on in a new folder, so that what follows doesn't meet the files of what came before.
+start_section() {
+  mkdir "$top_folder/$1"
+  cd "$top_folder/$1"
+}
+
 checks_started=0
 running_checks=
 
