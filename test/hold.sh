@@ -1,7 +1,10 @@
 #!/bin/sh
-# No process gets to act on a step's ending another before it has had the signal itself.
+# The family is held as a step goes out, so that one process's end can't harm another.
 set -eu
 . "$(dirname "$0")/helpers.sh"
+
+## No process gets to act on a step's ending another before it has had the signal itself.
+start_section pipelines
 
 # The reader replaces the saved copy once its input ends.
 cat > backup.sh <<'END'
@@ -60,3 +63,44 @@ expect_exit 124 "$PROGRAM" --ladder TERM:200ms 1s sh -c '
   sleep 30 & echo $! > child; echo $$ > parent; wait'
 expect_left_running parent '[RS]'
 expect_left_running child '[RS]'
+
+## A stopped job in another session gets to clean up, and the ladder brings no HUP on any job.
+start_section jobs
+
+cat > worker.sh <<'END'
+trap 'echo cleaned; exit 0' TERM
+kill -STOP $$
+sleep 5
+END
+
+cat > jobs.sh <<'END'
+set -m
+sh worker.sh &
+for i in $(seq 100); do sleep 30 & done
+sh worker.sh &
+sleep 30
+:
+END
+
+expect_exit 124 "$PROGRAM" 2s setsid bash jobs.sh
+printf 'cleaned\ncleaned\n' | diff - out
+[ "$(grep -c woke err)" = 2 ] || fail "it didn't report waking just the workers: $(grep woke err)"
+if grep HUP err; then fail "something got HUP"; fi
+
+# This worker has lost its parent, so its group hangs on the rest of its job.
+cat > orphan.sh <<'END'
+set -m
+(sh worker.sh >> out &) | sleep 30 &
+for i in $(seq 100); do sleep 30 & done
+wait
+END
+
+expect_exit 124 "$PROGRAM" 2s setsid bash orphan.sh
+expect_match out '^cleaned$'
+if grep HUP err; then fail "something got HUP"; fi
+
+# Nor does KILL to the shell wake a job that hasn't had it yet.
+echo "trap 'echo woken' HUP; kill -STOP \$\$; sleep 5" > worker.sh
+expect_exit 124 "$PROGRAM" --ladder KILL 2s setsid bash jobs.sh
+[ ! -s out ] || fail "it printed: $(cat out)"
+if grep HUP err; then fail "something got HUP"; fi
