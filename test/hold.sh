@@ -50,12 +50,15 @@ for deadline in 100ms 150ms 200ms; do
 done
 
 # A shell with job control doesn't take the hold for its job's being stopped.
-expect_exit 124 "$PROGRAM" --ladder TERM:20s 1s bash -c '
-  set -m
-  trap : TERM
-  sh -c "trap \"sleep 0.3; exit 7\" TERM; sleep 30 & wait"
-  echo $?'
-[ "$(cat out)" = 7 ] || fail "the shell saw a status of $(cat out)"
+for ladder in TERM:20s TERM:5s,KILL; do
+  expect_exit 124 "$PROGRAM" --ladder "$ladder" 1s bash -c '
+    set -m
+    trap : TERM
+    sh -c "trap \"sleep 0.3; exit 7\" TERM; sleep 30 & wait"
+    echo $?'
+  [ "$(cat out)" = 7 ] || fail "the shell saw a status of $(cat out)"
+  expect_match err forced
+done
 
 # Nobody is left stopped by a step that they outlast.
 expect_exit 124 "$PROGRAM" --ladder TERM:200ms 1s sh -c '

@@ -10,6 +10,13 @@ expect_exit 124 "$PROGRAM" --ladder INT:500ms,HUP:500ms,TERM:500ms,KILL 1s sh -c
 printf 'INT\nHUP\nTERM\n' | diff - out
 [ "$took_ms" -ge 2500 ] || fail "a grace period was cut short: $took_ms ms"
 
+# A ladder may mix the ways to write a signal.
+expect_exit 124 "$PROGRAM" -l sigint:400ms,1:400ms,TERM:400ms,KILL 1s sh -c '
+  for name in INT HUP TERM; do trap "echo $name" $name; done
+  while :; do sleep 0.05 & wait; done'
+printf 'INT\nHUP\nTERM\n' | diff - out
+expect_match err KILL
+
 # A helper that does the cleanup is left to finish, and a clean exit is still a timeout.
 expect_exit 124 "$PROGRAM" --ladder TERM:1m,KILL 1s sh -c '
   trap "sleep 0.5 && echo cleaned; exit 0" TERM
@@ -33,6 +40,12 @@ sleep 0.2
 grep -q '^State:.S' "/proc/$(cat left)/status" || fail "it was killed, though the ladder has no KILL"
 kill -KILL "$(cat left)"
 expect_match err '1 process outlasted the ladder'
+
+# Such a command can go on to finish its work. The outer wrapper waits for that.
+expect_exit 0 "$PROGRAM" -q -l KILL 9s sh -c '"$@"; echo $?' sh \
+  "$PROGRAM" -l TERM:200ms 500ms sh -c 'trap "" TERM; setsid sleep 2 & wait; echo went on'
+printf '124\nwent on\n' | diff - out
+expect_match err outlasted
 
 # A stopped command is woken so that it can clean up, even if it stops again.
 expect_exit 124 "$PROGRAM" --ladder TERM:20s,KILL 1s sh -c '

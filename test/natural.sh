@@ -20,6 +20,9 @@ expect_match out '^STET_WORD=kept$'
 if grep ESCALATE out; then fail "it got a variable of the wrapper's"; fi
 expect_exit 0 "$PROGRAM" 1m printf '[%s]' --ladder '' 'a b' "$(printf '\377')" -- --help
 printf '[--ladder][][a b][\377][--][--help]' | cmp - out
+printf 'one\ntwo\n' > input
+expect_exit 4 "$PROGRAM" -q 5s -- sh -c 'cat; printf "[%s]" "$@"; exit 4' sh --ladder '' 'a b' < input
+printf 'one\ntwo\n[--ladder][][a b]' | cmp - out
 
 # It may use the wrapper itself.
 expect_exit 3 "$PROGRAM" 1m "$PROGRAM" 1m sh -c 'exit 3'
@@ -38,4 +41,7 @@ expect_exit 125 "$PROGRAM" 1m
 expect_exit 125 "$PROGRAM" --ladder TERM 1m touch started
 expect_match err 'TERM needs a grace period'
 [ ! -e started ] || fail "it ran the command with a bad ladder"
+expect_exit 125 "$PROGRAM" -l KILL,TERM:1s 5s echo ran
+expect_match err KILL
+[ ! -s out ] || fail "it ran the command with a step after KILL"
 expect_exit 0 "$PROGRAM" --help

@@ -36,6 +36,11 @@ expect_match err outlasted
 expect_exit 124 "$PROGRAM" --preserve-status 500ms sh -c 'trap "exit 0" TERM; sleep 5 & wait'
 expect_match err 'forced: the command exited with 0'
 
+expect_exit 124 "$PROGRAM" --preserve-status 1s \
+  sh -c 'trap "sleep 0.5 && echo cleaned; exit 0" TERM; sleep 30 & wait'
+echo cleaned | diff - out
+expect_match err forced
+
 expect_exit 130 "$PROGRAM" --preserve-status -l INT:2s,KILL 300ms sleep 5
 expect_match err '^escalate: forced'
 

@@ -135,6 +135,11 @@ start_section streams
 [ "$(head -n 1 log)" = hello ] || fail "the command's output is gone: $(cat log)"
 expect_match log '^escalate: natural'
 
+echo earlier > log
+"$PROGRAM" -r log 5s echo built >> log
+head -n 3 log > first-lines
+printf 'earlier\nbuilt\nescalate: natural: the command exited with 0\n' | diff - first-lines
+
 ln log hard-link
 ln -s log link
 ln -s . folder

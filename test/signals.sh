@@ -27,6 +27,16 @@ for pair in TERM:143 INT:130 USR1:138; do
   expect_match report 'was killed by step 2 \(KILL\)'
 done
 
+# The command gets the ladder's signal and not the wrapper's, so it can clean up.
+"$PROGRAM" 60s sh -c 'trap "echo cleaned; exit 0" TERM; sleep 30 & echo ready > ready; wait' \
+  > cleanup 2> printed &
+wrapper=$!
+wait_for_file ready
+kill -USR1 "$wrapper"
+expect_exit 138 wait "$wrapper"
+echo cleaned | diff - cleanup
+expect_match printed 'received USR1'
+
 # Ctrl-Z neither suspends the wrapper nor starts the ladder.
 rm command
 "$PROGRAM" --report report 2s sh -c 'echo $$ > command; exec sleep 40' &
