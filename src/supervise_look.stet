@@ -42,7 +42,7 @@ fn spare_matches(edit family: Family, names: [Text], at: Duration) {
 // Once the ladder has begun, it's too late to be spared by name.
 type Phase = before_ladder(names_to_spare: [Text]) | during_ladder
 
-fn Phase.names_to_spare(self) -> [Text] {
+spec fn Phase.names_to_spare(self) -> [Text] {
   if self is :before_ladder(names) { names } else { [] }
 }
 
@@ -90,8 +90,10 @@ fn refresh(edit family: Family, phase: Phase) {
 
   :ok(look) = Host.look(family.live_ids()) else panic("nothing cancels a run")
   family.observe(look)
-  if not phase.names_to_spare().is_empty() and family.command_ended_at() is not none {
-    spare_matches(edit family, phase.names_to_spare(), look.at)
+  if phase is :before_ladder(wanted)
+      and not wanted.is_empty()
+      and family.command_ended_at() is not none {
+    spare_matches(edit family, wanted, look.at)
   }
 
   family.spare_descendants(look)
