@@ -150,10 +150,10 @@ that a run ends.
 - **The steps come in order.** None is skipped, and each sends only its own signal, STOP and CONT.
 - **No grace period is cut short,** and nor is the ladder, while a process that isn't spared is
   known to remain.
-- **No descendant is overlooked once it shows.** When /proc shows a process and its child, the child
-  is followed along with it, in any group. A step is tried on each one that remains and hasn't been
-  signaled yet.
-- **Stopped processes are woken.** Except under KILL, CONT is tried on each that was seen to be
+- **No descendant is overlooked once it shows.** When a look at /proc shows one of the family and
+  its child, the child is followed too, in any group. A step is tried on each one that remains and
+  hasn't been signaled yet.
+- **Stopped processes are woken.** In every step but KILL, CONT is tried on each that was seen to be
   stopped and isn't spared. It's also tried on each that a step has held.
 - **The ladder never signals a stranger.** It only goes to the command, its descendants, and those
   that joined its own process group, with theirs. Each is named by its pid and its start time.
