@@ -42,8 +42,11 @@ kill -KILL "$(cat left)"
 expect_match err '1 process outlasted the ladder'
 
 # Such a command can go on to finish its work. The outer wrapper waits for that.
-expect_exit 0 "$PROGRAM" -q -l KILL 9s sh -c '"$@"; echo $?' sh \
-  "$PROGRAM" -l TERM:200ms 500ms sh -c 'trap "" TERM; setsid sleep 2 & wait; echo went on'
+expect_exit 0 "$PROGRAM" -q -l KILL 30s sh -c '"$@"; echo $?; touch returned' sh \
+  "$PROGRAM" -l TERM:200ms 500ms sh -c '
+    trap "" TERM
+    setsid sh -c "until [ -e returned ]; do sleep 0.05; done" & wait
+    echo went on'
 printf '124\nwent on\n' | diff - out
 expect_match err outlasted
 
