@@ -93,6 +93,8 @@ fn refresh(edit family: Family, phase: Phase) {
   if phase is :before_ladder(wanted)
       and not wanted.is_empty()
       and family.command_ended_at() is not none {
+    // This step makes the proof quick.
+    prove wanted == names
     spare_matches(edit family, wanted, look.at)
   }
 
