@@ -42,13 +42,9 @@ fn spare_matches(edit family: Family, names: [Text], at: Duration) {
 // Once the ladder has begun, it's too late to be spared by name.
 type Phase = before_ladder(names_to_spare: [Text]) | during_ladder
 
-spec fn Phase.names_to_spare(self) -> [Text] {
-  if self is :before_ladder(names) { names } else { [] }
-}
-
 // Once the command has ended, this spares each process that matches one of the names.
 fn refresh(edit family: Family, phase: Phase) {
-  spec names = phase.names_to_spare()
+  spec names = if phase is :before_ladder(listed) { listed } else { [] }
 
   claim last Host.look returned :ok(look)
     and any Family.observe(_, observed) returned _ { identical(observed, look) }
@@ -93,8 +89,6 @@ fn refresh(edit family: Family, phase: Phase) {
   if phase is :before_ladder(wanted)
       and not wanted.is_empty()
       and family.command_ended_at() is not none {
-    // This step makes the proof quick.
-    prove wanted == names
     spare_matches(edit family, wanted, look.at)
   }
 
